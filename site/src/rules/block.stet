@@ -1,0 +1,104 @@
+// What the manager enters about the block, its residents and its cars.
+import json { Json }
+
+pub const max_floors = 80
+
+pub type FloorCount = Int where 1 <= it <= max_floors, "Enter from 1 to 80 floors."
+pub type Residents = Int where 0 <= it <= 200, "Enter from 0 to 200 residents."
+pub type Percent = Int where 1 <= it <= 100, "Enter from 1 to 100 percent."
+pub type Minutes = Int where 5 <= it <= 120, "Enter from 5 to 120 minutes."
+pub type CarCount = Int where 2 <= it <= 10, "Enter from 2 to 10 cars, since one will be out."
+pub type Capacity = Int where 2 <= it <= 30, "Enter from 2 to 30 people."
+pub type FloorHeight = F64 where 2.0 <= it <= 6.0, "Enter from 2 to 6 meters."
+pub type Speed = F64 where 0.5 <= it <= 10.0, "Enter from 0.5 to 10 meters a second."
+pub type Acceleration = F64 where 0.3 <= it <= 2.0, "Enter from 0.3 to 2 m/s²."
+pub type Pause = F64 where 0.5 <= it <= 15.0, "Enter from 0.5 to 15 seconds."
+
+// The lobby is floor 0, and people live on floors 1 to `floors`.
+pub data Block {
+  floors: FloorCount,
+  floor_height: FloorHeight,
+  usual_residents: Residents,
+  // The floors that don't have the usual number. One that's above the top floor is kept but
+  // ignored, so that a slip in typing `floors` loses nothing.
+  exceptions: Map<Int, Residents>,
+  peak_percent: Percent,
+  peak_minutes: Minutes,
+  // This counts the car that's being replaced.
+  cars: CarCount,
+  capacity: Capacity,
+  speed: Speed,
+  acceleration: Acceleration,
+  door_opening: Pause,
+  door_closing: Pause,
+  // The time that one person takes to step in, and again to step out.
+  step_time: Pause,
+}
+
+pub Block is Json
+
+// A forty-story block with eight flats to a floor, and a refuge floor where nobody lives.
+pub fn example() -> Block {
+  var exceptions = Map<Int, Residents>()
+  exceptions[25] = 0
+
+  Block {
+    floors: 40,
+    floor_height: 2.75,
+    usual_residents: 32,
+    exceptions,
+    peak_percent: 35,
+    peak_minutes: 30,
+    cars: 5,
+    capacity: 15,
+    speed: 2.5,
+    acceleration: 0.8,
+    door_opening: 2.5,
+    door_closing: 5.0,
+    step_time: 1.2,
+  }
+}
+
+pub fn Block.cars_in_service(self) -> Int {
+  claim result == @cars - 1 and result >= 1
+
+  @cars - 1
+}
+
+pub fn Block.residents_on(self, floor: Int) -> Residents {
+  if floor < 1 or floor > @floors { return 0 }
+  @exceptions.get(floor) else @usual_residents
+}
+
+pub fn Block.residents_of(self, floors: [Int]) -> Int {
+  floors.sum(floor => Int(@residents_on(floor)))
+}
+
+// The floors where someone lives, from the lowest up.
+pub fn Block.occupied_floors(self) -> List<Int> {
+  claim every floor: Int { result.has(floor) == (@residents_on(floor) > 0) }
+  claim every i in 1..result.size { result[i - 1] < result[i] }
+
+  var occupied = List<Int>()
+  for floor in 1..=@floors {
+    if @residents_on(floor) > 0 { occupied.push(floor) }
+  }
+
+  occupied
+}
+
+pub fn Block.population(self) -> Int { @residents_of(@occupied_floors()) }
+
+// With none, the floor goes back to having the usual number.
+pub fn Block.set_residents(edit self, floor: Int, residents: Residents?) {
+  if residents is some(count) {
+    @exceptions[floor] = count
+  } else {
+    _ = @exceptions.swap_remove(floor)
+  }
+}
+
+// The seconds that the doors take at each stop.
+pub fn Block.door_time(self) -> F64 { @door_opening + @door_closing }
+
+pub fn Block.peak_seconds(self) -> F64 { F64(@peak_minutes) * 60.0 }
