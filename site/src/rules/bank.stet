@@ -1,0 +1,86 @@
+// A bank is some cars and the floors that they serve. This file says how long people wait for one.
+import ./block { Block }
+import ./route { People, Route, as_float }
+import ./trip { Trip }
+
+// Cars that keep up have an average wait. Those that don't have none, since it goes on rising. They
+// have a queue instead, which grows steadily and is this long at the end of the peak.
+pub type Outcome = wait(Duration) | queue(People)
+
+pub type Bank {
+  pub readonly floors: List<Int>,
+  pub readonly cars: Int,
+  pub readonly residents: Int,
+  // The people who leave during the peak, and the most that the cars can carry in that time.
+  pub readonly demand: People,
+  pub readonly capacity: People,
+  pub readonly trip: Trip,
+  pub readonly outcome: Outcome,
+}
+  claim @cars >= 1 and not @floors.is_empty()
+  // There's a queue in place of a wait just when demand exceeds capacity, and it's the excess.
+  claim match @outcome {
+    :wait(_) => @demand <= @capacity
+    :queue(people) => @demand > @capacity and people.units == @demand.units - @capacity.units
+  }
+
+pub fn Bank.new(block: Block, route: Route, cars: Int) -> Bank {
+  require cars >= 1, not route.floors.is_empty()
+
+  claim result.floors == route.floors and result.cars == cars and result.demand == route.leaving
+
+  full = route.full_trip()
+  carried = F64(cars) * full.load * block.peak_seconds() / full.seconds()
+  capacity = People.units((carried * 100.0).floor().to_int() else panic("a trip took no time"))
+  demand = route.leaving
+  trip = route.usual_trip(as_float(demand) / block.peak_seconds() / F64(cars))
+  outcome: Outcome = if demand > capacity {
+    :queue(demand - capacity)
+  } else {
+    strain = as_float(demand) / as_float(capacity)
+    seconds = wait_for_a_car(route, trip, cars) + wait_for_room(block, route, cars, strain)
+    :wait(Duration.from_float_seconds(seconds) else panic("the wait isn't a number"))
+  }
+
+  Bank { floors: route.floors, cars, residents: route.residents, demand, capacity, trip, outcome }
+}
+
+// A lone car is half a round trip away, on average. Each further car brings that nearer to the time
+// that an idle one takes to climb from the lobby. Cars drift and bunch, so the rest of the trip is
+// divided as if they were spaced at random, and not evenly.
+fn wait_for_a_car(route: Route, trip: Trip, cars: Int) -> F64 {
+  route.climb + (trip.seconds() - 2.0 * route.climb) / F64(cars + 1)
+}
+
+// The extra wait from cars that come by full, where `strain` is demand over capacity.
+fn wait_for_room(block: Block, route: Route, cars: Int, strain: F64) -> F64 {
+  // In a peak that never ended, the wait would be `crowding / (1 - strain)`. That's Sakasegawa's
+  // formula for a queue, with each place in a car as a server.
+  full = route.full_trip()
+  interval = full.seconds() / F64(cars)
+  crowding = interval * strain.pow((2.0 * (full.load + 1.0)).sqrt() - 1.0) / (2.0 * full.load)
+
+  // A real peak ends. Even right at capacity, its queue only has time to wander this far.
+  rate = as_float(route.leaving) / block.peak_seconds()
+  limit = 2.0 / 3.0 * (2.0 * block.peak_seconds() / (3.14159 * rate)).sqrt()
+
+  // This follows whichever is smaller. The half is fitted to simulated mornings.
+  0.5 * crowding * limit / (crowding + limit * (1.0 - strain))
+}
+
+// Demand as a percentage of capacity. It's rounded up, so that an overload never reads as 100%.
+pub fn Bank.percent_full(self) -> Int {
+  require @capacity.units > 0
+
+  claim (result > 100) == (@outcome is :queue(_))
+
+  (@demand.units * 100).ceil_div(@capacity.units)
+}
+
+// The minutes that these cars need to carry everyone who leaves during the peak.
+pub fn Bank.minutes_needed(self, block: Block) -> Int {
+  (@demand.units * block.peak_minutes).ceil_div(@capacity.units)
+}
+
+// The seconds from one car to the next.
+pub fn Bank.interval(self) -> F64 { @trip.seconds() / F64(@cars) }

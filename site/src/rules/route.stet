@@ -1,0 +1,55 @@
+// A set of floors that some cars serve together, and what the cars face there.
+import ./block { Block }
+import ./motion
+import ./trip { Trip, trips_by_load }
+
+// A share of the residents needn't be a whole number. A whole percentage of them is exact in this.
+pub type People = Decimal(2)
+
+pub data Route {
+  floors: List<Int>,
+  residents: Int,
+  // How many of those leave during the peak.
+  leaving: People,
+  // The seconds that a car takes from the lobby to the average resident's floor.
+  climb: F64,
+  // The average trip with one person aboard, with two, and so on up to a full car.
+  trips: List<Trip>,
+}
+
+// `floors` are occupied, and go from the lowest up.
+pub fn Route.new(block: Block, floors: [Int]) -> Route {
+  require not floors.is_empty()
+
+  claim result.floors == floors
+  claim result.leaving.units == block.residents_of(floors) * block.peak_percent
+
+  residents = block.residents_of(floors)
+  climbs = floors.sum(floor => F64(block.residents_on(floor)) * motion.flight_time(block, floor))
+  Route {
+    floors,
+    residents,
+    leaving: People.units(residents * block.peak_percent),
+    climb: climbs / F64(residents),
+    trips: trips_by_load(block, floors),
+  }
+}
+
+pub fn as_float(people: People) -> F64 { F64(people.units) / 100.0 }
+
+pub fn Route.full_trip(self) -> Trip { @trips[@trips.size - 1] }
+
+// The trip that a car settles into if `rate` people a second call for it. A fuller car takes
+// longer, so more people gather for the next trip. The load stops rising when a trip carries just
+// as many as gather during it, or when the car is full. No trip is made for less than one person.
+pub fn Route.usual_trip(self, rate: F64) -> Trip {
+  enough = @trips.find_where(trip => surplus(trip, rate) >= 0.0) else return @full_trip()
+  if enough == 0 { return @trips[0] }
+
+  (lighter, heavier) = (@trips[enough - 1], @trips[enough])
+  shortfall = -surplus(lighter, rate)
+  lighter.mixed_with(heavier, shortfall / (shortfall + surplus(heavier, rate)))
+}
+
+// How many more people a trip carries than gather while it's being made.
+fn surplus(trip: Trip, rate: F64) -> F64 { trip.load - rate * trip.seconds() }
