@@ -1,4 +1,5 @@
 // A bank is some cars and the floors that they serve. This file says how long people wait for one.
+import math
 import ./block { Block }
 import ./route { People, Route, as_float }
 import ./trip { Trip }
@@ -25,7 +26,7 @@ pub type Bank {
   }
 
 pub fn Bank.new(block: Block, route: Route, cars: Int) -> Bank {
-  require cars >= 1, not route.floors.is_empty()
+  require cars >= 1
 
   claim result.floors == route.floors and result.cars == cars and result.demand == route.leaving
 
@@ -62,7 +63,7 @@ fn wait_for_room(block: Block, route: Route, cars: Int, strain: F64) -> F64 {
 
   // A real peak ends. Even right at capacity, its queue only has time to wander this far.
   rate = as_float(route.leaving) / block.peak_seconds()
-  limit = 2.0 / 3.0 * (2.0 * block.peak_seconds() / (3.14159 * rate)).sqrt()
+  limit = 2.0 / 3.0 * (2.0 * block.peak_seconds() / (math.pi * rate)).sqrt()
 
   // This follows whichever is smaller. The half is fitted to simulated mornings.
   0.5 * crowding * limit / (crowding + limit * (1.0 - strain))

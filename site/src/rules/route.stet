@@ -15,7 +15,7 @@ pub data Route {
   climb: F64,
   // The average trip with one person aboard, with two, and so on up to a full car.
   trips: List<Trip>,
-}
+} where not floors.is_empty() and not trips.is_empty()
 
 // `floors` are occupied, and go from the lowest up.
 pub fn Route.new(block: Block, floors: [Int]) -> Route {

@@ -1,0 +1,115 @@
+// A plan divides the floors into banks, and shares the working cars among them.
+import ./bank { Bank, Outcome }
+import ./block { Block }
+import ./route { People, Route }
+
+// With zones, `divide` is the top floor of the low zone.
+pub type Scheme = all_floors | odd_even | zones(divide: Int)
+
+// If there are two banks, the odd or the low one is first.
+pub type Plan { pub readonly scheme: Scheme, pub readonly banks: List<Bank> }
+
+// The rule that every plan keeps.
+pub spec fn is_sound(plan: Plan, block: Block) -> Bool {
+  // Each occupied floor is served by just one bank, and no car stops where nobody lives.
+  is_covered = every floor: Int {
+    plan.banks.count(bank => bank.floors.has(floor))
+      == if block.residents_on(floor) > 0 { 1 } else { 0 }
+  }
+
+  // Each bank has whole cars of its own, and together they're the cars that still work.
+  has_cars = every bank in plan.banks { bank.cars >= 1 }
+  is_covered and has_cars and plan.banks.sum(bank => bank.cars) == block.cars - 1
+}
+
+// There's no plan if a bank would have no car, or nobody to carry.
+pub fn make(block: Block, scheme: Scheme) -> Plan? {
+  claim if result is some(plan) { plan.scheme == scheme and is_sound(plan, block) }
+  claim if result is some(plan) {
+    every floor in plan.banks[0].floors { is_in_first_bank(scheme, floor) }
+  }
+
+  claim if result is some(plan) and plan.banks.size > 1 {
+    every floor in plan.banks[1].floors { not is_in_first_bank(scheme, floor) }
+  }
+
+  spec has_first = any floor in block.occupied_floors() { is_in_first_bank(scheme, floor) }
+  spec has_second = any floor in block.occupied_floors() { not is_in_first_bank(scheme, floor) }
+  claim (result is not none)
+    == (has_first and (scheme == :all_floors or (has_second and block.cars >= 3)))
+
+  occupied = block.occupied_floors()
+  first = occupied.filter(floor => is_in_first_bank(scheme, floor))
+  second = occupied.filter(floor => not is_in_first_bank(scheme, floor))
+  cars = block.cars_in_service()
+  if first.is_empty() { return none }
+  if scheme == :all_floors {
+    return Plan { scheme, banks: [Bank(block, Route(block, first), cars)] }
+  }
+
+  if second.is_empty() or cars < 2 { return none }
+
+  (one, other) = (Route(block, first), Route(block, second))
+  Plan { scheme, banks: two_banks(block, one, other, best_share(block, one, other)) }
+}
+
+table is_in_first_bank(scheme: Scheme, floor: Int) -> Bool {
+  :all_floors    | _ => true
+  :odd_even      | _ => floor % 2 == 1
+  :zones(divide) | _ => floor <= divide
+}
+
+// Tries each way to share the working cars, and returns how many the first route gets in the best.
+fn best_share(block: Block, first: Route, second: Route) -> Int {
+  require block.cars >= 3
+
+  claim 1 <= result < block.cars - 1
+  claim every share in 1..block.cars - 1 {
+    rank(overall(two_banks(block, first, second, result)))
+      <= rank(overall(two_banks(block, first, second, share)))
+  }
+
+  var best = 1
+  for share in 2..block.cars_in_service() {
+    outcome = overall(two_banks(block, first, second, share))
+    if rank(outcome) < rank(overall(two_banks(block, first, second, best))) { best = share }
+  }
+
+  best
+}
+
+fn two_banks(block: Block, first: Route, second: Route, share: Int) -> List<Bank> {
+  [Bank(block, first, share), Bank(block, second, block.cars_in_service() - share)]
+}
+
+pub fn Plan.outcome(self) -> Outcome {
+  // One bank's good wait never hides another's queue.
+  claim (result is :queue(_)) == @banks.any(bank => bank.demand > bank.capacity)
+
+  overall(@banks)
+}
+
+// The banks' queues added up, or if there are none, the average resident's wait. One bank's spare
+// room is no use to another's queue.
+fn overall(banks: [Bank]) -> Outcome {
+  var queued = 0, waited = 0, residents = 0
+  for bank in banks {
+    residents += bank.residents
+    match bank.outcome {
+      :queue(people) => queued += people.units
+      :wait(time) => waited += time.ms() * bank.residents
+    }
+  }
+
+  if queued > 0 {
+    :queue(People.units(queued))
+  } else {
+    :wait(Duration.from_ms(waited / residents))
+  }
+}
+
+// Lower is better. Any wait beats any queue.
+pub table rank(outcome: Outcome) -> (Int, Int) {
+  :wait(time)    => (0, time.ms())
+  :queue(people) => (1, people.units)
+}
