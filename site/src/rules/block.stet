@@ -77,6 +77,7 @@ pub fn Block.residents_of(self, floors: [Int]) -> Int {
 // The floors where someone lives, from the lowest up.
 pub fn Block.occupied_floors(self) -> List<Int> {
   claim every floor: Int { result.has(floor) == (@residents_on(floor) > 0) }
+  claim every floor in result { 1 <= floor <= @floors }
   claim every i in 1..result.size { result[i - 1] < result[i] }
 
   var occupied = List<Int>()

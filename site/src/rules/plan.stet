@@ -22,8 +22,15 @@ pub spec fn is_sound(plan: Plan, block: Block) -> Bool {
   is_covered and has_cars and plan.banks.sum(bank => bank.cars) == block.cars - 1
 }
 
-// There's no plan if a bank would have no car, or nobody to carry.
+// A scheme has a plan unless one of its banks would have no car, or nobody to carry.
+pub spec fn is_possible(block: Block, scheme: Scheme) -> Bool {
+  has_first = any floor in block.occupied_floors() { is_in_first_bank(scheme, floor) }
+  has_second = any floor in block.occupied_floors() { not is_in_first_bank(scheme, floor) }
+  has_first and (scheme == :all_floors or (has_second and block.cars >= 3))
+}
+
 pub fn make(block: Block, scheme: Scheme) -> Plan? {
+  claim (result is not none) == is_possible(block, scheme)
   claim if result is some(plan) { plan.scheme == scheme and is_sound(plan, block) }
   claim if result is some(plan) {
     every floor in plan.banks[0].floors { is_in_first_bank(scheme, floor) }
@@ -32,11 +39,6 @@ pub fn make(block: Block, scheme: Scheme) -> Plan? {
   claim if result is some(plan) and plan.banks.size > 1 {
     every floor in plan.banks[1].floors { not is_in_first_bank(scheme, floor) }
   }
-
-  spec has_first = any floor in block.occupied_floors() { is_in_first_bank(scheme, floor) }
-  spec has_second = any floor in block.occupied_floors() { not is_in_first_bank(scheme, floor) }
-  claim (result is not none)
-    == (has_first and (scheme == :all_floors or (has_second and block.cars >= 3)))
 
   occupied = block.occupied_floors()
   first = occupied.filter(floor => is_in_first_bank(scheme, floor))

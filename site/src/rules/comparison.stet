@@ -1,0 +1,101 @@
+// Every way to run the block while a car is out, and the best of them.
+import ./bank { Bank }
+import ./block { Block }
+import ./plan { Plan, Scheme, is_possible, is_sound, make, rank }
+import ./route { Route }
+
+pub type Comparison {
+  // All of the cars serving every floor, before one is taken out.
+  pub readonly before: Bank,
+  // There's one for each scheme that has a plan. The simpler schemes are first.
+  pub readonly plans: List<Plan>,
+  pub readonly best: Plan,
+  pub readonly best_zones: Plan?,
+}
+
+pub fn compare(block: Block) -> Comparison? {
+  claim (result is none) == block.occupied_floors().is_empty()
+  claim if result is some(found) {
+    is_sound(found.best, block) and found.plans.all(plan => is_sound(plan, block))
+  }
+
+  // No scheme does better than the best, and no dividing floor does better than the best zones.
+  claim if result is some(found) {
+    every scheme: Scheme {
+      if make(block, scheme) is some(other) { rank(found.best.outcome()) <= rank(other.outcome()) }
+    }
+  }
+
+  claim if result is some(found) {
+    every divide: Int {
+      if make(block, :zones(divide)) is some(other) {
+        found.best_zones is some(zones) and rank(zones.outcome()) <= rank(other.outcome())
+      }
+    }
+  }
+
+  claim if result is some(found) and found.best_zones is some(zones) {
+    zones.scheme is :zones(_) and is_sound(zones, block)
+  }
+
+  plans = all_plans(block)
+  best = try best_of(plans)
+  best_zones = best_zones_of(plans)
+  before = Bank(block, Route(block, block.occupied_floors()), block.cars)
+  Comparison { before, plans, best, best_zones }
+}
+
+fn all_plans(block: Block) -> List<Plan> {
+  claim result.is_empty() == block.occupied_floors().is_empty()
+  claim every plan in result { is_sound(plan, block) }
+  claim every scheme: Scheme {
+    if make(block, scheme) is some(made) {
+      any plan in result { identical(plan, made) }
+    }
+  }
+
+  var schemes: List<Scheme> = [:all_floors, :odd_even]
+  for divide in 1..block.floors { schemes.push(:zones(divide)) }
+  prove every divide in 1..block.floors { schemes.has(:zones(divide)) }
+  prove every divide: Int {
+    if is_possible(block, :zones(divide)) { 1 <= divide < block.floors }
+  }
+
+  prove every scheme: Scheme {
+    if is_possible(block, scheme) { schemes.has(scheme) }
+  }
+
+  schemes.filter_map(scheme => make(block, scheme))
+}
+
+fn best_zones_of(plans: [Plan]) -> Plan? {
+  claim if result is some(best) {
+    best.scheme is :zones(_) and any plan in plans { identical(plan, best) }
+  }
+
+  claim every plan in plans {
+    if plan.scheme is :zones(_) {
+      result is some(best) and rank(best.outcome()) <= rank(plan.outcome())
+    }
+  }
+
+  best_of(plans.filter(plan => plan.scheme is :zones(_)))
+}
+
+// A tie goes to the first.
+fn best_of(plans: [Plan]) -> Plan? {
+  claim (result is none) == plans.is_empty()
+  claim if result is some(best) {
+    any plan in plans { identical(plan, best) }
+  }
+
+  claim if result is some(best) {
+    every plan in plans { rank(best.outcome()) <= rank(plan.outcome()) }
+  }
+
+  plans.min_by(plan => rank(plan.outcome()))
+}
+
+pub fn Comparison.plan_for(self, scheme: Scheme) -> Plan? {
+  @plans.first_where(plan => plan.scheme == scheme)
+}
