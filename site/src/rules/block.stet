@@ -3,16 +3,16 @@ import json { Json }
 
 pub const max_floors = 80
 
-pub type FloorCount = Int where 1 <= it <= max_floors, "Enter from 1 to 80 floors."
-pub type Residents = Int where 0 <= it <= 200, "Enter from 0 to 200 residents."
-pub type Percent = Int where 1 <= it <= 100, "Enter from 1 to 100 percent."
-pub type Minutes = Int where 5 <= it <= 120, "Enter from 5 to 120 minutes."
-pub type CarCount = Int where 2 <= it <= 10, "Enter from 2 to 10 cars, since one will be out."
-pub type Capacity = Int where 2 <= it <= 30, "Enter from 2 to 30 people."
-pub type FloorHeight = F64 where 2.0 <= it <= 6.0, "Enter from 2 to 6 meters."
-pub type Speed = F64 where 0.5 <= it <= 10.0, "Enter from 0.5 to 10 meters a second."
-pub type Acceleration = F64 where 0.3 <= it <= 2.0, "Enter from 0.3 to 2 m/s²."
-pub type Pause = F64 where 0.5 <= it <= 15.0, "Enter from 0.5 to 15 seconds."
+pub type FloorCount = Int where 1 <= it <= max_floors
+pub type Residents = Int where 0 <= it <= 200
+pub type Percent = Int where 1 <= it <= 100
+pub type Minutes = Int where 5 <= it <= 120
+pub type CarCount = Int where 2 <= it <= 10
+pub type Capacity = Int where 2 <= it <= 30
+pub type FloorHeight = F64 where 2.0 <= it <= 6.0
+pub type Speed = F64 where 0.5 <= it <= 10.0
+pub type Acceleration = F64 where 0.3 <= it <= 2.0
+pub type Pause = F64 where 0.5 <= it <= 15.0
 
 // The lobby is floor 0, and people live on floors 1 to `floors`.
 pub data Block {

@@ -1,0 +1,31 @@
+// The block that the manager has entered, which is saved in the browser, and what follows from it.
+import storage
+import widgets/toasts
+import ./rules/block { Block, Residents, example }
+import ./rules/comparison { compare }
+import ./rules/setting { Setting }
+
+live saved = storage.slot("block", example())
+
+pub live block = @saved.value
+pub live is_example = @block == example()
+
+// This is none if nobody lives in the block.
+pub live comparison = compare(@block)
+
+// Text that the setting can't have changes nothing.
+pub fn enter(setting: Setting, typed: Str) {
+  if setting.entered(@block, typed) is some(changed) { @saved.set(changed) }
+}
+
+pub fn set_residents(floor: Int, residents: Residents?) {
+  @saved.change(it => it.set_residents(floor, residents))
+}
+
+pub action restore_example() {
+  restart if running
+
+  entered = copy @block
+  @saved.set(example())
+  if await toasts.show_with_button("The example block is back.", "Undo") { @saved.set(entered) }
+}

@@ -1,0 +1,38 @@
+aside {
+  display: grid;
+  gap: 1rem;
+  padding: 1.1rem;
+  border: 1px solid var(--border);
+  border-radius: var(--panel-radius);
+  background: var(--card);
+  font-size: 0.875rem;
+}
+
+fieldset { display: grid; gap: 0.3rem; min-width: 0; margin: 0; padding: 0; border: 0 }
+
+legend {
+  margin-bottom: 0.35rem;
+  padding: 0;
+  color: var(--primary-text);
+  font-size: 0.72rem;
+  font-weight: 700;
+  letter-spacing: 0.08em;
+  text-transform: uppercase;
+}
+
+.population { margin-top: -0.7rem; color: var(--muted-foreground); font-size: 0.8rem }
+.population p, .problem { margin: 0 }
+.population button { font-size: inherit }
+.problem { color: var(--queue); font-size: 0.8rem }
+
+.field { grid-template-columns: 1fr 6rem; align-items: center; gap: 0.5rem; font-weight: 400 }
+.field .input { min-height: 1.9rem; padding-block: 0; gap: 0.3rem }
+.field input { min-height: 0; padding-block: 0.2rem; text-align: right; font-variant-numeric: tabular-nums }
+.unit { flex: 0 0 1.7rem; color: var(--muted-foreground); font-size: 0.75rem }
+.floors input:invalid { border-color: var(--queue); outline-color: var(--queue) }
+
+.floor-list { width: min(44rem, 94vw); max-width: none }
+.floors { display: grid; grid-template-columns: repeat(auto-fill, minmax(3.6rem, 1fr)); gap: 0.6rem 0.4rem }
+.floors label { gap: 0.1rem; color: var(--muted-foreground); font-size: 0.75rem; text-align: center }
+.floors input { width: 100%; padding-inline: 0.2rem; text-align: center }
+.floors input:not(:placeholder-shown) { background: var(--accent); font-weight: 700 }

@@ -1,0 +1,109 @@
+// The fields for the block. Each valid entry takes effect as it's typed.
+import widgets/dialog
+import ../estate
+import ../rules/block { Block }
+import ../rules/setting { Setting }
+
+pub view BlockForm() {
+  <aside id="entries" aria-label="Entries">
+    <Group legend="The block" settings={[:floors, :floor_height, :usual_residents]}/>
+    <Population/>
+    <Group legend="The morning peak" settings={[:peak_percent, :peak_minutes]}/>
+    <Group legend="The cars" settings={[:cars, :capacity, :speed, :acceleration]}/>
+    <Group legend="At each stop" settings={[:door_opening, :door_closing, :step_time]}/>
+    <button class="small" disabled={estate.is_example} on.click={estate.restore_example()}>
+      "Restore the example"
+    </button>
+  </aside>
+}
+
+view Group(legend: Str, settings: [Setting]) {
+  <fieldset>
+    <legend>{legend}</legend>
+    for setting in settings { <Field setting={setting}/> }
+  </fieldset>
+}
+
+view Field(setting: Setting) {
+  live in_use = setting.text_in(estate.block)
+  var typed = @in_use
+  live is_refused = setting.entered(estate.block, @typed) is none
+
+  // The block also changes by other means, such as Undo or another tab. Text that already means the
+  // number in use is left alone, or "2.0" couldn't be typed on the way to "2.05".
+  task follow_block {
+    restart on @in_use
+
+    if setting.entered(estate.block, @typed) != estate.block { @typed = @in_use }
+  }
+
+  <label class="field">
+    <span>{setting.label}</span>
+    <span class="input">
+      <input
+        aria-label={setting.label}
+        aria-invalid={@is_refused}
+        aria-describedby="unit-{setting.name} problem-{setting.name}"
+        inputmode={if setting.is_whole { "numeric" } else { "decimal" }}
+        value={edit @typed}
+        on.input={estate.enter(setting, @typed)}
+      />
+      <span class="unit" id="unit-{setting.name}">{setting.unit}</span>
+    </span>
+  </label>
+  if @is_refused {
+    kind = if setting.is_whole { "whole number" } else { "number" }
+    <p class="problem" id="problem-{setting.name}" role="alert">
+      "Enter a {kind} from {setting.least} to {setting.most}. The results are for {@in_use}."
+    </p>
+  }
+}
+
+view Population() {
+  var is_listing_floors = false
+  live residents = estate.block.population().with_noun("resident", "residents")
+
+  <div class="population">
+    <p id="population">"{@residents}. {exceptions_text(estate.block)}"</p>
+    <button class="link" on.click={@is_listing_floors = true}>"Edit floor by floor"</button>
+  </div>
+  if @is_listing_floors { <FloorList on.close={@is_listing_floors = false}/> }
+}
+
+view FloorList(on.close) {
+  <dialog.Dialog class="floor-list" aria-label="Residents floor by floor" on.close={on.close()}>
+    <h2>"Residents floor by floor"</h2>
+    <p>
+      "A blank floor has the usual {estate.block.usual_residents}. Enter up to 200, or 0 for a refuge floor or any other where nobody lives."
+    </p>
+    <div class="floors">
+      for floor in 1..=estate.block.floors {
+        <label>
+          "{floor}/F"
+          <input
+            aria-label="Residents on floor {floor}"
+            inputmode="numeric"
+            placeholder="{estate.block.usual_residents}"
+            value={estate.block.exceptions.get(floor)}
+            on.change={estate.set_residents(floor, value)}
+          />
+        </label>
+      }
+    </div>
+    <footer><button class="primary" on.click={on.close()}>"Done"</button></footer>
+  </dialog.Dialog>
+}
+
+fn exceptions_text(block: Block) -> Text {
+  var differing = List<Int>()
+  for floor in 1..=block.floors {
+    if block.residents_on(floor) != block.usual_residents { differing.push(floor) }
+  }
+
+  match differing {
+    [] => "Every floor is alike."
+    [floor] if block.residents_on(floor) == 0 => "Floor {floor} is empty."
+    [floor] => "Floor {floor} has {block.residents_on(floor)}."
+    else => "{differing.size} floors differ."
+  }
+}

@@ -1,0 +1,76 @@
+import test_tabs { css, open_tab, role }
+
+with test_tabs
+
+test "the population follows the floors and their residents" {
+  tab = open_tab("/")
+  expect tab.texts(css("#population")) == ["1,248 residents. Floor 25 is empty."]
+  tab.type("Floors above the lobby", "12")
+  tab.type("Residents per floor", "20")
+  expect tab.texts(css("#population")) == ["240 residents. Every floor is alike."]
+}
+
+test "a floor can have its own number, until it's left blank" {
+  tab = open_tab("/")
+  tab.click("Edit floor by floor")
+  tab.type("Residents on floor 3", "50")
+  tab.press("enter")
+  expect tab.texts(css("#population")) == ["1,266 residents. 2 floors differ."]
+  tab.type("Residents on floor 25", "")
+  tab.click("Done")
+  expect tab.texts(css("#population")) == ["1,298 residents. Floor 3 has 50."]
+}
+
+test "an entry that's out of range isn't used, and the page says why" {
+  tab = open_tab("/")
+  tab.type("Cars before the work", "1")
+  expect tab.texts(role(:alert)) == ["Enter a whole number from 2 to 10. The results are for 5."]
+  expect tab.is_disabled("Restore the example")
+  tab.type("Cars before the work", "4")
+  expect tab.count(role(:alert)) == 0
+}
+
+test "a floor's entry that's out of range isn't used" {
+  tab = open_tab("/")
+  tab.click("Edit floor by floor")
+  tab.type("Residents on floor 3", "500")
+  tab.click("Done")
+  expect tab.texts(css("#population")) == ["1,248 residents. Floor 25 is empty."]
+}
+
+test "a number isn't respelled while it's being typed" {
+  tab = open_tab("/")
+  tab.type("Full speed", "2.0")
+  expect tab.value("Full speed") == "2.0"
+}
+
+test "an entry in another tab reaches this one" {
+  (tab, other) = (open_tab("/"), open_tab("/"))
+  tab.type("Full speed", "fast")
+  other.type("Full speed", "3")
+  tab.type("Floor height", "3.1")
+  expect tab.value("Full speed") == "3" and other.value("Floor height") == "3.1"
+}
+
+test "the entries are still there after a reload" {
+  tab = open_tab("/")
+  tab.type("Full speed", "1.75")
+  tab.reload()
+  expect tab.value("Full speed") == "1.75"
+}
+
+test "restoring the example can be undone" {
+  tab = open_tab("/")
+  expect tab.is_disabled("Restore the example")
+  tab.type("Share who leave", "60")
+  tab.click("Restore the example")
+  expect tab.value("Share who leave") == "35"
+  tab.click("Undo")
+  expect tab.value("Share who leave") == "60"
+}
+
+test "a block with no residents asks for some" {
+  tab = open_tab("/")
+  tab.type("Residents per floor", "0")
+  expect tab.is_visible("Nobody lives in this block yet. Enter some residents to see their waits.")
+}
