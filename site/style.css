@@ -7,7 +7,11 @@
   --panel-radius: 12px;
   --paper: light-dark(#f5f1e8, #161514);
   --queue: light-dark(#bf3325, #ff8a7a);
+  --bank: light-dark(#0d8276, #45c4b5);
 }
+
+/* A plan's second bank, which is the even floors or the high zone. */
+.second { --bank: light-dark(#7a55c0, #b79cf0) }
 
 body { background: var(--paper) }
 

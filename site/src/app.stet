@@ -1,6 +1,8 @@
 import widgets/toasts
 import ./estate
 import ./views/block_form { BlockForm }
+import ./views/choices { Choices }
+import ./views/verdict { Verdict }
 
 view Page() {
   <div class="page">
@@ -15,7 +17,10 @@ view Page() {
     </header>
     <BlockForm/>
     <main>
-      if estate.comparison is none {
+      if estate.comparison is some(found) {
+        <Verdict found={found}/>
+        <Choices best={found.best.scheme}/>
+      } else {
         <p class="empty">
           "Nobody lives in this block yet. Enter some residents to see their waits."
         </p>

@@ -3,7 +3,15 @@ import storage
 import widgets/toasts
 import ./rules/block { Block, Residents, example }
 import ./rules/comparison { compare }
+import ./rules/plan { Plan }
 import ./rules/setting { Setting }
+
+// The three kinds of scheme that are shown side by side.
+pub table Choice | title: Str {
+  all_floors     | "All floors"
+  odd_even       | "Odd and even"
+  zones          | "Low and high zones"
+}
 
 live saved = storage.slot("block", example())
 
@@ -12,6 +20,15 @@ pub live is_example = @block == example()
 
 // This is none if nobody lives in the block.
 pub live comparison = compare(@block)
+
+pub fn plan_for(choice: Choice) -> Plan? {
+  found = try @comparison
+  match choice {
+    :all_floors => found.plan_for(:all_floors)
+    :odd_even => found.plan_for(:odd_even)
+    :zones => found.best_zones
+  }
+}
 
 // Text that the setting can't have changes nothing.
 pub fn enter(setting: Setting, typed: Str) {

@@ -1,0 +1,11 @@
+import ./block { example }
+
+test "a time is rounded before it's split into minutes" {
+  expect [7.4, 59.4, 59.6, 82.0].map(time_text) == ["7 s", "59 s", "1 min", "1 min 22 s"]
+}
+
+test "the smallest queue doesn't read as none" {
+  expect people_text(0.01) == "1 person" and people_text(24.14) == "25 people"
+  expect growth_text(0.01, example()) == "under 0.1 people a minute"
+  expect growth_text(45.0, example()) == "1.5 people a minute"
+}

@@ -1,0 +1,73 @@
+// The three choices side by side, each with its wait or its queue.
+import ../estate { Choice }
+import ../rules/bank { Bank, Outcome }
+import ../rules/plan { Scheme }
+import ../rules/wording { bank_name, cars_text, growth_text, people_text, wait_text }
+
+pub view Choices(best: Scheme) {
+  <section class="choices" aria-label="The options">
+    for choice in Choice.all { <Card choice={choice} best={best}/> }
+  </section>
+}
+
+view Card(choice: Choice, best: Scheme) {
+  live plan = estate.plan_for(choice)
+  live is_best = @plan?.scheme == some(best)
+
+  <article id="card-{choice.name}" class.best={@is_best}>
+    <header>
+      <h3>{choice.title}</h3>
+      if @is_best { <span class="badge primary">"Best"</span> }
+    </header>
+    if @plan is some(plan) {
+      <Headline outcome={plan.outcome()}/>
+      <ul>
+        for i, bank in plan.banks key i {
+          <BankLine name={bank_name(plan, i)} bank={bank} class.second={i == 1}/>
+        }
+      </ul>
+    } else {
+      <p class="unavailable">{why_not(choice)}</p>
+    }
+  </article>
+}
+
+view Headline(outcome: Outcome) {
+  <div class="headline" class.queue={outcome is :queue(_)}>
+    match outcome {
+      :wait(time) => {
+        <strong>{wait_text(time)}</strong>
+        <span>"Average wait. The cars keep up with the morning's departures."</span>
+      }
+      :queue(people) => {
+        <strong>"Queue grows"</strong>
+        <span>
+          "By {growth_text(people, estate.block)}, leaving {people_text(people)} behind when the peak ends."
+        </span>
+      }
+    }
+  </div>
+}
+
+view BankLine(name: Str, bank: Bank, ...li) {
+  live percent = bank.percent_full()
+
+  <li class.queue={@percent > 100} ...>
+    <span class="name">"{name}, {cars_text(bank.cars)}"</span>
+    <span class="percent">"{@percent}% of capacity"</span>
+    // The gauge ends at 125%, and is marked at 100%.
+    <span class="gauge"><span style.width="{F64(min(@percent, 125)) / 1.25}%"></span></span>
+  </li>
+}
+
+fn why_not(choice: Choice) -> Text {
+  if estate.block.cars_in_service() < 2 {
+    return "This takes at least two cars, and only one is running."
+  }
+
+  if choice == :zones {
+    return "Only one floor is occupied, so there's nothing to divide."
+  }
+
+  "This takes residents on both odd and even floors."
+}

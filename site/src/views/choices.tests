@@ -1,0 +1,70 @@
+import test_tabs { css, open_tab }
+import ./by_hand { open_small_block, set_residents }
+
+with test_tabs
+
+test "each option shows its wait, its cars and how full they are" {
+  tab = open_small_block()
+
+  // All floors: 6 + 12 / 3 seconds for a car, and 1.53 for room in it.
+  expect tab.texts(css("#card-all_floors strong")) == ["12 s"]
+  expect tab.texts(css("#card-all_floors li span:not(:empty):not(.gauge)"))
+    == ["All floors, 2 cars", "53% of capacity"]
+
+  // Zones: 10 + 1 seconds on floor 1, and 14 + 2.55 on floor 3.
+  expect tab.texts(css("#card-zones strong")) == ["14 s"]
+  expect tab.texts(css("#card-zones .name")) == ["Floor 1, 1 car", "Floor 3, 1 car"]
+  expect tab.texts(css("#card-zones .percent")) == ["37% of capacity", "50% of capacity"]
+
+  expect tab.texts(css(".best h3")) == ["All floors"]
+  expect tab.texts(css("#verdict h2")) == ["Let every car serve every floor"]
+  expect tab.texts(css("#verdict .reason"))
+    == ["Residents will wait about 12 s. With all 3 cars serving every floor, the wait is 9 s."]
+}
+
+test "an option that can't keep up shows a queue, and no wait" {
+  tab = open_small_block()
+  tab.type("Share who leave", "100")
+
+  // 80 people leave, and two cars carry 76.19. Floor 3's own car carries just its 40.
+  expect tab.texts(css("#card-all_floors .headline > *"))
+    == ["Queue grows", "By 0.4 people a minute, leaving 4 people behind when the peak ends."]
+  expect tab.texts(css("#card-zones .percent")) == ["74% of capacity", "100% of capacity"]
+  expect tab.has_text(css("#card-zones"), "Average wait")
+  expect not tab.has_text(css("#card-all_floors"), "Average wait")
+  expect tab.texts(css("#verdict h2")) == ["Divide the block above floor 1"]
+}
+
+test "when nothing keeps up, the verdict says how long the peak would have to be" {
+  tab = open_small_block()
+  tab.type("Share who leave", "100")
+  tab.type("Residents per floor", "70")
+
+  // The zones leave 15.46 and 30 behind, and floor 3 needs 17.5 minutes. Three cars carry 114.28.
+  expect tab.texts(css("#verdict h2"))
+    == ["No option keeps up. Divide the block above floor 1 for the shortest queue"]
+  expect tab.has_text(css("#verdict"), "It grows by 4.5 people a minute, to 46 people.")
+  expect tab.has_text(css("#verdict"), "spread over 18 minutes.")
+  expect tab.has_text(css("#verdict"), "a queue already grows to 26 people.")
+
+  tab.type("Length of the peak", "18")
+  expect tab.has_text(css("#verdict"), "Residents will wait")
+}
+
+test "an option that would strand someone or idle a car isn't offered" {
+  tab = open_small_block()
+  expect tab.texts(css(".unavailable")) == ["This takes residents on both odd and even floors."]
+  set_residents(tab, 1, "0")
+  expect tab.texts(css("#card-zones p"))
+    == ["Only one floor is occupied, so there's nothing to divide."]
+}
+
+test "one car can only serve all floors" {
+  tab = open_tab("/")
+  tab.type("Cars before the work", "2")
+  expect tab.count(
+    css(".unavailable", text: "This takes at least two cars, and only one is running.")
+  ) == 2
+  expect tab.texts(css("#verdict .eyebrow")) == ["With 1 car of 2 running"]
+  expect tab.texts(css(".choices .name")) == ["All floors, 1 car"]
+}
