@@ -1,7 +1,7 @@
 // A bank is some cars and the floors that they serve. This file says how long people wait for one.
 import math
 import ./block { Block }
-import ./route { People, Route, as_float }
+import ./route { People, Route, as_float, chance_of_a_call }
 import ./trip { Trip }
 
 // Cars that keep up have an average wait. Those that don't have none, since it goes on rising. They
@@ -34,23 +34,25 @@ pub fn Bank.new(block: Block, route: Route, cars: Int) -> Bank {
   carried = F64(cars) * full.load * block.peak_seconds() / full.seconds()
   capacity = People.units((carried * 100.0).floor().to_int() else panic("a trip took no time"))
   demand = route.leaving
-  trip = route.usual_trip(as_float(demand) / block.peak_seconds() / F64(cars))
+  rate_per_car = as_float(demand) / block.peak_seconds() / F64(cars)
+  trip = route.usual_trip(rate_per_car)
   outcome: Outcome = if demand > capacity {
     :queue(demand - capacity)
   } else {
     strain = as_float(demand) / as_float(capacity)
-    seconds = wait_for_a_car(route, trip, cars) + wait_for_room(block, route, cars, strain)
+    seconds =
+      wait_for_a_car(route, trip, cars, rate_per_car) + wait_for_room(block, route, cars, strain)
     :wait(Duration.from_float_seconds(seconds) else panic("the wait isn't a number"))
   }
 
   Bank { floors: route.floors, cars, residents: route.residents, demand, capacity, trip, outcome }
 }
 
-// A lone car is half a round trip away, on average. Each further car brings that nearer to the time
-// that an idle one takes to climb from the lobby. Cars drift and bunch, so the rest of the trip is
-// divided as if they were spaced at random, and not evenly.
-fn wait_for_a_car(route: Route, trip: Trip, cars: Int) -> F64 {
-  route.climb + (trip.seconds() - 2.0 * route.climb) / F64(cars + 1)
+// An idle car only has to climb from the lobby. A busy one first has half of the rest of a trip to
+// go, on average. Cars bunch together, so it takes four of them to halve that, and not two.
+fn wait_for_a_car(route: Route, trip: Trip, cars: Int, rate: F64) -> F64 {
+  until_free = (trip.seconds() - route.climb) / 2.0 / F64(cars).sqrt()
+  route.climb + chance_of_a_call(trip, rate) * until_free
 }
 
 // The extra wait from cars that come by full, where `strain` is demand over capacity.

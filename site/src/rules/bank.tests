@@ -34,24 +34,27 @@ test "overloaded cars go full, and need longer than the peak" {
 }
 
 test "a car carries as many people as gather during its trip" {
-  // One person comes every 20 seconds, and load = (26 + 2 × load) / 20.
-  expect third_floor(60, 1).trip.load.is_near(26.0 / 18.0, 1e-9)
+  // One person comes every 20 seconds, so 1.4925 gather in a trip of 29.85. That's 1.925 for each
+  // of the 77.5% of trips that have anyone.
+  expect third_floor(60, 1).trip.load.is_near(1.925, 0.001)
 }
 
-test "on a quiet morning, a lone car is half a trip away" {
-  expect third_floor(1, 1).trip.load == 1.0
-  expect seconds_waited(third_floor(1, 1)).is_near(14.0, 0.02)
+test "on a quiet morning, the wait is little more than the climb from the lobby" {
+  // The climb takes 8 seconds. The car is busy 2.3% of the time, and then has 10 more to go.
+  expect third_floor(1, 1).trip.load.is_near(1.0117, 0.0001)
+  expect seconds_waited(third_floor(1, 1)).is_near(8.24, 0.01)
 }
 
-test "however many cars there are, one has to climb from the lobby" {
-  // The climb takes 8 seconds, and the other 12 are divided by ten.
-  expect seconds_waited(third_floor(1, 9)).is_near(9.2, 0.02)
+test "busy cars and full cars both add to the wait" {
+  // A car takes 8 + 0.775 × 21.85 / 2 = 16.47 seconds. At 75% of capacity the endless queue's wait
+  // is 19.77 seconds and the limit is 58.27, which add 0.5 / (1 / 19.77 + 1 / 58.27) = 7.38.
+  expect seconds_waited(third_floor(60, 1)).is_near(23.85, 0.01)
 }
 
-test "full cars add to the wait" {
-  // Half a trip is 14.44 seconds. At 75% of capacity the endless queue's wait is 19.77 seconds and
-  // the limit is 58.27, which add 0.5 / (1 / 19.77 + 1 / 58.27) = 7.38.
-  expect seconds_waited(third_floor(60, 1)).is_near(21.82, 0.02)
+test "four cars are quicker than one, even with four times the residents" {
+  // These are 15.59 + 4.37 seconds, and 11.80 + 1.17.
+  expect seconds_waited(third_floor(50, 1)).is_near(19.96, 0.01)
+  expect seconds_waited(third_floor(200, 4)).is_near(12.97, 0.01)
 }
 
 test "another car never makes things worse" (block: Block) {

@@ -35,8 +35,8 @@ test "spare room in one bank doesn't shorten the other's queue" {
 }
 
 test "the average wait counts each resident once" {
-  // A lone car is half a trip away: 10 seconds on floor 1, and 14 on floor 3.
+  // Thirty people wait 4.08 seconds on floor 1, and ten wait 8.05 on floor 3.
   block = Block { ..simple_block([30, 0, 10]), peak_percent: 1 }
   some(:wait(time)) = make(block, :zones(1))?.outcome() else panic("there's no wait")
-  expect (time.ms() - 11_000).abs() <= 10
+  expect (time.ms() - 5_072).abs() <= 10
 }

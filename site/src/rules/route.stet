@@ -41,7 +41,7 @@ pub fn Route.full_trip(self) -> Trip { @trips[@trips.size - 1] }
 
 // The trip that a car settles into if `rate` people a second call for it. A fuller car takes
 // longer, so more people gather for the next trip. The load stops rising when a trip carries just
-// as many as gather during it, or when the car is full. No trip is made for less than one person.
+// as many as gather during it, or when the car is full.
 pub fn Route.usual_trip(self, rate: F64) -> Trip {
   enough = @trips.find_where(trip => surplus(trip, rate) >= 0.0) else return @full_trip()
   if enough == 0 { return @trips[0] }
@@ -51,5 +51,11 @@ pub fn Route.usual_trip(self, rate: F64) -> Trip {
   lighter.mixed_with(heavier, shortfall / (shortfall + surplus(heavier, rate)))
 }
 
-// How many more people a trip carries than gather while it's being made.
-fn surplus(trip: Trip, rate: F64) -> F64 { trip.load - rate * trip.seconds() }
+// How many more people a trip carries than gather while it's being made. People come in chance
+// clumps, and no trip is made for nobody, so the average is over the trips that have someone.
+fn surplus(trip: Trip, rate: F64) -> F64 {
+  trip.load - rate * trip.seconds() / chance_of_a_call(trip, rate)
+}
+
+// The chance that someone calls during a trip, which is also the share of time that a car is busy.
+pub fn chance_of_a_call(trip: Trip, rate: F64) -> F64 { -(-rate * trip.seconds()).expm1() }

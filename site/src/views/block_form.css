@@ -25,10 +25,10 @@ legend {
 .population button { font-size: inherit }
 .problem { color: var(--queue); font-size: 0.8rem }
 
-.field { grid-template-columns: 1fr 6rem; align-items: center; gap: 0.5rem; font-weight: 400 }
+.field { display: grid; grid-template-columns: 1fr 6rem; align-items: center; gap: 0.5rem; font-weight: 400 }
 .field .input { min-height: 1.9rem; padding-block: 0; gap: 0.3rem }
 .field input { min-height: 0; padding-block: 0.2rem; text-align: right; font-variant-numeric: tabular-nums }
-.unit { flex: 0 0 1.7rem; color: var(--muted-foreground); font-size: 0.75rem }
+.unit { flex: 0 0 1.7rem; align-self: center; color: var(--muted-foreground); font-size: 0.75rem }
 .floors input:invalid { border-color: var(--queue); outline-color: var(--queue) }
 
 .floor-list { width: min(44rem, 94vw); max-width: none }

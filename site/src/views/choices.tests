@@ -6,13 +6,13 @@ with test_tabs
 test "each option shows its wait, its cars and how full they are" {
   tab = open_small_block()
 
-  // All floors: 6 + 12 / 3 seconds for a car, and 1.53 for room in it.
+  // All floors: 10.74 seconds for a car, and 1.53 for room in it.
   expect tab.texts(css("#card-all_floors strong")) == ["12 s"]
   expect tab.texts(css("#card-all_floors li span:not(:empty):not(.gauge)"))
     == ["All floors, 2 cars", "53% of capacity"]
 
-  // Zones: 10 + 1 seconds on floor 1, and 14 + 2.55 on floor 3.
-  expect tab.texts(css("#card-zones strong")) == ["14 s"]
+  // Zones: 8.19 + 0.99 seconds on floor 1, and 14.56 + 2.55 on floor 3.
+  expect tab.texts(css("#card-zones strong")) == ["13 s"]
   expect tab.texts(css("#card-zones .name")) == ["Floor 1, 1 car", "Floor 3, 1 car"]
   expect tab.texts(css("#card-zones .percent")) == ["37% of capacity", "50% of capacity"]
 
