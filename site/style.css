@@ -27,6 +27,8 @@ body { background: var(--paper) }
 
 main { display: grid; grid-template-columns: minmax(0, 1fr); gap: 1.1rem }
 
+.note { margin: 0; color: var(--muted-foreground); font-size: 0.8rem }
+
 .masthead { grid-column: 1 / -1; display: flex; align-items: center; gap: 0.9rem }
 .masthead h1 { margin: 0; font-size: 1.75rem; line-height: 1.1 }
 .masthead p { margin: 0.1rem 0 0; color: var(--muted-foreground) }

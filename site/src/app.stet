@@ -2,6 +2,7 @@ import widgets/toasts
 import ./estate
 import ./views/block_form { BlockForm }
 import ./views/choices { Choices }
+import ./views/player { Player }
 import ./views/verdict { Verdict }
 
 view Page() {
@@ -19,7 +20,10 @@ view Page() {
     <main>
       if estate.comparison is some(found) {
         <Verdict found={found}/>
-        <Choices best={found.best.scheme}/>
+        <div>
+          <Choices best={found.best.scheme}/>
+          <Player/>
+        </div>
       } else {
         <p class="empty">
           "Nobody lives in this block yet. Enter some residents to see their waits."

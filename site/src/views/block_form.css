@@ -25,8 +25,8 @@ legend {
 .population button { font-size: inherit }
 .problem { color: var(--queue); font-size: 0.8rem }
 
-.field { display: grid; grid-template-columns: 1fr 6rem; align-items: center; gap: 0.5rem; font-weight: 400 }
-.field .input { min-height: 1.9rem; padding-block: 0; gap: 0.3rem }
+.field { display: flex; justify-content: space-between; align-items: center; gap: 0.5rem; font-weight: 400 }
+.field .input { flex: 0 0 6rem; width: 6rem; min-height: 1.9rem; padding-block: 0; gap: 0.3rem }
 .field input { min-height: 0; padding-block: 0.2rem; text-align: right; font-variant-numeric: tabular-nums }
 .unit { flex: 0 0 1.7rem; align-self: center; color: var(--muted-foreground); font-size: 0.75rem }
 .floors input:invalid { border-color: var(--queue); outline-color: var(--queue) }

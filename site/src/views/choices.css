@@ -3,7 +3,7 @@
 /* The cards share their rows, so that their parts line up. */
 article {
   display: grid;
-  grid-row: span 3;
+  grid-row: span 4;
   grid-template-rows: subgrid;
   gap: 0.4rem;
   padding: 0.8rem 1rem;
@@ -19,6 +19,7 @@ h3 { margin: 0; font-family: var(--font-sans); font-size: 0.95rem }
 .headline strong { display: block; font: 700 1.75rem/1.1 var(--font-heading) }
 .headline span { display: block; color: var(--muted-foreground); font-size: 0.8rem; line-height: 1.3 }
 .headline.queue strong, .queue .percent { color: var(--queue) }
+.morning.queue { --queue-chart: var(--queue) }
 .unavailable { margin: 0; color: var(--muted-foreground) }
 
 ul { display: grid; align-content: start; gap: 0.4rem; margin: 0; padding: 0; font-size: 0.8rem }

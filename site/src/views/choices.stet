@@ -1,8 +1,11 @@
 // The three choices side by side, each with its wait or its queue.
 import ../estate { Choice }
+import ../replay
 import ../rules/bank { Bank, Outcome }
 import ../rules/plan { Scheme }
 import ../rules/wording { bank_name, cars_text, growth_text, people_text, wait_text }
+import ./player { QueueChart }
+import ./tower { Tower }
 
 pub view Choices(best: Scheme) {
   <section class="choices" aria-label="The options">
@@ -26,6 +29,10 @@ view Card(choice: Choice, best: Scheme) {
           <BankLine name={bank_name(plan, i)} bank={bank} class.second={i == 1}/>
         }
       </ul>
+      <div class="morning" class.queue={plan.outcome() is :queue(_)}>
+        <Tower plan={plan} runs={replay.runs[Int(choice)]}/>
+        <QueueChart choice={choice}/>
+      </div>
     } else {
       <p class="unavailable">{why_not(choice)}</p>
     }

@@ -1,0 +1,98 @@
+import test_tabs { BrowserTab, css, open_tab, wait }
+import ../rules/block { Block, example }
+import ../rules/morning
+import ./by_hand { open_small_block, set_residents }
+
+with test_tabs
+
+fn clock(tab: BrowserTab) -> Text { tab.texts(css("#clock"))[0] }
+
+fn waiting(tab: BrowserTab) -> List<Int> {
+  tab.texts(css(".waiting b")).map(text => text.to_int() else panic("it isn't a number"))
+}
+
+test "a morning plays from its start, pauses, goes faster, and stops at its end" {
+  tab = open_small_block()
+  tab.set_frame_rate(5)
+  expect clock(tab) == "10:00 of 10 min"
+  tab.click("Play a morning")
+  wait(5s)
+  tab.click("Pause")
+  paused = clock(tab)
+  expect paused.starts_with("1:1")
+  wait(5s)
+  expect clock(tab) == paused
+
+  tab.click("60×")
+  tab.click("Play a morning")
+  wait(10s)
+  expect clock(tab) == "10:00 of 10 min" and tab.is_visible("Play a morning")
+}
+
+test "moving the slider pauses, and a shorter peak keeps the time inside it" {
+  tab = open_tab("/")
+  tab.click("Play a morning")
+  tab.type("Time into the peak", "1200")
+  wait(1s)
+  expect clock(tab) == "20:00 of 30 min"
+  tab.type("Length of the peak", "15")
+  expect clock(tab) == "10:00 of 15 min"
+}
+
+test "before any car has arrived, everyone who has called is waiting in every tower" {
+  tab = open_tab("/")
+  tab.type("Full speed", "0.5")
+  tab.type("Share who leave", "100")
+  tab.type("Time into the peak", "5")
+  called = morning.calls(Block { ..example(), peak_percent: 100 }, 1).count(call => call.at <= 5.0)
+  expect called > 0 and waiting(tab) == [called, called, called]
+}
+
+test "a tower has a dot for each person waiting, and a car in each working shaft" {
+  tab = open_tab("/")
+  for i, card in ["all_floors", "odd_even", "zones"] {
+    expect tab.count(css("#card-{card} .person")) == waiting(tab)[i]
+    expect tab.count(css("#card-{card} .car")) == 4
+  }
+
+  expect tab.count(css("#card-zones .second .landing")) == 18
+  expect waiting(tab)[0] > waiting(tab)[2]
+}
+
+test "a crowd that doesn't fit on its landing is counted" {
+  tab = open_small_block()
+  set_residents(tab, 1, "0")
+  tab.type("Residents per floor", "200")
+  tab.type("Share who leave", "100")
+  dots = tab.count(css(".person"))
+  expect tab.texts(css(".more")) == ["+{waiting(tab)[0] - dots}"]
+
+  // Of the 200 who leave, the cars carry 80, give or take a load each.
+  expect 116 <= waiting(tab)[0] <= 124
+
+  // The queue is at its longest as the peak ends, which is the top right of its chart.
+  points = tab.attribute(css(".queue-chart polygon"), "points") else ""
+  expect points.starts_with("0,100 0.0,100.0 ") and points.ends_with(" 100.0,0.0 100,100")
+}
+
+test "another morning has other people, and the same estimates" {
+  tab = open_tab("/")
+  (before, estimates) = (waiting(tab), tab.texts(css(".headline")))
+  tab.click("Another morning")
+  expect waiting(tab) != before and tab.texts(css(".headline")) == estimates
+}
+
+test "the block can be changed, or emptied, while a morning plays" {
+  tab = open_tab("/")
+  tab.set_frame_rate(5)
+  tab.click("Play a morning")
+  wait(3s)
+  tab.type("Floors above the lobby", "2")
+  tab.type("Cars before the work", "2")
+  wait(1s)
+  expect tab.count(css(".car")) == 1
+  tab.type("Residents per floor", "0")
+  wait(1s)
+  tab.type("Residents per floor", "9")
+  expect tab.count(css(".landing")) == 2
+}
