@@ -13,6 +13,10 @@
 /* A plan's second bank, which is the even floors or the high zone. */
 .second { --bank: light-dark(#7a55c0, #b79cf0) }
 
+.part-travel { --part: light-dark(#3f6fa3, #7aa9dd) }
+.part-doors { --part: light-dark(#e09a1b, #f0b84f) }
+.part-boarding { --part: light-dark(#c2558b, #e98ab8) }
+
 body { background: var(--paper) }
 
 .page {
@@ -26,6 +30,23 @@ body { background: var(--paper) }
 }
 
 main { display: grid; grid-template-columns: minmax(0, 1fr); gap: 1.1rem }
+
+.panel {
+  display: grid;
+  grid-template-columns: minmax(0, 1fr);
+  gap: 0.9rem;
+  padding: 1.1rem 1.25rem;
+  border: 1px solid var(--border);
+  border-radius: var(--panel-radius);
+  background: var(--card);
+}
+
+.panel h2 { margin: 0; font: 700 1.4rem/1.2 var(--font-heading) }
+.panel > header p { margin: 0.15rem 0 0; color: var(--muted-foreground) }
+
+.legend { display: flex; flex-wrap: wrap; gap: 0.2rem 1rem; margin: 0; padding: 0; font-size: 0.85rem }
+.legend li { display: flex; align-items: center; gap: 0.35rem; margin: 0 }
+.legend li::before { content: ""; width: 0.75rem; height: 0.75rem; border-radius: 3px; background: var(--part) }
 
 .note { margin: 0; color: var(--muted-foreground); font-size: 0.8rem }
 

@@ -3,6 +3,7 @@ import ./estate
 import ./views/block_form { BlockForm }
 import ./views/choices { Choices }
 import ./views/player { Player }
+import ./views/round_trips { RoundTrips }
 import ./views/verdict { Verdict }
 
 view Page() {
@@ -24,6 +25,7 @@ view Page() {
           <Choices best={found.best.scheme}/>
           <Player/>
         </div>
+        <RoundTrips banks={estate.banks}/>
       } else {
         <p class="empty">
           "Nobody lives in this block yet. Enter some residents to see their waits."

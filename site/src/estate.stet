@@ -1,10 +1,12 @@
 // The block that the manager has entered, which is saved in the browser, and what follows from it.
 import storage
 import widgets/toasts
+import ./rules/bank { Bank }
 import ./rules/block { Block, Residents, example }
 import ./rules/comparison { compare }
 import ./rules/plan { Plan }
 import ./rules/setting { Setting }
+import ./rules/wording { bank_name }
 
 // The three kinds of scheme that are shown side by side.
 pub table Choice | title: Str {
@@ -28,6 +30,18 @@ pub fn plan_for(choice: Choice) -> Plan? {
     :odd_even => found.plan_for(:odd_even)
     :zones => found.best_zones
   }
+}
+
+pub data NamedBank { id: Text, name: Text, bank: Bank }
+
+// The banks of all the plans that are shown.
+pub live banks = Choice.all.flat_map(choice => banks_of(choice))
+
+fn banks_of(choice: Choice) -> List<NamedBank> {
+  plan = plan_for(choice) else return []
+  List.filled_by(plan.banks.size, i => {
+    NamedBank { id: "{choice.name}-{i}", name: bank_name(plan, i), bank: plan.banks[i] }
+  })
 }
 
 // Text that the setting can't have changes nothing.

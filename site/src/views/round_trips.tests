@@ -1,0 +1,56 @@
+import test_tabs { BrowserTab, css }
+import ./by_hand { open_small_block }
+
+with test_tabs
+
+// So many leave that every car goes full, and makes the trip for two in by_hand.tests.
+fn open_busy_block() -> BrowserTab {
+  tab = open_small_block()
+  tab.type("Residents per floor", "200")
+  tab
+}
+
+fn style_of(tab: BrowserTab, selector: Str) -> Text {
+  tab.attribute(css(selector), "style") else ""
+}
+
+test "each bank has a bar, and they share a scale" {
+  tab = open_busy_block()
+  expect tab.texts(css("#trips .name")) == ["All floors 2 cars", "Floor 1 1 car", "Floor 3 1 car"]
+  expect tab.texts(css("#trips .total")) == ["32 s 1.5 stops", "22 s 1.0 stops", "30 s 1.0 stops"]
+
+  // These are 8, 10 and 4 seconds, out of the longest trip's 31.5.
+  expect style_of(tab, "#bar-zones-0 .part-travel").contains("25.4%")
+  expect style_of(tab, "#bar-zones-0 .part-doors").contains("31.75%")
+  expect style_of(tab, "#bar-zones-0 .part-boarding").contains("12.7%")
+}
+
+test "picking a bar draws that bank's trip" {
+  tab = open_busy_block()
+  expect tab.texts(css("#trips .legend li")) == ["Travel 15 s", "Doors 13 s", "Boarding 4 s"]
+  tab.click(css("#bar-zones-1"))
+  expect tab.texts(css("#trips h3")) == ["Floor 3: 2.0 people in 1.0 stops, on average"]
+  expect tab.texts(css("#trips .legend li")) == ["Travel 16 s", "Doors 10 s", "Boarding 4 s"]
+
+  // The car boards at the top from 10 to 12 seconds, and empties at the bottom from 25 to 27.
+  boarding =
+    [3, 7].map(n => tab.attribute(css(".trip-chart g:nth-of-type({n}) polyline"), "points") else "")
+  expect boarding == ["10.00,0.00 12.00,0.00", "25.00,3.00 27.00,3.00"]
+}
+
+test "if the bank that was picked goes, the first is drawn" {
+  tab = open_busy_block()
+  tab.click(css("#bar-zones-1"))
+  tab.type("Cars before the work", "2")
+  expect tab.texts(css("#trips h3")) == ["All floors: 2.0 people in 1.5 stops, on average"]
+}
+
+test "the page says which hops are too short for full speed" {
+  tab = open_small_block()
+  expect tab.texts(css("#hops"))
+    == ["A hop of one floor takes 4.0 s, and even that reaches full speed."]
+  tab.type("Full speed", "5")
+  expect tab.texts(css("#hops")) == [
+    "A hop of one floor takes 4.0 s, and peaks at 2.00 m/s. Only a hop of 7 floors or more reaches the full 5 m/s.",
+  ]
+}
