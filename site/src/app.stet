@@ -1,7 +1,9 @@
 import widgets/toasts
+import widgets/tooltips
 import ./estate
 import ./views/block_form { BlockForm }
 import ./views/choices { Choices }
+import ./views/dividing { Dividing }
 import ./views/player { Player }
 import ./views/round_trips { RoundTrips }
 import ./views/verdict { Verdict }
@@ -22,9 +24,12 @@ view Page() {
       if estate.comparison is some(found) {
         <Verdict found={found}/>
         <div>
-          <Choices best={found.best.scheme}/>
+          <Choices found={found}/>
           <Player/>
         </div>
+        if found.best_zones is some(best) and estate.plan_for(:zones) is some(shown) {
+          <Dividing plans={found.zonings()} best={best} shown={shown}/>
+        }
         <RoundTrips banks={estate.banks}/>
       } else {
         <p class="empty">
@@ -33,5 +38,6 @@ view Page() {
       }
     </main>
     <toasts.ToastList/>
+    <tooltips.Tooltips/>
   </div>
 }

@@ -23,12 +23,28 @@ pub live is_example = @block == example()
 // This is none if nobody lives in the block.
 pub live comparison = compare(@block)
 
+// A dividing floor that the manager is trying in place of the best.
+var tried_divide: Int? = none
+
+pub fn divide_at(floor: Int) {
+  is_best = @comparison?.best_zones?.scheme == some(:zones(floor))
+  @tried_divide = if is_best { none } else { floor }
+}
+
+pub fn divide_at_best() { @tried_divide = none }
+
 pub fn plan_for(choice: Choice) -> Plan? {
   found = try @comparison
   match choice {
     :all_floors => found.plan_for(:all_floors)
     :odd_even => found.plan_for(:odd_even)
-    :zones => found.best_zones
+    :zones => {
+      if @tried_divide is some(floor) and found.plan_for(:zones(floor)) is some(tried) {
+        return tried
+      }
+
+      found.best_zones
+    }
   }
 }
 

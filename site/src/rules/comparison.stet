@@ -96,6 +96,8 @@ fn best_of(plans: [Plan]) -> Plan? {
   plans.min_by(plan => rank(plan.outcome()))
 }
 
+pub fn Comparison.zonings(self) -> List<Plan> { @plans.filter(plan => plan.scheme is :zones(_)) }
+
 pub fn Comparison.plan_for(self, scheme: Scheme) -> Plan? {
   @plans.first_where(plan => plan.scheme == scheme)
 }

@@ -8,6 +8,10 @@ aside {
   font-size: 0.875rem;
 }
 
+@media (width >= 60rem) {
+  aside { position: sticky; top: 1rem; max-height: calc(100dvh - 2rem); overflow-y: auto }
+}
+
 fieldset { display: grid; gap: 0.3rem; min-width: 0; margin: 0; padding: 0; border: 0 }
 
 legend {

@@ -2,25 +2,27 @@
 import ../estate { Choice }
 import ../replay
 import ../rules/bank { Bank, Outcome }
-import ../rules/plan { Scheme }
+import ../rules/comparison { Comparison }
 import ../rules/wording { bank_name, cars_text, growth_text, people_text, wait_text }
 import ./player { QueueChart }
 import ./tower { Tower }
 
-pub view Choices(best: Scheme) {
+pub view Choices(found: Comparison) {
   <section class="choices" aria-label="The options">
-    for choice in Choice.all { <Card choice={choice} best={best}/> }
+    for choice in Choice.all { <Card choice={choice} found={found}/> }
   </section>
 }
 
-view Card(choice: Choice, best: Scheme) {
+view Card(choice: Choice, found: Comparison) {
   live plan = estate.plan_for(choice)
-  live is_best = @plan?.scheme == some(best)
+  live is_best = @plan?.scheme == some(found.best.scheme)
+  live is_tried = choice == :zones and @plan?.scheme != found.best_zones?.scheme
 
   <article id="card-{choice.name}" class.best={@is_best}>
     <header>
       <h3>{choice.title}</h3>
       if @is_best { <span class="badge primary">"Best"</span> }
+      if @is_tried { <span class="badge">"Your choice"</span> }
     </header>
     if @plan is some(plan) {
       <Headline outcome={plan.outcome()}/>

@@ -1,0 +1,130 @@
+// How the zones do at every dividing floor, and a slider to try any of them.
+import ../estate
+import ../rules/bank { Outcome }
+import ../rules/plan { Plan }
+import ../rules/route { as_float }
+import ../rules/wording { bank_name, cars_text, outcome_text, time_text }
+
+// `plans` has one for each dividing floor, from the lowest up and without gaps.
+pub view Dividing(plans: [Plan], best: Plan, shown: Plan) {
+  live first = divide_of(plans[0])
+  live last = divide_of(plans[plans.size - 1])
+
+  <section id="dividing" class="panel">
+    <header>
+      <h2>"Where to divide the zones"</h2>
+      <p>
+        "Every floor is tried, with every way to share the cars. The best is floor {divide_of(best)}: {outcome_text(best.outcome())}."
+      </p>
+    </header>
+    <ul class="legend">
+      <li class="wait">"Average wait"</li>
+      <li class="queue">"Queue at the end of the peak, where the cars can't keep up"</li>
+    </ul>
+    <div class="chart" style.--columns={plans.size}>
+      <Columns plans={plans} best={best} shown={shown}/>
+      <CarShares plans={plans}/>
+      <input
+        type="range"
+        aria-label="Top floor of the low zone"
+        min={@first}
+        max={@last}
+        value={divide_of(shown)}
+        on.input={estate.divide_at(value)}
+      />
+    </div>
+    <div class="tried">
+      <div aria-live="polite">
+        <h3>"Divided above floor {divide_of(shown)}: {outcome_text(shown.outcome())}"</h3>
+        <p>
+          for i, bank in shown.banks key i {
+            <span class.second={i == 1}>
+              "{bank_name(shown, i)}: {cars_text(bank.cars)}, {outcome_text(bank.outcome)}"
+            </span>
+          }
+        </p>
+      </div>
+      <button disabled={shown.scheme == best.scheme} on.click={estate.divide_at_best()}>
+        "Use the best floor"
+      </button>
+    </div>
+  </section>
+}
+
+// Waits stand on the axis and queues hang from it, since the two have different units.
+view Columns(plans: [Plan], best: Plan, shown: Plan) {
+  live longest_wait = plans.map(plan => seconds_of(plan.outcome())).max() else 0.0
+  live longest_queue = plans.map(plan => people_of(plan.outcome())).max() else 0.0
+  live label_every = if plans.size <= 12 { 1 } else if plans.size <= 50 { 5 } else { 10 }
+
+  <div
+    class="plot"
+    class.no-waits={@longest_wait == 0.0}
+    class.no-queues={@longest_queue == 0.0}
+    aria-hidden="true"
+  >
+    if @longest_wait > 0.0 { <span class="scale top">{time_text(@longest_wait)}</span> }
+    if @longest_queue > 0.0 {
+      <span class="scale bottom">"{@longest_queue.ceil()} waiting"</span>
+    }
+    for plan in plans key divide_of(plan) {
+      (floor, outcome) = (divide_of(plan), plan.outcome())
+      <div
+        id="divide-{floor}"
+        class="column"
+        class.best={plan.scheme == best.scheme}
+        class.shown={plan.scheme == shown.scheme}
+        data-tip="Floor {floor}: {outcome_text(outcome)}"
+        on.click={estate.divide_at(floor)}
+      >
+        match outcome {
+          :wait(_) => <span
+            class="wait"
+            style.height="{percent(seconds_of(outcome), @longest_wait)}%"
+          ></span>
+          :queue(_) => <span
+            class="queue"
+            style.height="{percent(people_of(outcome), @longest_queue)}%"
+          ></span>
+        }
+        if floor % @label_every == 0 { <span class="floor">"{floor}"</span> }
+      </div>
+    }
+  </div>
+}
+
+// A strip under the columns, which says how many cars each zone gets there.
+view CarShares(plans: [Plan]) {
+  <div class="shares" aria-hidden="true">
+    <span class="scale">"Low + high"</span>
+    for i, (share, columns) in runs_of_shares(plans) key i {
+      <span class="share" style.flex-grow={columns}>{share}</span>
+    }
+  </div>
+}
+
+fn runs_of_shares(plans: [Plan]) -> List<(Text, Int)> {
+  var runs = List<(Text, Int)>()
+  for plan in plans {
+    share = "{plan.banks[0].cars} + {plan.banks[1].cars} cars"
+    if runs.last()?.0 != some(share) { runs.push((share, 0)) }
+    runs[runs.size - 1].1 += 1
+  }
+
+  runs
+}
+
+fn divide_of(plan: Plan) -> Int {
+  :zones(divide) = plan.scheme else panic("this plan has no zones")
+  divide
+}
+
+fn seconds_of(outcome: Outcome) -> F64 {
+  if outcome is :wait(time) { F64(time.ms()) / 1000.0 } else { 0.0 }
+}
+
+fn people_of(outcome: Outcome) -> F64 {
+  if outcome is :queue(people) { as_float(people) } else { 0.0 }
+}
+
+fn percent(part: F64, whole: F64) -> F64 { (100.0 * part / whole).round_to(1) }

@@ -1,0 +1,71 @@
+import test_tabs { BrowserTab, css, open_tab }
+import ./by_hand { open_small_block, set_residents }
+
+with test_tabs
+
+// Floors 1, 2 and 3 send 100, 10 and 100 people, so every car goes full.
+// - Divided above floor 1, the trips take 22 and 31.12 seconds, and leave 116.91 behind.
+// - Divided above floor 2, they take 23.85 and 30, and leave 119.69.
+fn open_three_floors() -> BrowserTab {
+  tab = open_small_block()
+  tab.type("Residents per floor", "200")
+  set_residents(tab, 2, "20")
+  tab
+}
+
+fn height_of(tab: BrowserTab, selector: Str) -> Text {
+  tab.attribute(css(selector), "style") else ""
+}
+
+test "each dividing floor has a column, as long as its queue" {
+  tab = open_three_floors()
+  expect tab.attribute(css("#divide-1"), "data-tip") == "Floor 1: queue grows to 117 people"
+  expect tab.attribute(css("#divide-2"), "data-tip") == "Floor 2: queue grows to 120 people"
+  expect height_of(tab, "#divide-1 .queue").contains("97.7%")
+  expect height_of(tab, "#divide-2 .queue").contains("100%")
+  expect tab.texts(css(".plot .scale")) == ["120 waiting"]
+  expect tab.count(css("#divide-1.best")) == 1 and tab.count(css(".column .wait")) == 0
+}
+
+test "a floor where the cars keep up has a wait in place of a queue" {
+  tab = open_small_block()
+  expect tab.count(css(".column .wait")) == 2 and tab.count(css(".column .queue")) == 0
+  expect tab.texts(css(".plot .scale")) == ["13 s"]
+  expect tab.texts(css(".tried span")) == ["Floor 1: 1 car, 9 s wait", "Floor 3: 1 car, 17 s wait"]
+}
+
+test "trying another floor changes the zones everywhere, but not the advice" {
+  tab = open_tab("/")
+  expect tab.is_disabled("Use the best floor")
+  expect tab.texts(css(".share")) == ["1 + 3 cars", "2 + 2 cars", "3 + 1 cars"]
+  tab.type("Top floor of the low zone", "12")
+  expect tab.texts(css("#card-zones .name")) == ["Floors 1–12, 1 car", "Floors 13–40, 3 cars"]
+  expect tab.texts(css("#card-zones .badge")) == ["Your choice"]
+  expect tab.has_text(css("#trips"), "Floors 13–40")
+  expect tab.texts(css("#verdict h2")) == ["Divide the block above floor 21"]
+
+  tab.click(css("#divide-30"))
+  expect tab.value("Top floor of the low zone") == "30"
+  tab.click("Use the best floor")
+  expect tab.texts(css("#card-zones .name")) == ["Floors 1–21, 2 cars", "Floors 22–40, 2 cars"]
+  expect tab.texts(css("#card-zones .badge")) == ["Best"]
+}
+
+test "a chosen floor that's no longer in the block gives way to the best" {
+  tab = open_small_block()
+  tab.type("Floors above the lobby", "30")
+  tab.type("Top floor of the low zone", "28")
+  tab.type("Floors above the lobby", "3")
+  expect tab.texts(css(".tried h3")) == ["Divided above floor 1: 13 s wait"]
+  expect tab.value("Top floor of the low zone") == "1"
+}
+
+test "sliding back to the best floor follows it from then on" {
+  tab = open_tab("/")
+  tab.type("Top floor of the low zone", "12")
+  tab.type("Top floor of the low zone", "21")
+  tab.type("Floors above the lobby", "60")
+  expect tab.is_disabled("Use the best floor")
+    and not tab.has_text(css("#card-zones"), "Floors 1–21")
+  expect tab.has_text(css(".tried h3"), "above floor {tab.value("Top floor of the low zone")}:")
+}
