@@ -4,6 +4,8 @@ import ./estate
 import ./views/block_form { BlockForm }
 import ./views/choices { Choices }
 import ./views/dividing { Dividing }
+import ./views/figures { FigureTable }
+import ./views/method { Method }
 import ./views/player { Player }
 import ./views/round_trips { RoundTrips }
 import ./views/verdict { Verdict }
@@ -31,6 +33,8 @@ view Page() {
           <Dividing plans={found.zonings()} best={best} shown={shown}/>
         }
         <RoundTrips banks={estate.banks}/>
+        <FigureTable before={found.before} banks={estate.banks}/>
+        <Method/>
       } else {
         <p class="empty">
           "Nobody lives in this block yet. Enter some residents to see their waits."

@@ -1,0 +1,78 @@
+// The figures behind the estimates, with a row for each bank.
+import fields
+import extra/data_table { column }
+import ../estate { NamedBank }
+import ../rules/bank { Bank }
+import ../rules/route { as_float }
+import ../rules/wording { outcome_text, time_text }
+
+data Figures {
+  name: Text,
+  cars: Int,
+  leaving: F64,
+  capacity: F64,
+  load: F64,
+  stops: F64,
+  highest: F64,
+  round_trip: F64,
+  interval: F64,
+  outcome: Text,
+}
+
+Figures is fields.Fields
+
+pub view FigureTable(before: Bank, banks: [NamedBank]) {
+  live rows =
+    [figures_of("Before the work", before)] + banks.map(it => figures_of(it.name, it.bank))
+  live columns = [
+    column("name", "Serving", sortable: false),
+    column("cars", "Cars"),
+    column("leaving", "People leaving"),
+    column("capacity", "Room for"),
+    column("load", "People a trip"),
+    column("stops", "Stops a trip"),
+    column("highest", "Highest stop"),
+    column("round_trip", "Round trip"),
+    column("interval", "A car every"),
+    column("outcome", "Result", sortable: false, cell_class: "wrap"),
+  ]
+  live table = data_table.table(@rows, row => row.name, @columns)
+
+  <section id="figures" class="panel">
+    <header>
+      <h2>"The figures"</h2>
+      <p>
+        "People are counted over the whole peak, and the rest are averages. Stops leave out the lobby."
+      </p>
+    </header>
+    <data_table.Table table={@table} label="Figures for each bank of cars">
+      view cell(row, field) {
+        match field {
+          "leaving" => "{row.leaving.to_fixed(1)}"
+          "capacity" => "{row.capacity.to_fixed(1)}"
+          "load" => "{row.load.to_fixed(1)}"
+          "stops" => "{row.stops.to_fixed(1)}"
+          "highest" => "{row.highest.to_fixed(1)}"
+          "round_trip" => "{time_text(row.round_trip)}"
+          "interval" => "{time_text(row.interval)}"
+          else => "{@table.cell_text(row, field)}"
+        }
+      }
+    </data_table.Table>
+  </section>
+}
+
+fn figures_of(name: Str, bank: Bank) -> Figures {
+  Figures {
+    name,
+    cars: bank.cars,
+    leaving: as_float(bank.demand),
+    capacity: as_float(bank.capacity),
+    load: bank.trip.load,
+    stops: bank.trip.stops,
+    highest: bank.trip.highest,
+    round_trip: bank.trip.seconds(),
+    interval: bank.interval(),
+    outcome: outcome_text(bank.outcome),
+  }
+}
