@@ -3,7 +3,7 @@
 /* The cards share their rows, so that their parts line up. */
 article {
   display: grid;
-  grid-row: span 4;
+  grid-row: span 5;
   grid-template-rows: subgrid;
   gap: 0.4rem;
   padding: 0.8rem 1rem;
@@ -14,6 +14,7 @@ article {
 
 article.best { border-color: var(--bank); box-shadow: 0 0 0 1px var(--bank) }
 header { display: flex; align-items: center; justify-content: space-between; min-height: 1.5rem }
+footer { display: grid; margin: 0 -0.4rem -0.4rem }
 h3 { margin: 0; font-family: var(--font-sans); font-size: 0.95rem }
 
 .headline strong { display: block; font: 700 1.75rem/1.1 var(--font-heading) }

@@ -4,6 +4,7 @@ import ../replay
 import ../rules/bank { Bank, Outcome }
 import ../rules/comparison { Comparison }
 import ../rules/wording { bank_name, cars_text, growth_text, people_text, wait_text }
+import ./notice { NoticeButton }
 import ./player { QueueChart }
 import ./tower { Tower }
 
@@ -35,6 +36,7 @@ view Card(choice: Choice, found: Comparison) {
         <Tower plan={plan} runs={replay.runs[Int(choice)]}/>
         <QueueChart choice={choice}/>
       </div>
+      <footer><NoticeButton plan={plan} title={choice.title}/></footer>
     } else {
       <p class="unavailable">{why_not(choice)}</p>
     }

@@ -1,0 +1,31 @@
+import test_tabs { css, open_tab }
+
+with test_tabs
+
+test "the notice gives each car to one zone, and lists the floors where it stops" {
+  tab = open_tab("/")
+  tab.type("Top floor of the low zone", "30")
+  tab.click("Lobby notice for Low and high zones")
+  expect tab.texts(css(".notice .lead")) == ["Car E is closed while it's being replaced."]
+  expect tab.texts(css(".notice h3")) == ["Floors 1–30", "Floors 31–40"]
+  expect tab.texts(css(".notice .bank:not(.second) li")) == ["A", "B", "C"]
+  expect tab.texts(css(".notice .second li")) == ["D"]
+  expect tab.texts(css(".notice .second p"))
+    == ["Stops at G, 31, 32, 33, 34, 35, 36, 37, 38, 39, 40"]
+  expect tab.has_text(css(".notice"), "23, 24, 26, 27")
+
+  tab.type("Closed car", "B")
+  expect tab.has_text(css(".notice"), "Car B is closed")
+  expect tab.texts(css(".notice li")) == ["A", "C", "D", "E"]
+
+  tab.click("Close")
+  expect tab.count(css(".notice")) == 0
+}
+
+test "there's a letter for the tenth car" {
+  tab = open_tab("/")
+  tab.type("Cars before the work", "10")
+  tab.click("Lobby notice for All floors")
+  expect tab.texts(css(".notice li")).join("") == "ABCDEFGHI"
+  expect tab.has_text(css(".notice"), "Car J is closed")
+}
