@@ -2,20 +2,38 @@
 
 @palette { color: #0d7268; gray: warm }
 
+/* The dark colors are in a media query, since light-dark() would move the page tests to Chromium. */
 :root {
   --font-heading: "Iowan Old Style", Charter, Georgia, "Liberation Serif", serif;
   --panel-radius: 12px;
-  --paper: light-dark(#f5f1e8, #161514);
-  --queue: light-dark(#bf3325, #ff8a7a);
-  --bank: light-dark(#0d8276, #45c4b5);
+  --paper: #f5f1e8;
+  --queue: #bf3325;
+  --first-bank: #0d8276;
+  --second-bank: #7a55c0;
+  --travel: #3f6fa3;
+  --doors: #e09a1b;
+  --boarding: #c2558b;
+  --bank: var(--first-bank);
 }
 
-/* A plan's second bank, which is the even floors or the high zone. */
-.second { --bank: light-dark(#7a55c0, #b79cf0) }
+@media screen and (prefers-color-scheme: dark) {
+  :root {
+    --paper: #121110;
+    --queue: #ff8a7a;
+    --first-bank: #45c4b5;
+    --second-bank: #b79cf0;
+    --travel: #7aa9dd;
+    --doors: #f0b84f;
+    --boarding: #e98ab8;
+  }
+}
 
-.part-travel { --part: light-dark(#3f6fa3, #7aa9dd) }
-.part-doors { --part: light-dark(#e09a1b, #f0b84f) }
-.part-boarding { --part: light-dark(#c2558b, #e98ab8) }
+/* A plan's second bank is the even floors or the high zone. */
+.second { --bank: var(--second-bank) }
+
+.part-travel { --part: var(--travel) }
+.part-doors { --part: var(--doors) }
+.part-boarding { --part: var(--boarding) }
 
 body { background: var(--paper) }
 
@@ -69,6 +87,11 @@ main { display: grid; grid-template-columns: minmax(0, 1fr); gap: 1.1rem }
   text-shadow: 0 0 10px #ff9500;
 }
 
+/* In one column, the answer comes first, with the entries that change it just below. */
 @media (width < 60rem) {
   .page { grid-template-columns: minmax(0, 1fr); padding-inline: 0.75rem }
+  main { display: contents }
+  .masthead, #verdict, main > .empty { order: -1 }
+  .masthead h1 { font-size: 1.45rem }
+  .panel { padding-inline: 0.9rem }
 }

@@ -12,6 +12,10 @@ aside {
   aside { position: sticky; top: 1rem; max-height: calc(100dvh - 2rem); overflow-y: auto }
 }
 
+@media (40rem <= width < 60rem) {
+  aside { grid-template-columns: 1fr 1fr; align-items: start; column-gap: 2rem }
+}
+
 fieldset { display: grid; gap: 0.3rem; min-width: 0; margin: 0; padding: 0; border: 0 }
 
 legend {
@@ -24,7 +28,7 @@ legend {
   text-transform: uppercase;
 }
 
-.population { margin-top: -0.7rem; color: var(--muted-foreground); font-size: 0.8rem }
+.population { margin-top: 0.3rem; color: var(--muted-foreground); font-size: 0.8rem }
 .population p, .problem { margin: 0 }
 .population button { font-size: inherit }
 .problem { color: var(--queue); font-size: 0.8rem }
@@ -33,7 +37,7 @@ legend {
 .field .input { flex: 0 0 6rem; width: 6rem; min-height: 1.9rem; padding-block: 0; gap: 0.3rem }
 .field input { min-height: 0; padding-block: 0.2rem; text-align: right; font-variant-numeric: tabular-nums }
 .unit { flex: 0 0 1.7rem; align-self: center; color: var(--muted-foreground); font-size: 0.75rem }
-.floors input:invalid { border-color: var(--queue); outline-color: var(--queue) }
+.input:has([aria-invalid="true"]), .floors input:invalid { border-color: var(--queue); outline-color: var(--queue) }
 
 .floor-list { width: min(44rem, 94vw); max-width: none }
 .floors { display: grid; grid-template-columns: repeat(auto-fill, minmax(3.6rem, 1fr)); gap: 0.6rem 0.4rem }

@@ -6,8 +6,10 @@ import ../rules/setting { Setting }
 
 pub view BlockForm() {
   <aside id="entries" aria-label="Entries">
-    <Group legend="The block" settings={[:floors, :floor_height, :usual_residents]}/>
-    <Population/>
+    <div>
+      <Group legend="The block" settings={[:floors, :floor_height, :usual_residents]}/>
+      <Population/>
+    </div>
     <Group legend="The morning peak" settings={[:peak_percent, :peak_minutes]}/>
     <Group legend="The cars" settings={[:cars, :capacity, :speed, :acceleration]}/>
     <Group legend="At each stop" settings={[:door_opening, :door_closing, :step_time]}/>

@@ -1,4 +1,8 @@
-.choices { display: grid; grid-template-columns: repeat(auto-fit, minmax(13rem, 1fr)); gap: 0.9rem }
+.choices { display: grid; grid-template-columns: repeat(3, minmax(0, 1fr)); gap: 0.9rem }
+
+@media (width < 40rem) {
+  .choices { grid-template-columns: minmax(0, 1fr) }
+}
 
 /* The cards share their rows, so that their parts line up. */
 article {
@@ -13,6 +17,7 @@ article {
 }
 
 article.best { border-color: var(--bank); box-shadow: 0 0 0 1px var(--bank) }
+article:has(.unavailable) { border: 1px dashed var(--input); background: none }
 header { display: flex; align-items: center; justify-content: space-between; min-height: 1.5rem }
 footer { display: grid; margin: 0 -0.4rem -0.4rem }
 h3 { margin: 0; font-family: var(--font-sans); font-size: 0.95rem }

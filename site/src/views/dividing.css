@@ -26,7 +26,7 @@
 .column .queue { grid-row: 2; border-radius: 0 0 3px 3px }
 .column.shown .wait, .column.shown .queue { opacity: 1 }
 .column.best::before { content: "Best"; position: absolute; bottom: 100%; left: 50%; font-weight: 700; translate: -50% }
-.floor { grid-row: 3; place-self: end center; color: var(--muted-foreground) }
+.floor { z-index: 1; grid-row: 3; place-self: end center; color: var(--muted-foreground) }
 
 .shares { position: relative; display: flex; margin-block: 0.3rem; line-height: 1.3rem }
 .shares .scale { translate: none }

@@ -98,7 +98,9 @@ view CarShares(plans: [Plan]) {
   <div class="shares" aria-hidden="true">
     <span class="scale">"Low + high"</span>
     for i, (share, columns) in runs_of_shares(plans) key i {
-      <span class="share" style.flex-grow={columns}>{share}</span>
+      <span class="share" style.flex-grow={columns}>
+        if columns * 8 >= plans.size { "{share}" }
+      </span>
     }
   </div>
 }

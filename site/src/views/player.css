@@ -5,15 +5,20 @@
   display: flex;
   flex-wrap: wrap;
   align-items: center;
-  gap: 0.4rem 0.8rem;
+  gap: 0.4rem 0.6rem;
   margin-inline: -2px;
   padding: 0.6rem 2px;
   background: var(--paper);
 }
 
-.player input { flex: 1 1 9rem; width: auto }
+.player input { flex: 1 1 5rem; width: 5rem; min-width: 0 }
 .play { min-width: 9.5rem }
-#clock { min-width: 7rem; font-size: 0.85rem; font-variant-numeric: tabular-nums; text-align: right }
+#clock { min-width: 6.2rem; font-size: 0.85rem; font-variant-numeric: tabular-nums; text-align: right }
+
+@media (width < 40rem) {
+  .player input { flex-basis: 40% }
+  #clock { flex: 1; text-align: left }
+}
 
 .queue-chart { display: grid; grid-template-columns: 3.2rem 1fr; align-items: end; margin-top: 0.4rem }
 .waiting { color: var(--muted-foreground); font-size: 0.75rem; line-height: 1.1 }

@@ -35,8 +35,8 @@ pub view Player() {
         </button>
       }
     </div>
-    <button on.click={replay.draw_another_morning()}>
-      <Icon name={icons.shuffle}/>"Another morning"
+    <button aria-label="Another morning" on.click={replay.draw_another_morning()}>
+      <Icon name={icons.shuffle}/><span class="wide-only">"Another morning"</span>
     </button>
   </section>
   <p class="note">
@@ -51,7 +51,7 @@ pub view QueueChart(choice: Choice) {
   live x = replay.progress * 100.0
 
   <div class="queue-chart">
-    <span class="waiting"><b>"{@waiting}"</b>" waiting"</span>
+    <span class="waiting"><b>{@waiting.with_commas()}</b>" waiting"</span>
     <svg
       viewBox="0 0 100 100"
       preserveAspectRatio="none"

@@ -1,16 +1,25 @@
 svg {
+  --sky: #dcebf3, #fdeed6;
+  --wall: #fffdf8;
+  --flats: #e9c9b4;
+  --windows: #5f7f90;
+  --plant: #b9b2a4;
   display: block;
   width: 100%;
   max-height: 26rem;
   border-radius: 8px 8px 0 0;
-  background: linear-gradient(light-dark(#dcebf3, #17232e), light-dark(#fdeed6, #33291f));
+  background: linear-gradient(var(--sky));
 }
 
-.wall { fill: light-dark(#fffdf8, #201f1d); stroke: light-dark(#8c867a, #6f6a61) }
-.flats { fill: light-dark(#e9c9b4, #4d4039); stroke: light-dark(#8c867a, #6f6a61) }
-.windows { stroke: light-dark(#5f7f90, #e7bf6e); stroke-dasharray: 7 3.5 }
-.plant { fill: light-dark(#b9b2a4, #57534b) }
-.ground { stroke: light-dark(#5d584e, #8c867a); stroke-width: 2.5 }
+@media screen and (prefers-color-scheme: dark) {
+  svg { --sky: #17232e, #33291f; --wall: #201f1d; --flats: #4d4039; --windows: #c9a55f; --plant: #57534b }
+}
+
+.wall { fill: var(--wall); stroke: #7d786d }
+.flats { fill: var(--flats); stroke: #7d786d }
+.windows { stroke: var(--windows); stroke-dasharray: 7 3.5 }
+.plant { fill: var(--plant) }
+.ground { stroke: #7d786d; stroke-width: 2.5 }
 .closed { stroke: #f2bd3d; stroke-width: 5 }
 .hazard { stroke: #4a443a; stroke-width: 5; stroke-dasharray: 4 6 }
 
