@@ -5,8 +5,9 @@ import ./route { People, Route, as_float, chance_of_a_call }
 import ./trip { Trip }
 
 // Cars that keep up have an average wait. Those that don't have none, since it goes on rising. They
-// have a queue instead, which grows steadily and is this long at the end of the peak.
-pub type Outcome = wait(Duration) | queue(People)
+// have a queue instead, which grows steadily to `people` at the end of the peak, and then takes
+// `clearing` to carry.
+pub type Outcome = wait(Duration) | queue(people: People, clearing: Duration)
 
 pub type Bank {
   pub readonly floors: List<Int>,
@@ -22,7 +23,7 @@ pub type Bank {
   // There's a queue in place of a wait just when demand exceeds capacity, and it's the excess.
   claim match @outcome {
     :wait(_) => @demand <= @capacity
-    :queue(people) => @demand > @capacity and people.units == @demand.units - @capacity.units
+    :queue(people, _) => @demand > @capacity and people.units == @demand.units - @capacity.units
   }
 
 pub fn Bank.new(block: Block, route: Route, cars: Int) -> Bank {
@@ -37,7 +38,9 @@ pub fn Bank.new(block: Block, route: Route, cars: Int) -> Bank {
   rate_per_car = as_float(demand) / block.peak_seconds() / F64(cars)
   trip = route.usual_trip(rate_per_car)
   outcome: Outcome = if demand > capacity {
-    :queue(demand - capacity)
+    excess = demand - capacity
+    peak_ms = block.peak_minutes * 60_000
+    :queue(excess, Duration.from_ms((peak_ms * excess.units).ceil_div(capacity.units)))
   } else {
     strain = as_float(demand) / as_float(capacity)
     seconds =
@@ -75,14 +78,9 @@ fn wait_for_room(block: Block, route: Route, cars: Int, strain: F64) -> F64 {
 pub fn Bank.percent_full(self) -> Int {
   require @capacity.units > 0
 
-  claim (result > 100) == (@outcome is :queue(_))
+  claim (result > 100) == (@outcome is :queue(_, _))
 
   (@demand.units * 100).ceil_div(@capacity.units)
-}
-
-// The minutes that these cars need to carry everyone who leaves during the peak.
-pub fn Bank.minutes_needed(self, block: Block) -> Int {
-  (@demand.units * block.peak_minutes).ceil_div(@capacity.units)
 }
 
 // The seconds from one car to the next.

@@ -22,15 +22,14 @@ test "capacity is what full cars carry during the peak" {
 test "demand that equals capacity has a wait, and any more has a queue" {
   expect third_floor(80, 1).outcome is :wait(_)
   expect third_floor(80, 1).percent_full() == 100
-  expect third_floor(81, 1).outcome == :queue(0.5)
+  expect third_floor(81, 1).outcome == :queue(0.5, 7500ms)
   expect third_floor(81, 1).percent_full() == 102
 }
 
 test "overloaded cars go full, and need longer than the peak" {
   bank = third_floor(200, 2)
-  expect bank.outcome == :queue(20.0)
+  expect bank.outcome == :queue(20.0, 150s)
   expect bank.trip.load == 2.0 and bank.interval() == 15.0
-  expect bank.minutes_needed(simple_block([])) == 13
 }
 
 test "a car carries as many people as gather during its trip" {
@@ -65,8 +64,8 @@ test "another car never makes things worse" (block: Block) {
   for cars in 1..block.cars {
     match (Bank(block, route, cars).outcome, Bank(block, route, cars + 1).outcome) {
       (:wait(before), :wait(after)) => expect 0s < after <= before
-      (:queue(before), :queue(after)) => expect after < before
-      (before, _) => expect before is :queue(_)
+      (:queue(before, _), :queue(after, _)) => expect after < before
+      (before, _) => expect before is :queue(_, _)
     }
   }
 }

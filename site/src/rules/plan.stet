@@ -40,6 +40,14 @@ pub fn make(block: Block, scheme: Scheme) -> Plan? {
     every floor in plan.banks[1].floors { not is_in_first_bank(scheme, floor) }
   }
 
+  // No other way to share the cars between the same two banks does better.
+  claim if result is some(plan) and plan.banks is [low, high] {
+    every share in 1..block.cars - 1 {
+      other = two_banks(block, Route(block, low.floors), Route(block, high.floors), share)
+      rank(overall(plan.banks)) <= rank(overall(other))
+    }
+  }
+
   occupied = block.occupied_floors()
   first = occupied.filter(floor => is_in_first_bank(scheme, floor))
   second = occupied.filter(floor => not is_in_first_bank(scheme, floor))
@@ -85,8 +93,13 @@ fn two_banks(block: Block, first: Route, second: Route, share: Int) -> List<Bank
 }
 
 pub fn Plan.outcome(self) -> Outcome {
-  // One bank's good wait never hides another's queue.
-  claim (result is :queue(_)) == @banks.any(bank => bank.demand > bank.capacity)
+  // One bank's good wait never hides another's queue, or makes it seem to clear sooner.
+  claim (result is :queue(_, _)) == @banks.any(bank => bank.demand > bank.capacity)
+  claim every bank in @banks {
+    if bank.outcome is :queue(people, clearing) {
+      result is :queue(all_people, all_clear) and all_people >= people and all_clear >= clearing
+    }
+  }
 
   overall(@banks)
 }
@@ -94,24 +107,39 @@ pub fn Plan.outcome(self) -> Outcome {
 // The banks' queues added up, or if there are none, the average resident's wait. One bank's spare
 // room is no use to another's queue.
 fn overall(banks: [Bank]) -> Outcome {
-  var queued = 0, waited = 0, residents = 0
+  var queued = 0, all_clear = 0s, waited = 0, residents = 0
   for bank in banks {
     residents += bank.residents
     match bank.outcome {
-      :queue(people) => queued += people.units
+      :queue(people, clearing) => {
+        queued += people.units
+        all_clear = max(all_clear, clearing)
+      }
       :wait(time) => waited += time.ms() * bank.residents
     }
   }
 
-  if queued > 0 {
-    :queue(People.units(queued))
-  } else {
-    :wait(Duration.from_ms(waited / residents))
-  }
+  if queued > 0 { return :queue(People.units(queued), all_clear) }
+  :wait(Duration.from_ms(waited / residents))
 }
 
-// Lower is better. Any wait beats any queue.
+// Lower is better, and any wait beats any queue. Queues go by when the last of them clears. Going
+// by their length would give nearly every car to the low floors, whose trips are quick, and leave
+// the high floors waiting for hours.
 pub table rank(outcome: Outcome) -> (Int, Int) {
-  :wait(time)    => (0, time.ms())
-  :queue(people) => (1, people.units)
+  :wait(time)         => (0, time.ms())
+  :queue(_, clearing) => (1, clearing.ms())
+}
+
+pub proof fn rank_prefers_shorter_waits(
+  short: Duration,
+  long: Duration,
+  people: People,
+  other: People,
+) {
+  require short.ms() < long.ms()
+
+  claim rank(:wait(short)) < rank(:wait(long))
+  claim rank(:wait(long)) < rank(:queue(people, short))
+  claim rank(:queue(people, short)) < rank(:queue(other, long))
 }

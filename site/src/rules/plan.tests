@@ -31,7 +31,15 @@ test "an odd car goes to the busier bank, and one resident is enough to keep a c
 
 test "spare room in one bank doesn't shorten the other's queue" {
   // The car to floor 3 carries 40 of the 50 who leave.
-  expect make(simple_block([1, 0, 100]), :zones(1))?.outcome() == some(:queue(10.0))
+  expect make(simple_block([1, 0, 100]), :zones(1))?.outcome() == some(:queue(10.0, 150s))
+}
+
+test "when nothing keeps up, the high floors aren't given up for a shorter queue" {
+  // Each floor sends 200. A car carries 54.54 from floor 1, or 40 from floor 3, so a third car for
+  // floor 1 would leave fewer behind. But floor 3 would then need 40 more minutes, and not 15.
+  block = Block { ..simple_block([200, 0, 200]), peak_percent: 100, cars: 5 }
+  expect layout(block, :zones(1)) == [([1], 2), ([3], 2)]
+  expect make(block, :zones(1))?.outcome() == some(:queue(210.91, 15m))
 }
 
 test "the average wait counts each resident once" {

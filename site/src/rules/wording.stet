@@ -10,7 +10,7 @@ pub fn time_text(seconds: F64) -> Text {
   if whole % 60 == 0 { "{whole / 60} min" } else { "{whole / 60} min {whole % 60} s" }
 }
 
-pub fn wait_text(time: Duration) -> Text { time_text(F64(time.ms()) / 1000.0) }
+pub fn duration_text(time: Duration) -> Text { time_text(F64(time.ms()) / 1000.0) }
 
 // Part of a person counts as a whole one, so that no queue reads as empty.
 pub fn people_text(people: People) -> Text {
@@ -22,10 +22,13 @@ pub fn growth_text(queue: People, block: Block) -> Text {
   if rate < 0.1 { "under 0.1 people a minute" } else { "{rate.to_fixed(1)} people a minute" }
 }
 
+// This is rounded up, so that a peak which is this much longer has no queue.
+pub fn whole_minutes(clearing: Duration) -> Int { clearing.ms().ceil_div(60_000) }
+
 pub fn outcome_text(outcome: Outcome) -> Text {
   match outcome {
-    :wait(time) => "{wait_text(time)} wait"
-    :queue(people) => "queue grows to {people_text(people)}"
+    :wait(time) => "{duration_text(time)} wait"
+    :queue(people, _) => "queue grows to {people_text(people)}"
   }
 }
 

@@ -3,7 +3,9 @@ import ../estate { Choice }
 import ../replay
 import ../rules/bank { Bank, Outcome }
 import ../rules/comparison { Comparison }
-import ../rules/wording { bank_name, cars_text, growth_text, people_text, wait_text }
+import ../rules/wording {
+  bank_name, cars_text, growth_text, people_text, duration_text, whole_minutes,
+}
 import ./notice { NoticeButton }
 import ./player { QueueChart }
 import ./tower { Tower }
@@ -32,7 +34,7 @@ view Card(choice: Choice, found: Comparison) {
           <BankLine name={bank_name(plan, i)} bank={bank} class.second={i == 1}/>
         }
       </ul>
-      <div class="morning" class.queue={plan.outcome() is :queue(_)}>
+      <div class="morning" class.queue={plan.outcome() is :queue(_, _)}>
         <Tower plan={plan} runs={replay.runs[Int(choice)]}/>
         <QueueChart choice={choice}/>
       </div>
@@ -44,16 +46,16 @@ view Card(choice: Choice, found: Comparison) {
 }
 
 view Headline(outcome: Outcome) {
-  <div class="headline" class.queue={outcome is :queue(_)}>
+  <div class="headline" class.queue={outcome is :queue(_, _)}>
     match outcome {
       :wait(time) => {
-        <strong>{wait_text(time)}</strong>
+        <strong>{duration_text(time)}</strong>
         <span>"Average wait. The cars keep up with the morning's departures."</span>
       }
-      :queue(people) => {
+      :queue(people, clearing) => {
         <strong>"Queue grows"</strong>
         <span>
-          "By {growth_text(people, estate.block)}, leaving {people_text(people)} behind when the peak ends."
+          "By {growth_text(people, estate.block)}, to {people_text(people)} when the peak ends. It takes {whole_minutes(clearing)} min more to clear."
         </span>
       }
     }

@@ -27,8 +27,10 @@ test "an option that can't keep up shows a queue, and no wait" {
   tab.type("Share who leave", "100")
 
   // 80 people leave, and two cars carry 76.19. Floor 3's own car carries just its 40.
-  expect tab.texts(css("#card-all_floors .headline > *"))
-    == ["Queue grows", "By 0.4 people a minute, leaving 4 people behind when the peak ends."]
+  expect tab.texts(css("#card-all_floors .headline > *")) == [
+    "Queue grows",
+    "By 0.4 people a minute, to 4 people when the peak ends. It takes 1 min more to clear.",
+  ]
   expect tab.texts(css("#card-zones .percent")) == ["74% of capacity", "100% of capacity"]
   expect tab.has_text(css("#card-zones"), "Average wait")
   expect not tab.has_text(css("#card-all_floors"), "Average wait")
@@ -40,9 +42,10 @@ test "when nothing keeps up, the verdict says how long the peak would have to be
   tab.type("Share who leave", "100")
   tab.type("Residents per floor", "70")
 
-  // The zones leave 15.46 and 30 behind, and floor 3 needs 17.5 minutes. Three cars carry 114.28.
+  // The zones leave 15.46 and 30 behind, and floor 3 needs 17.5 minutes where all floors
+  // would need 18.4. Three cars carry 114.28.
   expect tab.texts(css("#verdict h2"))
-    == ["No option keeps up. Divide the block above floor 1 for the shortest queue"]
+    == ["No option keeps up. Divide the block above floor 1 to clear the queue soonest"]
   expect tab.has_text(css("#verdict"), "It grows by 4.5 people a minute, to 46 people.")
   expect tab.has_text(css("#verdict"), "spread over 18 minutes.")
   expect tab.has_text(css("#verdict"), "a queue already grows to 26 people.")

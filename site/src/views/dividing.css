@@ -1,7 +1,7 @@
 .wait { --part: var(--bank) }
 .queue { --part: var(--queue) }
 
-.chart { margin-left: 4.6rem; font-size: 0.72rem }
+.chart { margin-left: 5rem; font-size: 0.72rem }
 .plot { --above: 6.5rem; --below: 6.5rem; position: relative; display: flex; margin-top: 1rem }
 .plot.no-waits { --above: 0rem; --below: 10rem }
 .plot.no-queues { --above: 10rem; --below: 0rem }

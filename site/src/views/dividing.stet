@@ -2,8 +2,7 @@
 import ../estate
 import ../rules/bank { Outcome }
 import ../rules/plan { Plan }
-import ../rules/route { as_float }
-import ../rules/wording { bank_name, cars_text, outcome_text, time_text }
+import ../rules/wording { bank_name, cars_text, duration_text, outcome_text, time_text }
 
 // `plans` has one for each dividing floor, from the lowest up and without gaps.
 pub view Dividing(plans: [Plan], best: Plan, shown: Plan) {
@@ -14,12 +13,12 @@ pub view Dividing(plans: [Plan], best: Plan, shown: Plan) {
     <header>
       <h2>"Where to divide the zones"</h2>
       <p>
-        "Every floor is tried, with every way to share the cars. The best is floor {divide_of(best)}: {outcome_text(best.outcome())}."
+        "Every floor is tried, with every way to share the cars. The best is floor {divide_of(best)}: {result_text(best)}."
       </p>
     </header>
     <ul class="legend">
       <li class="wait">"Average wait"</li>
-      <li class="queue">"Queue at the end of the peak, where the cars can't keep up"</li>
+      <li class="queue">"Growing queue, by how long it takes to clear after the peak"</li>
     </ul>
     <div class="chart" style.--columns={plans.size}>
       <Columns plans={plans} best={best} shown={shown}/>
@@ -35,7 +34,7 @@ pub view Dividing(plans: [Plan], best: Plan, shown: Plan) {
     </div>
     <div class="tried">
       <div aria-live="polite">
-        <h3>"Divided above floor {divide_of(shown)}: {outcome_text(shown.outcome())}"</h3>
+        <h3>"Divided above floor {divide_of(shown)}: {result_text(shown)}"</h3>
         <p>
           for i, bank in shown.banks key i {
             <span class.second={i == 1}>
@@ -51,10 +50,10 @@ pub view Dividing(plans: [Plan], best: Plan, shown: Plan) {
   </section>
 }
 
-// Waits stand on the axis and queues hang from it, since the two have different units.
+// Waits stand on the axis and queues hang from it, since the two are on different scales.
 view Columns(plans: [Plan], best: Plan, shown: Plan) {
-  live longest_wait = plans.map(plan => seconds_of(plan.outcome())).max() else 0.0
-  live longest_queue = plans.map(plan => people_of(plan.outcome())).max() else 0.0
+  live longest_wait = plans.map(plan => seconds_waited(plan.outcome())).max() else 0.0
+  live longest_queue = plans.map(plan => seconds_to_clear(plan.outcome())).max() else 0.0
   live label_every = if plans.size <= 12 { 1 } else if plans.size <= 50 { 5 } else { 10 }
 
   <div
@@ -65,7 +64,7 @@ view Columns(plans: [Plan], best: Plan, shown: Plan) {
   >
     if @longest_wait > 0.0 { <span class="scale top">{time_text(@longest_wait)}</span> }
     if @longest_queue > 0.0 {
-      <span class="scale bottom">"{@longest_queue.ceil()} waiting"</span>
+      <span class="scale bottom">{time_text(@longest_queue)}</span>
     }
     for plan in plans key divide_of(plan) {
       (floor, outcome) = (divide_of(plan), plan.outcome())
@@ -74,17 +73,17 @@ view Columns(plans: [Plan], best: Plan, shown: Plan) {
         class="column"
         class.best={plan.scheme == best.scheme}
         class.shown={plan.scheme == shown.scheme}
-        data-tip="Floor {floor}: {outcome_text(outcome)}"
+        data-tip="Floor {floor}: {result_text(plan)}"
         on.click={estate.divide_at(floor)}
       >
         match outcome {
           :wait(_) => <span
             class="wait"
-            style.height="{percent(seconds_of(outcome), @longest_wait)}%"
+            style.height="{percent(seconds_waited(outcome), @longest_wait)}%"
           ></span>
-          :queue(_) => <span
+          :queue(_, _) => <span
             class="queue"
-            style.height="{percent(people_of(outcome), @longest_queue)}%"
+            style.height="{percent(seconds_to_clear(outcome), @longest_queue)}%"
           ></span>
         }
         if floor % @label_every == 0 { <span class="floor">"{floor}"</span> }
@@ -121,12 +120,18 @@ fn divide_of(plan: Plan) -> Int {
   divide
 }
 
-fn seconds_of(outcome: Outcome) -> F64 {
+fn seconds_waited(outcome: Outcome) -> F64 {
   if outcome is :wait(time) { F64(time.ms()) / 1000.0 } else { 0.0 }
 }
 
-fn people_of(outcome: Outcome) -> F64 {
-  if outcome is :queue(people) { as_float(people) } else { 0.0 }
+fn seconds_to_clear(outcome: Outcome) -> F64 {
+  if outcome is :queue(_, clearing) { F64(clearing.ms()) / 1000.0 } else { 0.0 }
+}
+
+fn result_text(plan: Plan) -> Text {
+  outcome = plan.outcome()
+  :queue(_, clearing) = outcome else return outcome_text(outcome)
+  "{outcome_text(outcome)}, and takes {duration_text(clearing)} to clear"
 }
 
 fn percent(part: F64, whole: F64) -> F64 { (100.0 * part / whole).round_to(1) }

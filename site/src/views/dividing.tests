@@ -4,8 +4,9 @@ import ./by_hand { open_small_block, set_residents }
 with test_tabs
 
 // Floors 1, 2 and 3 send 100, 10 and 100 people, so every car goes full.
-// - Divided above floor 1, the trips take 22 and 31.12 seconds, and leave 116.91 behind.
-// - Divided above floor 2, they take 23.85 and 30, and leave 119.69.
+// - Divided above floor 1, the trips take 22 and 31.12 seconds, and leave 116.91 behind. The high
+//   car needs 600 × (110 - 38.55) / 38.55 = 1112 seconds more.
+// - Divided above floor 2, they take 23.85 and 30, and leave 119.69. The high car needs 900.
 fn open_three_floors() -> BrowserTab {
   tab = open_small_block()
   tab.type("Residents per floor", "200")
@@ -17,14 +18,16 @@ fn height_of(tab: BrowserTab, selector: Str) -> Text {
   tab.attribute(css(selector), "style") else ""
 }
 
-test "each dividing floor has a column, as long as its queue" {
+test "each dividing floor has a column, as long as its queue takes to clear" {
   tab = open_three_floors()
-  expect tab.attribute(css("#divide-1"), "data-tip") == "Floor 1: queue grows to 117 people"
-  expect tab.attribute(css("#divide-2"), "data-tip") == "Floor 2: queue grows to 120 people"
-  expect height_of(tab, "#divide-1 .queue").contains("97.7%")
-  expect height_of(tab, "#divide-2 .queue").contains("100%")
-  expect tab.texts(css(".plot .scale")) == ["120 waiting"]
-  expect tab.count(css("#divide-1.best")) == 1 and tab.count(css(".column .wait")) == 0
+  expect tab.attribute(css("#divide-1"), "data-tip")
+    == "Floor 1: queue grows to 117 people, and takes 18 min 32 s to clear"
+  expect tab.attribute(css("#divide-2"), "data-tip")
+    == "Floor 2: queue grows to 120 people, and takes 15 min to clear"
+  expect height_of(tab, "#divide-1 .queue").contains("100%")
+  expect height_of(tab, "#divide-2 .queue").contains("80.9%")
+  expect tab.texts(css(".plot .scale")) == ["18 min 32 s"]
+  expect tab.count(css("#divide-2.best")) == 1 and tab.count(css(".column .wait")) == 0
 }
 
 test "a floor where the cars keep up has a wait in place of a queue" {

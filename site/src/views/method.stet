@@ -16,7 +16,7 @@ pub view Method() {
         "Capacity is what full cars can carry during the peak. If more people leave than that, the wait keeps rising and has no steady average, so the page shows the queue. That's on top of those who'd be waiting anyway."
       </Point>
       <Point title="The best option">
-        "Any option whose cars all keep up beats one with a growing queue. Then the shorter wait wins, or the shorter queue. Each group of floors gets at least one car of its own."
+        "Any option whose cars all keep up beats one with a growing queue. Then the shorter wait wins, or the queue that clears soonest on the worst-served floors. Each group of floors gets at least one car of its own."
       </Point>
       <Point title="What's left out">
         "Nobody rides up, holds the doors or takes the stairs. Calls are answered oldest first. Real cars that fill near the top and pass the lower floors carry more than this, and make those floors wait longer."
