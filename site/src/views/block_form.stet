@@ -34,7 +34,7 @@ view Field(setting: Setting) {
   // The block also changes by other means, such as Undo or another tab. Text that already means the
   // number in use is left alone, or "2.0" couldn't be typed on the way to "2.05".
   task follow_block {
-    restart on @in_use
+    restart on estate.block
 
     if setting.entered(estate.block, @typed) != estate.block { @typed = @in_use }
   }

@@ -69,6 +69,14 @@ test "restoring the example can be undone" {
   expect tab.value("Share who leave") == "60"
 }
 
+test "restoring the example clears an entry that was refused" {
+  tab = open_tab("/")
+  tab.type("Share who leave", "60")
+  tab.type("Full speed", "fast")
+  tab.click("Restore the example")
+  expect tab.value("Full speed") == "2.5"
+}
+
 test "a block with no residents asks for some" {
   tab = open_tab("/")
   tab.type("Residents per floor", "0")

@@ -16,6 +16,9 @@ test "each option shows its wait, its cars and how full they are" {
   expect tab.texts(css("#card-zones .name")) == ["Floor 1, 1 car", "Floor 3, 1 car"]
   expect tab.texts(css("#card-zones .percent")) == ["37% of capacity", "50% of capacity"]
 
+  // A gauge is full at 125%.
+  expect tab.attribute(css("#card-zones .second .gauge span"), "style") == "width: 40%;"
+
   expect tab.texts(css(".best h3")) == ["All floors"]
   expect tab.texts(css("#verdict h2")) == ["Let every car serve every floor"]
   expect tab.texts(css("#verdict .reason"))

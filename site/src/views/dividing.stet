@@ -50,6 +50,7 @@ pub view Dividing(plans: [Plan], best: Plan, shown: Plan) {
   </section>
 }
 
+// The slider does the columns' job for a keyboard or a screen reader.
 // Waits stand on the axis and queues hang from it, since the two are on different scales.
 view Columns(plans: [Plan], best: Plan, shown: Plan) {
   live longest_wait = plans.map(plan => seconds_waited(plan.outcome())).max() else 0.0
@@ -71,6 +72,7 @@ view Columns(plans: [Plan], best: Plan, shown: Plan) {
       <div
         id="divide-{floor}"
         class="column"
+        role="presentation"
         class.best={plan.scheme == best.scheme}
         class.shown={plan.scheme == shown.scheme}
         data-tip="Floor {floor}: {result_text(plan)}"

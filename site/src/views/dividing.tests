@@ -37,6 +37,14 @@ test "a floor where the cars keep up has a wait in place of a queue" {
   expect tab.texts(css(".tried span")) == ["Floor 1: 1 car, 9 s wait", "Floor 3: 1 car, 17 s wait"]
 }
 
+test "the best floor's wait is drawn shorter than its neighbor's" {
+  tab = open_tab("/")
+  heights = [20, 21, 22].map(floor => height_of(tab, "#divide-{floor} .wait"))
+  percents =
+    heights.map(style => style.replace("height: ", "").replace("%;", "").to_float() else 0.0)
+  expect 80.0 < percents[1] < min(percents[0], percents[2])
+}
+
 test "trying another floor changes the zones everywhere, but not the advice" {
   tab = open_tab("/")
   expect tab.is_disabled("Use the best floor")

@@ -59,6 +59,29 @@ test "a tower has a dot for each person waiting, and a car in each working shaft
   expect waiting(tab)[0] > waiting(tab)[2]
 }
 
+test "each zone's car is drawn in its own shaft, at its own floors" {
+  tab = open_small_block()
+  tab.type("Residents per floor", "200")
+
+  // The shafts are 16 wide and the floors 26 high, and the lobby's floor is at 346.
+  var lows = List<F64>(), highs = List<F64>()
+  for second in 60..100 by 3 {
+    tab.type("Time into the peak", "{second}")
+    lows.push(floor_of(tab, ".bank:not(.second)", "34.5"))
+    highs.push(floor_of(tab, ".second", "50.5"))
+  }
+
+  expect (lows.min(), lows.max()) == (some(0.0), some(1.0))
+  expect (highs.min(), highs.max()) == (some(0.0), some(3.0))
+}
+
+fn floor_of(tab: BrowserTab, bank: Str, x: Str) -> F64 {
+  transform = tab.attribute(css("#card-zones {bank} .car"), "transform") else ""
+  y = transform.strip_prefix("translate({x} ")?.strip_suffix(")")?.to_float()
+    else panic("wrong shaft")
+  (346.0 - y) / 26.0
+}
+
 test "a crowd that doesn't fit on its landing is counted" {
   tab = open_small_block()
   set_residents(tab, 1, "0")
