@@ -19,6 +19,14 @@ pub fn compare(block: Block) -> Comparison? {
     is_sound(found.best, block) and found.plans.all(plan => is_sound(plan, block))
   }
 
+  claim if result is some(found) {
+    every scheme: Scheme {
+      if make(block, scheme) is not none {
+        any plan in found.plans { plan.scheme == scheme }
+      }
+    }
+  }
+
   // No scheme does better than the best, and no dividing floor does better than the best zones.
   claim if result is some(found) {
     every scheme: Scheme {

@@ -98,6 +98,30 @@ test "a crowd that doesn't fit on its landing is counted" {
   expect points.starts_with("0,100 0.0,100.0 ") and points.ends_with(" 100.0,0.0 100,100")
 }
 
+test "each chart ends at its own tower's queue, on a scale that they share" {
+  tab = open_tab("/")
+  tab.type("Share who leave", "100")
+  counts = waiting(tab)
+  longest = F64(counts.max() else 0)
+  for i, card in ["all_floors", "odd_even", "zones"] {
+    y = 100.0 - 100.0 * F64(counts[i]) / longest
+    points = tab.attribute(css("#card-{card} polygon"), "points") else ""
+    expect points.ends_with(" 100.0,{y.to_fixed(1)} 100,100")
+  }
+}
+
+test "a car is drawn empty on its way up, and full on its way down" {
+  tab = open_small_block()
+  tab.type("Residents per floor", "200")
+  var heights = List<Text>()
+  for second in 300..330 by 5 {
+    tab.type("Time into the peak", "{second}")
+    heights.push(tab.attribute(css("#card-zones .second .load"), "height") else "")
+  }
+
+  expect Set.of(heights).size == 2 and heights.has("0") and heights.has("24")
+}
+
 test "another morning has other people, and the same estimates" {
   tab = open_tab("/")
   (before, estimates) = (waiting(tab), tab.texts(css(".headline")))

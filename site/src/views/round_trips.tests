@@ -36,6 +36,11 @@ test "picking a bar draws that bank's trip" {
   boarding =
     [3, 7].map(n => tab.attribute(css(".trip-chart g:nth-of-type({n}) polyline"), "points") else "")
   expect boarding == ["10.00,0.00 12.00,0.00", "25.00,3.00 27.00,3.00"]
+
+  // It's halfway up after 4 of the climb's 8 seconds, which are 25.4% of the ribbon.
+  climb = tab.attribute(css(".trip-chart g:nth-of-type(1) polyline"), "points") else ""
+  expect climb.starts_with("0.00,3.00 ") and climb.contains(" 4.00,1.50 ")
+  expect style_of(tab, ".ribbon span:first-child").starts_with("width: 25.39")
 }
 
 test "if the bank that was picked goes, the first is drawn" {
