@@ -42,7 +42,7 @@ pub view FigureTable(before: Bank, banks: [NamedBank]) {
     <header>
       <h2>"The figures"</h2>
       <p>
-        "People are counted over the whole peak, and the rest are averages. Stops leave out the lobby."
+        "People are counted over the whole peak, and the rest are averages. Stops leave out the lobby, and each queue is rounded up."
       </p>
     </header>
     <data_table.Table table={@table} label="Figures for each bank of cars">
