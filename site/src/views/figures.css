@@ -4,3 +4,11 @@ section :global(td), section :global(th) { padding-inline: 0.45rem; font-size: 0
 section :global(th) { height: 3rem }
 section :global(th button) { height: auto; line-height: 1.2; text-align: inherit }
 section { --background: var(--card) }
+
+.card-label { display: none; color: var(--muted-foreground) }
+
+/* This is the width at which the table hides its headings, and turns its rows into cards. */
+@media (width <= 48rem) {
+  .card-label { display: inline-block; width: 7.5rem; vertical-align: top }
+  .card-label + .figure { display: inline-block; max-width: calc(100% - 7.5rem) }
+}

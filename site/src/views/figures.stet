@@ -47,16 +47,22 @@ pub view FigureTable(before: Bank, banks: [NamedBank]) {
     </header>
     <data_table.Table table={@table} label="Figures for each bank of cars">
       view cell(row, field) {
-        match field {
-          "leaving" => "{row.leaving.to_fixed(1)}"
-          "capacity" => "{row.capacity.to_fixed(1)}"
-          "load" => "{row.load.to_fixed(1)}"
-          "stops" => "{row.stops.to_fixed(1)}"
-          "highest" => "{row.highest.to_fixed(1)}"
-          "round_trip" => "{time_text(row.round_trip)}"
-          "interval" => "{time_text(row.interval)}"
-          else => "{@table.cell_text(row, field)}"
+        // On a narrow screen, each row is a card with no headings above it.
+        if field != "name" and @table.column_for(field) is some(heading) {
+          <span class="card-label">{heading.label}</span>
         }
+        <span class="figure">
+          match field {
+            "leaving" => "{row.leaving.to_fixed(1)}"
+            "capacity" => "{row.capacity.to_fixed(1)}"
+            "load" => "{row.load.to_fixed(1)}"
+            "stops" => "{row.stops.to_fixed(1)}"
+            "highest" => "{row.highest.to_fixed(1)}"
+            "round_trip" => "{time_text(row.round_trip)}"
+            "interval" => "{time_text(row.interval)}"
+            else => "{@table.cell_text(row, field)}"
+          }
+        </span>
       }
     </data_table.Table>
   </section>

@@ -4,7 +4,7 @@ import ./by_hand { open_small_block }
 with test_tabs
 
 fn row(tab: BrowserTab, name: Str) -> Text {
-  cells = tab.texts(css("#figures tbody td"))
+  cells = tab.texts(css("#figures .figure"))
   at = cells.find(name) else panic("there's no such row")
   cells[at + 1..at + 10].join(" | ")
 }
@@ -22,4 +22,40 @@ test "a bank that can't keep up has a queue in the table, and no wait" {
   tab.type("Residents per floor", "100")
   expect row(tab, "Floor 3")
     == "1 | 50.0 | 40.0 | 2.0 | 1.0 | 3.0 | 30 s | 30 s | queue grows to 10 people"
+}
+
+const headings: List<Text> = [
+  "Cars", "People leaving", "Room for", "People a trip", "Stops a trip", "Highest stop",
+  "Round trip", "A car every", "Result",
+]
+
+test "on a phone, each figure has its name beside it" {
+  tab = open_small_block()
+  tab.resize(390, 800)
+  expect tab.texts(css("#figures tbody tr:first-child :is(.card-label, .figure)")) == [
+    "Before the work", "Cars", "3", "People leaving", "40.0", "Room for", "114.3", "People a trip",
+    "1.3", "Stops a trip", "1.2", "Highest stop", "2.2", "Round trip", "26 s", "A car every", "9 s",
+    "Result", "9 s wait",
+  ]
+
+  labels = tab.bounding_boxes(css("#figures .card-label"))
+  figures = tab.bounding_boxes(css("#figures .card-label + .figure"))
+  expect labels.size == 4 * headings.size
+  for i, label in labels {
+    expect figures[i].y.is_near(label.y, 2.0)
+    expect 0.0 <= label.x and label.x + label.width <= figures[i].x
+    expect figures[i].x + figures[i].width <= 390.0
+  }
+}
+
+// The table chooses when its rows become cards, and figures.css has to follow it.
+test "at any width, a figure has either a heading or a label" {
+  tab = open_small_block()
+  for width in [320, 600, 768, 769, 1000, 1400] {
+    tab.resize(width, 800)
+    above = tab.texts(css("#figures th:not(:first-child)"))
+    beside = tab.texts(css("#figures tbody tr:last-child .card-label"))
+    expect above + beside == headings
+    expect not tab.overflows_horizontally(css("html"))
+  }
 }
