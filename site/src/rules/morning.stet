@@ -12,10 +12,21 @@ pub data Call { floor: Int, at: F64 }
 pub data Rider { floor: Int, called: F64, picked_up: F64? = none }
 
 // A flight between two floors, or a stop if they're the same.
-pub data Leg { start: F64, end: F64, from: Int, to: Int, aboard: Int }
+pub data Leg { start: F64, seconds: F64, from: Int, to: Int, aboard: Int }
+
+pub fn Leg.end(self) -> F64 { @start + @seconds }
 
 // What one bank did. Each car has a list of legs, and waits in the lobby between them.
 pub data Run { riders: List<Rider>, cars: List<List<Leg>> }
+
+// Each flight lasts as long as the rule for hops says.
+spec fn are_flights_timed(legs: [Leg], block: Block) -> Bool {
+  every leg in legs {
+    if leg.from != leg.to {
+      motion.is_flight_time(leg.seconds, block, (leg.to - leg.from).abs())
+    }
+  }
+}
 
 // Who calls a car during the peak, in order of time. A seed always gives the same morning.
 pub fn calls(block: Block, seed: Int) -> List<Call> {
@@ -34,6 +45,8 @@ pub fn calls(block: Block, seed: Int) -> List<Call> {
 
 // Runs a bank's cars until `end`, always moving the one that's next free.
 pub fn run(block: Block, bank: Bank, calls: [Call], end: F64) -> Run {
+  claim every legs in result.cars { are_flights_timed(legs, block) }
+
   served = calls.filter(call => bank.floors.has(call.floor))
   var landings = Landings {
     riders: served.map(call => Rider { floor: call.floor, called: call.at }),
@@ -41,6 +54,8 @@ pub fn run(block: Block, bank: Bank, calls: [Call], end: F64) -> Run {
 
   var cars = List.filled(bank.cars, Car {})
   loop {
+    invariant every car in cars { are_flights_timed(car.legs, block) }
+
     var next = 0
     for i, car in cars {
       if car.free_at < cars[next].free_at { next = i }
@@ -88,6 +103,8 @@ type Car {
 }
 
 fn Car.take_turn(edit self, block: Block, edit landings: Landings) {
+  claim if are_flights_timed(old @legs, block) { are_flights_timed(@legs, block) }
+
   if @floor == 0 and @aboard > 0 {
     @stop(block, @aboard)
     @aboard = 0
@@ -119,7 +136,7 @@ fn Car.stop(edit self, block: Block, people: Int) {
 }
 
 fn Car.add_leg(edit self, to: Int, seconds: F64) {
-  @legs.push(Leg { start: @free_at, end: @free_at + seconds, from: @floor, to, aboard: @aboard })
+  @legs.push(Leg { start: @free_at, seconds, from: @floor, to, aboard: @aboard })
   @free_at += seconds
   @floor = to
 }

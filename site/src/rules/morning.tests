@@ -17,6 +17,14 @@ test "a car climbs to the highest call, fills on the way down, and comes back fo
   expect ran.cars[0].map(leg => leg.aboard) == [0, 1, 1, 2, 2, 2, 0, 1, 1, 1]
 }
 
+test "a simulated car's short hops never reach full speed" {
+  block = Block { ..simple_block([5, 0, 0, 5]), speed: 10.0 }
+  called = [Call { floor: 4, at: 0.0 }, Call { floor: 1, at: 0.0 }]
+  flights = run(block, bank_of(block, 1), called, 600.0).cars[0].filter(leg => leg.from != leg.to)
+  expect flights.map(leg => (leg.start.round_to(2), leg.end().round_to(2)))
+    == [(0.0, 8.0), (14.0, 20.93), (26.93, 30.93)]
+}
+
 test "a morning has its share of each floor's residents" {
   called = calls(simple_block([10, 0, 30]), 1)
   expect called.count(call => call.floor == 1) == 5 and called.size == 20

@@ -29,3 +29,10 @@ test "a car covers 2 of 30 meters in its first 2 seconds, and in its last" {
   expect progress(brisk(), 10, 0.5).is_near(0.5, 1e-9)
   expect progress(brisk(), 10, 15.0 / 17.0).is_near(28.0 / 30.0, 1e-9)
 }
+
+test "a flight is timed by the block's own floors, speed and acceleration" {
+  // Reaching 3 m/s and stopping again takes 9 meters, which is four of these floors.
+  block = Block { ..example(), floors: 5, floor_height: 2.25, speed: 3.0, acceleration: 1.0 }
+  expect flight_times(block).map(seconds => seconds.round_to(3))
+    == [0.0, 3.0, 4.243, 5.196, 6.0, 6.75]
+}

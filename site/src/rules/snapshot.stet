@@ -8,7 +8,7 @@ pub data CarPosition { height: F64, aboard: Int, is_open: Bool }
 
 pub fn cars_at(block: Block, run: Run, now: F64) -> List<CarPosition> {
   run.cars.map(legs => {
-    current = legs.partition_point(leg => leg.end <= now)
+    current = legs.partition_point(leg => leg.end() <= now)
     if legs.get(current) is some(leg) and leg.start <= now { return position_on(block, leg, now) }
     CarPosition { height: 0.0, aboard: 0, is_open: false }
   })
@@ -20,7 +20,7 @@ fn position_on(block: Block, leg: Leg, now: F64) -> CarPosition {
     return CarPosition { height: F64(leg.to), aboard: leg.aboard, is_open: true }
   }
 
-  done = motion.progress(block, floors.abs(), (now - leg.start) / (leg.end - leg.start))
+  done = motion.progress(block, floors.abs(), (now - leg.start) / leg.seconds)
   CarPosition { height: F64(leg.from) + F64(floors) * done, aboard: leg.aboard, is_open: false }
 }
 

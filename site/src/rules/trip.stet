@@ -28,7 +28,7 @@ fn mix(from: F64, to: F64, share: F64) -> F64 { from + (to - from) * share }
 pub fn trips_by_load(block: Block, floors: [Int]) -> List<Trip> {
   claim result.size == block.capacity
 
-  flights = List.filled_by(block.floors + 1, distance => motion.flight_time(block, distance))
+  flights = motion.flight_times(block)
   var odds = Odds(floors.map(floor => block.residents_on(floor)))
   var trips = List<Trip>()
   for load in 1..=block.capacity {

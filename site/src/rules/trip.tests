@@ -11,6 +11,13 @@ test "two people from two equal floors make a stop and a half" {
   expect trip.seconds() == 31.5
 }
 
+test "a trip's short hops are each timed as short ones" {
+  // At 10 m/s no hop here reaches full speed, so 4, 12 and 16 meters take 4, 6.928 and 8 seconds.
+  // The trips take 4 + 4, 8 + 8, and half of the time 8 + 6.928 + 4.
+  block = Block { ..simple_block([10, 0, 0, 10]), speed: 10.0 }
+  expect trips_by_load(block, [1, 4])[1].travel.is_near(15.464, 0.001)
+}
+
 test "on equal floors, the stops match the textbook's formula" {
   block = Block { ..example(), exceptions: Map() }
   trip = trips_by_load(block, block.occupied_floors())[14]
