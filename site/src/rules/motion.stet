@@ -64,7 +64,11 @@ pub fn flight_times(block: Block) -> List<F64> {
 
 // The number of floors in the shortest hop that reaches full speed.
 pub fn floors_to_full_speed(block: Block) -> Int {
-  meters = block.speed * block.speed / block.acceleration
+  spec needed = block.speed * block.speed / block.acceleration
+  claim F64(result - 1) * block.floor_height < needed <= F64(result) * block.floor_height + 1e-6
+
+  // Rounding mustn't add a floor to a hop that's just long enough.
+  meters = block.speed * block.speed / block.acceleration - 1e-9
   (meters / block.floor_height).ceil().to_int_clamped(1, 1000)
 }
 

@@ -36,3 +36,10 @@ test "a flight is timed by the block's own floors, speed and acceleration" {
   expect flight_times(block).map(seconds => seconds.round_to(3))
     == [0.0, 3.0, 4.243, 5.196, 6.0, 6.75]
 }
+
+test "a hop that's just long enough counts as reaching full speed" {
+  // 1.6 × 1.6 / 0.8 is 3.2 meters, but a little more in floats.
+  block = Block { ..example(), floor_height: 3.2, speed: 1.6, acceleration: 0.8 }
+  expect floors_to_full_speed(block) == 1
+  expect floors_to_full_speed(Block { ..block, floor_height: 3.19 }) == 2
+}
