@@ -66,6 +66,12 @@ pub fn Block.cars_in_service(self) -> Int {
 }
 
 pub fn Block.residents_on(self, floor: Int) -> Residents {
+  // Every claim about occupied floors rests on this.
+  claim if floor <= 0 or floor > @floors { result == 0 }
+  claim if 1 <= floor <= @floors {
+    if @exceptions.has(floor) { result == @exceptions[floor] } else { result == @usual_residents }
+  }
+
   if floor < 1 or floor > @floors { return 0 }
   @exceptions.get(floor) else @usual_residents
 }

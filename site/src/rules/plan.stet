@@ -8,6 +8,7 @@ pub type Scheme = all_floors | odd_even | zones(divide: Int)
 
 // If there are two banks, the odd or the low one is first.
 pub type Plan { pub readonly scheme: Scheme, pub readonly banks: List<Bank> }
+  claim @banks.size == if @scheme == :all_floors { 1 } else { 2 }
 
 // The rule that every plan keeps.
 pub spec fn is_sound(plan: Plan, block: Block) -> Bool {
@@ -22,10 +23,20 @@ pub spec fn is_sound(plan: Plan, block: Block) -> Bool {
   is_covered and has_cars and plan.banks.sum(bank => bank.cars) == block.cars - 1
 }
 
+// Which floors each of a scheme's banks is for. The code has its own is_in_first_bank. Keep the two
+// apart, so that a slip in either is caught.
+spec fn is_meant_for(scheme: Scheme, position: Int, floor: Int) -> Bool {
+  match scheme {
+    :all_floors => position == 0
+    :odd_even => if position == 0 { floor % 2 != 0 } else { floor % 2 == 0 }
+    :zones(divide) => if position == 0 { floor < divide + 1 } else { floor > divide }
+  }
+}
+
 // A scheme has a plan unless one of its banks would have no car, or nobody to carry.
 pub spec fn is_possible(block: Block, scheme: Scheme) -> Bool {
-  has_first = any floor in block.occupied_floors() { is_in_first_bank(scheme, floor) }
-  has_second = any floor in block.occupied_floors() { not is_in_first_bank(scheme, floor) }
+  has_first = any floor in block.occupied_floors() { is_meant_for(scheme, 0, floor) }
+  has_second = any floor in block.occupied_floors() { is_meant_for(scheme, 1, floor) }
   has_first and (scheme == :all_floors or (has_second and block.cars >= 3))
 }
 
@@ -33,11 +44,23 @@ pub fn make(block: Block, scheme: Scheme) -> Plan? {
   claim (result is not none) == is_possible(block, scheme)
   claim if result is some(plan) { plan.scheme == scheme and is_sound(plan, block) }
   claim if result is some(plan) {
-    every floor in plan.banks[0].floors { is_in_first_bank(scheme, floor) }
+    every position, bank in plan.banks {
+      every floor in bank.floors { is_meant_for(scheme, position, floor) }
+    }
   }
 
-  claim if result is some(plan) and plan.banks.size > 1 {
-    every floor in plan.banks[1].floors { not is_in_first_bank(scheme, floor) }
+  // A zone is named by its first and last floors, so no floor in that range is the other zone's.
+  claim if result is some(plan) and scheme is :zones(_) {
+    every low in plan.banks[0].floors {
+      every high in plan.banks[1].floors { low < high }
+    }
+  }
+
+  // With odd and even floors, no car has two neighboring floors to stop at.
+  claim if result is some(plan) and scheme == :odd_even {
+    every bank in plan.banks {
+      every floor in bank.floors { not bank.floors.has(floor + 1) }
+    }
   }
 
   // No other way to share the cars between the same two banks does better.

@@ -29,3 +29,11 @@ test "there's a letter for the tenth car" {
   expect tab.texts(css(".notice li")).join("") == "ABCDEFGHI"
   expect tab.has_text(css(".notice"), "Car J is closed")
 }
+
+test "the odd floors' cars stop at odd floors, and the even floors' at even ones" {
+  tab = open_tab("/")
+  tab.type("Floors above the lobby", "7")
+  tab.click("Lobby notice for Odd and even")
+  expect tab.texts(css(".notice .bank :is(h3, p)"))
+    == ["Odd floors", "Stops at G, 1, 3, 5, 7", "Even floors", "Stops at G, 2, 4, 6"]
+}
