@@ -26,21 +26,27 @@ pub type Bank {
     :queue(people, _) => @demand > @capacity and people.units == @demand.units - @capacity.units
   }
 
+// The hundredths of a person that full cars carry in `minutes`, rounded down.
+pub spec fn carried_in(minutes: Int, block: Block, route: Route, cars: Int) -> Int {
+  100 * (cars * block.capacity) * (minutes * 60_000_000) / route.full_trip_time.micros()
+}
+
 pub fn Bank.new(block: Block, route: Route, cars: Int) -> Bank {
   require cars >= 1
 
   claim result.floors == route.floors and result.cars == cars and result.demand == route.leaving
+  claim result.capacity.units == carried_in(block.peak_minutes, block, route, cars)
 
-  full = route.full_trip()
-  carried = F64(cars) * full.load * block.peak_seconds() / full.seconds()
-  capacity = People.units((carried * 100.0).floor().to_int() else panic("a trip took no time"))
+  // In floats, a capacity that equals the demand could come out just under it, and show a queue.
+  places = People(cars * block.capacity)
+  peak = block.peak_minutes * 1m
+  capacity = People.units(places.units * peak.micros() / route.full_trip_time.micros())
   demand = route.leaving
   rate_per_car = as_float(demand) / block.peak_seconds() / F64(cars)
   trip = route.usual_trip(rate_per_car)
   outcome: Outcome = if demand > capacity {
     excess = demand - capacity
-    peak_ms = block.peak_minutes * 60_000
-    :queue(excess, Duration.from_ms((peak_ms * excess.units).ceil_div(capacity.units)))
+    :queue(excess, Duration.from_ms((peak.ms() * excess.units).ceil_div(capacity.units)))
   } else {
     strain = as_float(demand) / as_float(capacity)
     seconds =

@@ -26,6 +26,14 @@ test "demand that equals capacity has a wait, and any more has a queue" {
   expect third_floor(81, 1).percent_full() == 102
 }
 
+test "a capacity that comes out exactly isn't rounded down into a queue" {
+  // A full car of 14 is back from floor 2 in 50 seconds, so it carries just the 151.2 who leave in
+  // 9 minutes. In floats, that's 151.19999.
+  block = Block { ..simple_block([0, 168]), capacity: 14, peak_percent: 90, peak_minutes: 9 }
+  bank = Bank(block, Route(block, [2]), 1)
+  expect bank.capacity == 151.2 and bank.outcome is :wait(_)
+}
+
 test "overloaded cars go full, and need longer than the peak" {
   bank = third_floor(200, 2)
   expect bank.outcome == :queue(20.0, 150s)

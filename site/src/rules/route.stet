@@ -6,16 +6,22 @@ import ./trip { Trip, trips_by_load }
 // A share of the residents needn't be a whole number. A whole percentage of them is exact in this.
 pub type People = Decimal(2)
 
-pub data Route {
-  floors: List<Int>,
-  residents: Int,
+// A full car's round trip is kept in whole microseconds, so that capacity can be worked out
+// exactly. The quickest that can be entered takes 8 seconds, and the slowest about an hour.
+pub type TripTime = Duration where 1s <= it <= 3h
+
+pub type Route {
+  pub readonly floors: List<Int>,
+  pub readonly residents: Int,
   // How many of those leave during the peak.
-  leaving: People,
+  pub readonly leaving: People,
   // The seconds that a car takes from the lobby to the average resident's floor.
-  climb: F64,
+  pub readonly climb: F64,
   // The average trip with one person aboard, with two, and so on up to a full car.
   trips: List<Trip>,
-} where not floors.is_empty() and not trips.is_empty()
+  pub readonly full_trip_time: TripTime,
+}
+  claim not @floors.is_empty() and not @trips.is_empty()
 
 // `floors` are occupied, and go from the lowest up.
 pub fn Route.new(block: Block, floors: [Int]) -> Route {
@@ -23,16 +29,28 @@ pub fn Route.new(block: Block, floors: [Int]) -> Route {
 
   claim result.floors == floors
   claim result.leaving.units == block.residents_of(floors) * block.peak_percent
+  spec full = trips_by_load(block, floors)[block.capacity - 1]
+  claim (F64(result.full_trip_time.micros()) - full.seconds() * 1e6).abs() <= 1.0
 
   residents = block.residents_of(floors)
   climbs = floors.sum(floor => F64(block.residents_on(floor)) * motion.flight_time(block, floor))
+  trips = trips_by_load(block, floors)
   Route {
     floors,
     residents,
     leaving: People.units(residents * block.peak_percent),
     climb: climbs / F64(residents),
-    trips: trips_by_load(block, floors),
+    full_trip_time: checked_trip_time(trips[block.capacity - 1].seconds()),
+    trips,
   }
+}
+
+// A trip's time is a sum of thousands of chances, and isn't proved to be in range.
+fn checked_trip_time(seconds: F64) -> TripTime {
+  claim (F64(result.micros()) - seconds * 1e6).abs() <= 1.0
+
+  if not (2.0 <= seconds <= 10_000.0) { panic("no round trip takes {seconds} seconds") }
+  Duration.from_float_seconds(seconds) else never
 }
 
 pub fn as_float(people: People) -> F64 { F64(people.units) / 100.0 }
