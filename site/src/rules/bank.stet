@@ -1,6 +1,6 @@
 // A bank is some cars and the floors that they serve. This file says how long people wait for one.
 import math
-import ./block { Block }
+import ./block { Block, max_cars, max_population }
 import ./route { People, Route, as_float, chance_of_a_call }
 import ./trip { Trip }
 
@@ -19,7 +19,10 @@ pub type Bank {
   pub readonly trip: Trip,
   pub readonly outcome: Outcome,
 }
-  claim @cars >= 1 and not @floors.is_empty()
+  claim 1 <= @cars <= max_cars and not @floors.is_empty()
+  claim 1 <= @residents <= max_population and 0 < @demand.units <= 100 * @residents
+  claim @capacity.units > 0
+  claim if @outcome is :wait(time) { 1s <= time <= 24h }
   // There's a queue in place of a wait just when demand exceeds capacity, and it's the excess.
   claim match @outcome {
     :wait(_) => @demand <= @capacity
@@ -32,8 +35,9 @@ pub spec fn carried_in(minutes: Int, block: Block, route: Route, cars: Int) -> I
 }
 
 pub fn Bank.new(block: Block, route: Route, cars: Int) -> Bank {
-  require cars >= 1
+  require 1 <= cars <= max_cars
 
+  claim never panics except [checked_wait]
   claim result.floors == route.floors and result.cars == cars and result.demand == route.leaving
   claim result.capacity.units == carried_in(block.peak_minutes, block, route, cars)
 
@@ -51,10 +55,18 @@ pub fn Bank.new(block: Block, route: Route, cars: Int) -> Bank {
     strain = as_float(demand) / as_float(capacity)
     seconds =
       wait_for_a_car(route, trip, cars, rate_per_car) + wait_for_room(block, route, cars, strain)
-    :wait(Duration.from_float_seconds(seconds) else panic("the wait isn't a number"))
+    :wait(checked_wait(seconds))
   }
 
   Bank { floors: route.floors, cars, residents: route.residents, demand, capacity, trip, outcome }
+}
+
+// The prover can't follow the powers in the wait's formula, so its range is checked on every call.
+fn checked_wait(seconds: F64) -> Duration {
+  claim 1s <= result <= 24h
+
+  if not (1.5 <= seconds <= 80_000.0) { panic("no car keeps up with a wait of {seconds} seconds") }
+  Duration.from_float_seconds(seconds) else never
 }
 
 // An idle car only has to climb from the lobby. A busy one first has half of the rest of a trip to
@@ -82,8 +94,7 @@ fn wait_for_room(block: Block, route: Route, cars: Int, strain: F64) -> F64 {
 
 // Demand as a percentage of capacity. It's rounded up, so that an overload never reads as 100%.
 pub fn Bank.percent_full(self) -> Int {
-  require @capacity.units > 0
-
+  claim never panics
   claim (result > 100) == (@outcome is :queue(_, _))
 
   (@demand.units * 100).ceil_div(@capacity.units)

@@ -1,5 +1,5 @@
 import ./block { Residents }
-import ./samples { simple_block }
+import ./samples { extreme_blocks, simple_block }
 
 // Everyone lives on floor 3, so a trip takes 26 seconds and 2 more for each person. A full car of
 // two is back in 30 seconds, and carries 40 people in the 10 minutes of the peak.
@@ -76,4 +76,21 @@ test "another car never makes things worse" (block: Block) {
       (before, _) => expect before is :queue(_, _)
     }
   }
+}
+
+// These two checks are the only panics that the estimates aren't proved to be free of.
+test "no extreme block comes near the checks on a trip's time or a wait" {
+  set_time_limit(120s)
+
+  var trips = List<Duration>(), waits = List<Duration>()
+  for block in extreme_blocks() {
+    route = Route(block, block.occupied_floors())
+    trips.push(route.full_trip_time)
+    for cars in 1..=max_cars {
+      if Bank(block, route, cars).outcome is :wait(time) { waits.push(time) }
+    }
+  }
+
+  expect trips.size == 6 * 256 and trips.min() == some(8s) and trips.all(time => time < 65m)
+  expect waits.size > 5_000 and waits.all(time => 2s <= time < 1h)
 }

@@ -2,12 +2,15 @@
 import json { Json }
 
 pub const max_floors = 80
+pub const max_residents = 200
+pub const max_population = max_floors * max_residents
+pub const max_cars = 10
 
 pub type FloorCount = Int where 1 <= it <= max_floors
-pub type Residents = Int where 0 <= it <= 200
+pub type Residents = Int where 0 <= it <= max_residents
 pub type Percent = Int where 1 <= it <= 100
 pub type Minutes = Int where 5 <= it <= 120
-pub type CarCount = Int where 2 <= it <= 10
+pub type CarCount = Int where 2 <= it <= max_cars
 pub type Capacity = Int where 2 <= it <= 30
 pub type FloorHeight = F64 where 2.0 <= it <= 6.0
 pub type Speed = F64 where 0.5 <= it <= 10.0
@@ -80,11 +83,21 @@ pub fn Block.residents_of(self, floors: [Int]) -> Int {
   floors.sum(floor => Int(@residents_on(floor)))
 }
 
+// Whether some cars could be given these floors: they're occupied, and go from the lowest up.
+pub spec fn Block.can_serve(self, floors: [Int]) -> Bool {
+  are_occupied = every floor in floors { @residents_on(floor) > 0 }
+  are_in_order = every high in 0..floors.size {
+    every low in 0..high { floors[low] < floors[high] }
+  }
+
+  1 <= floors.size <= @floors and are_occupied and are_in_order
+}
+
 // The floors where someone lives, from the lowest up.
 pub fn Block.occupied_floors(self) -> List<Int> {
   claim every floor: Int { result.has(floor) == (@residents_on(floor) > 0) }
   claim every floor in result { 1 <= floor <= @floors }
-  claim every i in 1..result.size { result[i - 1] < result[i] }
+  claim result.is_empty() or @can_serve(result)
 
   var occupied = List<Int>()
   for floor in 1..=@floors {

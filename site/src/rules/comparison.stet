@@ -14,6 +14,8 @@ pub type Comparison {
 }
 
 pub fn compare(block: Block) -> Comparison? {
+  claim terminates
+  claim never panics except [route.checked_trip_time, bank.checked_wait]
   claim (result is none) == block.occupied_floors().is_empty()
   claim if result is some(found) {
     is_sound(found.best, block) and found.plans.all(plan => is_sound(plan, block))

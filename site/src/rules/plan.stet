@@ -41,6 +41,7 @@ pub spec fn is_possible(block: Block, scheme: Scheme) -> Bool {
 }
 
 pub fn make(block: Block, scheme: Scheme) -> Plan? {
+  claim never panics except [route.checked_trip_time, bank.checked_wait]
   claim (result is not none) == is_possible(block, scheme)
   claim if result is some(plan) { plan.scheme == scheme and is_sound(plan, block) }
   claim if result is some(plan) {
@@ -63,12 +64,8 @@ pub fn make(block: Block, scheme: Scheme) -> Plan? {
     }
   }
 
-  // No other way to share the cars between the same two banks does better.
   claim if result is some(plan) and plan.banks is [low, high] {
-    every share in 1..block.cars - 1 {
-      other = two_banks(block, Route(block, low.floors), Route(block, high.floors), share)
-      rank(overall(plan.banks)) <= rank(overall(other))
-    }
+    is_best_share(plan.banks, block, low.floors, high.floors)
   }
 
   occupied = block.occupied_floors()
@@ -82,8 +79,7 @@ pub fn make(block: Block, scheme: Scheme) -> Plan? {
 
   if second.is_empty() or cars < 2 { return none }
 
-  (one, other) = (Route(block, first), Route(block, second))
-  Plan { scheme, banks: two_banks(block, one, other, best_share(block, one, other)) }
+  Plan { scheme, banks: best_share(block, first, second) }
 }
 
 table is_in_first_bank(scheme: Scheme, floor: Int) -> Bool {
@@ -92,23 +88,38 @@ table is_in_first_bank(scheme: Scheme, floor: Int) -> Bool {
   :zones(divide) | _ => floor <= divide
 }
 
-// Tries each way to share the working cars, and returns how many the first route gets in the best.
-fn best_share(block: Block, first: Route, second: Route) -> Int {
-  require block.cars >= 3
-
-  claim 1 <= result < block.cars - 1
-  claim every share in 1..block.cars - 1 {
-    rank(overall(two_banks(block, first, second, result)))
-      <= rank(overall(two_banks(block, first, second, share)))
+// No way to share the working cars between the two sets of floors does better than `banks`.
+spec fn is_best_share(banks: [Bank], block: Block, first: [Int], second: [Int]) -> Bool {
+  block.can_serve(first) and block.can_serve(second) and every share in 1..block.cars - 1 {
+    other = two_banks(block, Route(block, first), Route(block, second), share)
+    rank(overall(banks)) <= rank(overall(other))
   }
+}
 
+// Tries each way to share the working cars, and returns the two banks of the best.
+fn best_share(block: Block, first: [Int], second: [Int]) -> List<Bank> {
+  proved require block.cars >= 3 and block.can_serve(first) and block.can_serve(second)
+
+  claim never panics except [route.checked_trip_time, bank.checked_wait]
+  claim result is [one, other]
+    and one.floors == first
+    and other.floors == second
+    and one.cars + other.cars == block.cars - 1
+  claim is_best_share(result, block, first, second)
+
+  (one, other) = (Route(block, first), Route(block, second))
   var best = 1
   for share in 2..block.cars_in_service() {
-    outcome = overall(two_banks(block, first, second, share))
-    if rank(outcome) < rank(overall(two_banks(block, first, second, best))) { best = share }
+    invariant 1 <= best < share and every tried in 1..share {
+      rank(overall(two_banks(block, one, other, best)))
+        <= rank(overall(two_banks(block, one, other, tried)))
+    }
+
+    outcome = overall(two_banks(block, one, other, share))
+    if rank(outcome) < rank(overall(two_banks(block, one, other, best))) { best = share }
   }
 
-  best
+  two_banks(block, one, other, best)
 }
 
 fn two_banks(block: Block, first: Route, second: Route, share: Int) -> List<Bank> {
@@ -116,6 +127,8 @@ fn two_banks(block: Block, first: Route, second: Route, share: Int) -> List<Bank
 }
 
 pub fn Plan.outcome(self) -> Outcome {
+  claim never panics
+
   // One bank's good wait never hides another's queue, or makes it seem to clear sooner.
   claim (result is :queue(_, _)) == @banks.any(bank => bank.demand > bank.capacity)
   claim every bank in @banks {
@@ -130,6 +143,10 @@ pub fn Plan.outcome(self) -> Outcome {
 // The banks' queues added up, or if there are none, the average resident's wait. One bank's spare
 // room is no use to another's queue.
 fn overall(banks: [Bank]) -> Outcome {
+  require 1 <= banks.size <= 2
+
+  claim never panics
+
   var queued = 0, all_clear = 0s, waited = 0, residents = 0
   for bank in banks {
     residents += bank.residents

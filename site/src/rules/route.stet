@@ -1,5 +1,5 @@
 // A set of floors that some cars serve together, and what the cars face there.
-import ./block { Block }
+import ./block { Block, max_population }
 import ./motion
 import ./trip { Trip, trips_by_load }
 
@@ -22,18 +22,24 @@ pub type Route {
   pub readonly full_trip_time: TripTime,
 }
   claim not @floors.is_empty() and not @trips.is_empty()
+  claim 1 <= @residents <= max_population and 0 < @leaving.units <= 100 * @residents
 
-// `floors` are occupied, and go from the lowest up.
 pub fn Route.new(block: Block, floors: [Int]) -> Route {
-  require not floors.is_empty()
+  proved require block.can_serve(floors)
 
+  claim never panics except [checked_trip_time]
   claim result.floors == floors
-  claim result.leaving.units == block.residents_of(floors) * block.peak_percent
+  claim result.residents == floors.sum(floor => Int(block.residents_on(floor)))
+  claim result.leaving.units == result.residents * block.peak_percent
   spec full = trips_by_load(block, floors)[block.capacity - 1]
   claim (F64(result.full_trip_time.micros()) - full.seconds() * 1e6).abs() <= 1.0
 
   residents = block.residents_of(floors)
-  climbs = floors.sum(floor => F64(block.residents_on(floor)) * motion.flight_time(block, floor))
+  var climbs = 0.0
+  for floor in floors {
+    climbs += F64(block.residents_on(floor)) * motion.flight_time(block, floor)
+  }
+
   trips = trips_by_load(block, floors)
   Route {
     floors,

@@ -1,7 +1,7 @@
 // The average round trip of one car. It climbs empty to its highest call, collects people on the
 // way down, and lets them out in the lobby. Each of them comes from a floor that's drawn at random,
 // in proportion to its residents.
-import ./block { Block, Residents }
+import ./block { Block, Residents, max_floors }
 import ./motion
 
 // The times are in seconds. `stops` leaves out the lobby.
@@ -23,9 +23,11 @@ pub fn Trip.mixed_with(self, other: Trip, share: F64) -> Trip {
 
 fn mix(from: F64, to: F64, share: F64) -> F64 { from + (to - from) * share }
 
-// The average trips for loads of one person, two people and so on, up to a full car. `floors` are
-// occupied, and go from the lowest up.
+// The average trips for loads of one person, two people and so on, up to a full car.
 pub fn trips_by_load(block: Block, floors: [Int]) -> List<Trip> {
+  proved require block.can_serve(floors)
+
+  claim never panics
   claim result.size == block.capacity
 
   flights = motion.flight_times(block)
@@ -50,15 +52,24 @@ pub fn trips_by_load(block: Block, floors: [Int]) -> List<Trip> {
 // For each run of neighboring floors, the chance that nobody in the car comes from it. Every other
 // chance follows from those. Here a floor goes by its position in the list of those served.
 type Odds { count: Int, one_misses: List<F64>, all_miss: List<F64> }
+  claim 0 <= @count <= max_floors
+  claim @one_misses.size == (@count + 1) * (@count + 1) and @all_miss.size == @one_misses.size
 
 // The odds for an empty car.
 fn Odds.new(residents: [Residents]) -> Odds {
+  proved require residents.size <= max_floors
+
+  claim never panics
+  claim result.count == residents.size
+
   var below: List<Int> = [0]
   for i, people in residents { below.push(below[i] + people) }
   everyone = F64(below[residents.size])
 
   var one_misses = List<F64>()
-  for start in below {
+  for row, start in below {
+    invariant one_misses.size == row * below.size
+
     for end in below { one_misses.push(1.0 - F64(max(0, end - start)) / everyone) }
   }
 
