@@ -22,7 +22,10 @@ pub type Bank {
   claim 1 <= @cars <= max_cars and not @floors.is_empty()
   claim 1 <= @residents <= max_population and 0 < @demand.units <= 100 * @residents
   claim @capacity.units > 0
-  claim if @outcome is :wait(time) { 1s <= time <= 24h }
+  claim match @outcome {
+    :wait(time) => 1s <= time <= 24h
+    :queue(_, clearing) => clearing > 0s
+  }
   // There's a queue in place of a wait just when demand exceeds capacity, and it's the excess.
   claim match @outcome {
     :wait(_) => @demand <= @capacity
@@ -39,7 +42,16 @@ pub fn Bank.new(block: Block, route: Route, cars: Int) -> Bank {
 
   claim never panics except [checked_wait]
   claim result.floors == route.floors and result.cars == cars and result.demand == route.leaving
+  claim result.residents == route.residents
   claim result.capacity.units == carried_in(block.peak_minutes, block, route, cars)
+
+  // A queue's time to clear is the fewest milliseconds in which the cars carry it, at the pace that
+  // they kept during the peak.
+  claim if result.outcome is :queue(people, clearing) {
+    (clearing.ms() - 1) * result.capacity.units
+      < people.units * block.peak_minutes * 60_000
+      <= clearing.ms() * result.capacity.units
+  }
 
   // In floats, a capacity that equals the demand could come out just under it, and show a queue.
   places = People(cars * block.capacity)

@@ -126,8 +126,34 @@ fn two_banks(block: Block, first: Route, second: Route, share: Int) -> List<Bank
   [Bank(block, first, share), Bank(block, second, block.cars_in_service() - share)]
 }
 
+// What an option comes to, given how its banks do. These are the figures that are ranked.
+spec fn is_overall(outcome: Outcome, banks: [Bank]) -> Bool {
+  match banks {
+    [only] => match (outcome, only.outcome) {
+      (:wait(average), :wait(time)) => average.ms() == time.ms()
+      else => outcome == only.outcome
+    }
+    [one, other] => match (one.outcome, other.outcome) {
+      // Each resident's wait counts once, and the average is rounded down to a millisecond.
+      (:wait(time), :wait(other_time)) => outcome is :wait(average)
+        and average.ms()
+          == (time.ms() * one.residents + other_time.ms() * other.residents)
+            / (one.residents + other.residents)
+      (:queue(people, clearing), :queue(more, other_clearing)) => outcome
+          is :queue(all_people, all_clear)
+        and all_people.units == people.units + more.units
+        and all_clear == max(clearing, other_clearing)
+      (:queue(_, _), :wait(_)) => outcome == one.outcome
+      (:wait(_), :queue(_, _)) => outcome == other.outcome
+    }
+    else => false
+  }
+}
+
 pub fn Plan.outcome(self) -> Outcome {
   claim never panics
+
+  claim is_overall(result, @banks)
 
   // One bank's good wait never hides another's queue, or makes it seem to clear sooner.
   claim (result is :queue(_, _)) == @banks.any(bank => bank.demand > bank.capacity)
@@ -136,6 +162,10 @@ pub fn Plan.outcome(self) -> Outcome {
       result is :queue(all_people, all_clear) and all_people >= people and all_clear >= clearing
     }
   }
+
+  // An option never looks better than its best bank, or worse than its worst.
+  claim any bank in @banks { rank(bank.outcome) <= rank(result) }
+  claim any bank in @banks { rank(bank.outcome) >= rank(result) }
 
   overall(@banks)
 }
@@ -146,6 +176,7 @@ fn overall(banks: [Bank]) -> Outcome {
   require 1 <= banks.size <= 2
 
   claim never panics
+  claim is_overall(result, banks)
 
   var queued = 0, all_clear = 0s, waited = 0, residents = 0
   for bank in banks {
