@@ -73,6 +73,11 @@ pub fn Bank.new(block: Block, route: Route, cars: Int) -> Bank {
   Bank { floors: route.floors, cars, residents: route.residents, demand, capacity, trip, outcome }
 }
 
+// Whether a bank's figures are this block's, for the floors and the cars that it has.
+pub spec fn Bank.is_for(self, block: Block) -> Bool {
+  block.can_serve(@floors) and identical(self, Bank(block, Route(block, @floors), @cars))
+}
+
 // The prover can't follow the powers in the wait's formula, so its range is checked on every call.
 fn checked_wait(seconds: F64) -> Duration {
   claim 1s <= result <= 24h

@@ -29,6 +29,26 @@ pub fn compare(block: Block) -> Comparison? {
     }
   }
 
+  // What's advised is one of the plans, and each of those is the plan that its scheme makes.
+  claim if result is some(found) {
+    any plan in found.plans { identical(plan, found.best) }
+  }
+
+  claim if result is some(found) {
+    every plan in found.plans { identical(make(block, plan.scheme), some(plan)) }
+  }
+
+  // The advice and the chart never name two different floors as the best.
+  claim if result is some(found) and found.best.scheme is :zones(_) {
+    identical(found.best_zones, some(found.best))
+  }
+
+  claim if result is some(found) {
+    found.before.cars == block.cars
+      and found.before.floors == block.occupied_floors()
+      and found.before.is_for(block)
+  }
+
   // No scheme does better than the best, and no dividing floor does better than the best zones.
   claim if result is some(found) {
     every scheme: Scheme {
@@ -45,7 +65,9 @@ pub fn compare(block: Block) -> Comparison? {
   }
 
   claim if result is some(found) and found.best_zones is some(zones) {
-    zones.scheme is :zones(_) and is_sound(zones, block)
+    zones.scheme is :zones(_)
+      and is_sound(zones, block)
+      and identical(make(block, zones.scheme), some(zones))
   }
 
   plans = all_plans(block)
@@ -58,6 +80,7 @@ pub fn compare(block: Block) -> Comparison? {
 fn all_plans(block: Block) -> List<Plan> {
   claim result.is_empty() == block.occupied_floors().is_empty()
   claim every plan in result { is_sound(plan, block) }
+  claim every plan in result { identical(make(block, plan.scheme), some(plan)) }
   claim every scheme: Scheme {
     if make(block, scheme) is some(made) {
       any plan in result { identical(plan, made) }
@@ -89,7 +112,22 @@ fn best_zones_of(plans: [Plan]) -> Plan? {
     }
   }
 
+  claim if result is some(best) {
+    any at, plan in plans {
+      identical(plan, best) and every earlier in plans[..at] {
+        if earlier.scheme is :zones(_) { rank(earlier.outcome()) > rank(best.outcome()) }
+      }
+    }
+  }
+
   best_of(plans.filter(plan => plan.scheme is :zones(_)))
+}
+
+spec fn is_first_of_its_rank(best: Plan, plans: [Plan]) -> Bool {
+  any at, plan in plans {
+    identical(plan, best)
+      and every earlier in plans[..at] { rank(earlier.outcome()) > rank(best.outcome()) }
+  }
 }
 
 // A tie goes to the first.
@@ -103,11 +141,18 @@ fn best_of(plans: [Plan]) -> Plan? {
     every plan in plans { rank(best.outcome()) <= rank(plan.outcome()) }
   }
 
+  claim if result is some(best) { is_first_of_its_rank(best, plans) }
+
   plans.min_by(plan => rank(plan.outcome()))
 }
 
 pub fn Comparison.zonings(self) -> List<Plan> { @plans.filter(plan => plan.scheme is :zones(_)) }
 
 pub fn Comparison.plan_for(self, scheme: Scheme) -> Plan? {
+  claim (result is none) == every plan in @plans { plan.scheme != scheme }
+  claim if result is some(found) {
+    found.scheme == scheme and any plan in @plans { identical(plan, found) }
+  }
+
   @plans.first_where(plan => plan.scheme == scheme)
 }

@@ -45,6 +45,10 @@ pub fn make(block: Block, scheme: Scheme) -> Plan? {
   claim (result is not none) == is_possible(block, scheme)
   claim if result is some(plan) { plan.scheme == scheme and is_sound(plan, block) }
   claim if result is some(plan) {
+    every bank in plan.banks { bank.is_for(block) }
+  }
+
+  claim if result is some(plan) {
     every position, bank in plan.banks {
       every floor in bank.floors { is_meant_for(scheme, position, floor) }
     }
@@ -105,6 +109,7 @@ fn best_share(block: Block, first: [Int], second: [Int]) -> List<Bank> {
     and one.floors == first
     and other.floors == second
     and one.cars + other.cars == block.cars - 1
+  claim every bank in result { bank.is_for(block) }
   claim is_best_share(result, block, first, second)
 
   (one, other) = (Route(block, first), Route(block, second))
