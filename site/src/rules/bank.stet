@@ -37,6 +37,13 @@ pub spec fn carried_in(minutes: Int, block: Block, route: Route, cars: Int) -> I
   100 * (cars * block.capacity) * (minutes * 60_000_000) / route.full_trip_time.micros()
 }
 
+// Whether that many cars can carry everyone who leaves those floors during the peak.
+pub spec fn has_room(block: Block, floors: [Int], cars: Int) -> Bool {
+  if not (block.can_serve(floors) and Route(block, floors) returns _) { return false }
+  route = Route(block, floors)
+  route.leaving.units <= carried_in(block.peak_minutes, block, route, cars)
+}
+
 pub fn Bank.new(block: Block, route: Route, cars: Int) -> Bank {
   require 1 <= cars <= max_cars
 
@@ -75,7 +82,9 @@ pub fn Bank.new(block: Block, route: Route, cars: Int) -> Bank {
 
 // Whether a bank's figures are this block's, for the floors and the cars that it has.
 pub spec fn Bank.is_for(self, block: Block) -> Bool {
-  block.can_serve(@floors) and identical(self, Bank(block, Route(block, @floors), @cars))
+  if not (block.can_serve(@floors) and Route(block, @floors) returns _) { return false }
+  route = Route(block, @floors)
+  Bank(block, route, @cars) returns _ and identical(self, Bank(block, route, @cars))
 }
 
 // The prover can't follow the powers in the wait's formula, so its range is checked on every call.

@@ -23,7 +23,7 @@ pub fn compare(block: Block) -> Comparison? {
 
   claim if result is some(found) {
     every scheme: Scheme {
-      if make(block, scheme) is not none {
+      if is_possible(block, scheme) {
         any plan in found.plans { plan.scheme == scheme }
       }
     }
@@ -81,6 +81,10 @@ fn all_plans(block: Block) -> List<Plan> {
   claim result.is_empty() == block.occupied_floors().is_empty()
   claim every plan in result { is_sound(plan, block) }
   claim every plan in result { identical(make(block, plan.scheme), some(plan)) }
+  claim every scheme: Scheme {
+    if is_possible(block, scheme) { make(block, scheme) is not none }
+  }
+
   claim every scheme: Scheme {
     if make(block, scheme) is some(made) {
       any plan in result { identical(plan, made) }

@@ -1,5 +1,5 @@
 // A plan divides the floors into banks, and shares the working cars among them.
-import ./bank { Bank, Outcome }
+import ./bank { Bank, Outcome, has_room }
 import ./block { Block }
 import ./route { People, Route }
 
@@ -50,7 +50,7 @@ pub fn make(block: Block, scheme: Scheme) -> Plan? {
 
   claim if result is some(plan) {
     every position, bank in plan.banks {
-      every floor in bank.floors { is_meant_for(scheme, position, floor) }
+      bank.floors == block.occupied_floors().filter(floor => is_meant_for(scheme, position, floor))
     }
   }
 
@@ -70,6 +70,14 @@ pub fn make(block: Block, scheme: Scheme) -> Plan? {
 
   claim if result is some(plan) and plan.banks is [low, high] {
     is_best_share(plan.banks, block, low.floors, high.floors)
+  }
+
+  // A queue is never shown if some way to share the cars would have room for everyone.
+  claim if result is some(plan) and plan.banks is [low, high] and plan.outcome() is :queue(_, _) {
+    every share in 1..block.cars - 1 {
+      not (has_room(block, low.floors, share)
+        and has_room(block, high.floors, block.cars - 1 - share))
+    }
   }
 
   occupied = block.occupied_floors()
@@ -94,9 +102,12 @@ table is_in_first_bank(scheme: Scheme, floor: Int) -> Bool {
 
 // No way to share the working cars between the two sets of floors does better than `banks`.
 spec fn is_best_share(banks: [Bank], block: Block, first: [Int], second: [Int]) -> Bool {
-  block.can_serve(first) and block.can_serve(second) and every share in 1..block.cars - 1 {
-    other = two_banks(block, Route(block, first), Route(block, second), share)
-    rank(overall(banks)) <= rank(overall(other))
+  if not (block.can_serve(first) and block.can_serve(second)) { return false }
+  if not (Route(block, first) returns _ and Route(block, second) returns _) { return false }
+  (one, other) = (Route(block, first), Route(block, second))
+  every share in 1..block.cars - 1 {
+    two_banks(block, one, other, share) returns _
+      and rank(overall(banks)) <= rank(overall(two_banks(block, one, other, share)))
   }
 }
 
@@ -111,20 +122,26 @@ fn best_share(block: Block, first: [Int], second: [Int]) -> List<Bank> {
     and one.cars + other.cars == block.cars - 1
   claim every bank in result { bank.is_for(block) }
   claim is_best_share(result, block, first, second)
-
-  (one, other) = (Route(block, first), Route(block, second))
-  var best = 1
-  for share in 2..block.cars_in_service() {
-    invariant 1 <= best < share and every tried in 1..share {
-      rank(overall(two_banks(block, one, other, best)))
-        <= rank(overall(two_banks(block, one, other, tried)))
+  claim every share in 1..block.cars - 1 {
+    if has_room(block, first, share) and has_room(block, second, block.cars - 1 - share) {
+      overall(result) is :wait(_)
     }
-
-    outcome = overall(two_banks(block, one, other, share))
-    if rank(outcome) < rank(overall(two_banks(block, one, other, best))) { best = share }
   }
 
-  two_banks(block, one, other, best)
+  (one, other) = (Route(block, first), Route(block, second))
+  shares = List.filled_by(block.cars_in_service() - 1, i => two_banks(block, one, other, i + 1))
+  prove every share in 1..block.cars - 1 {
+    two_banks(block, one, other, share) returns _
+      and identical(shares[share - 1], two_banks(block, one, other, share))
+  }
+
+  prove every share in 1..block.cars - 1 {
+    if has_room(block, first, share) and has_room(block, second, block.cars - 1 - share) {
+      overall(shares[share - 1]) is :wait(_)
+    }
+  }
+
+  shares.min_by(banks => rank(overall(banks))) else never
 }
 
 fn two_banks(block: Block, first: Route, second: Route, share: Int) -> List<Bank> {

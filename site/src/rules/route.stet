@@ -1,7 +1,7 @@
 // A set of floors that some cars serve together, and what the cars face there.
-import ./block { Block, max_population }
+import ./block { Block, Minutes, max_population }
 import ./motion
-import ./trip { Trip, trips_by_load }
+import ./trip { Trip, trips_by_load, trips_ignore_the_peak }
 
 // A share of the residents needn't be a whole number. A whole percentage of them is exact in this.
 pub type People = Decimal(2)
@@ -31,8 +31,10 @@ pub fn Route.new(block: Block, floors: [Int]) -> Route {
   claim result.floors == floors
   claim result.residents == floors.sum(floor => Int(block.residents_on(floor)))
   claim result.leaving.units == result.residents * block.peak_percent
+  claim trips_by_load(block, floors) returns _
   spec full = trips_by_load(block, floors)[block.capacity - 1]
   claim (F64(result.full_trip_time.micros()) - full.seconds() * 1e6).abs() <= 1.0
+  claim Duration.from_float_seconds(full.seconds()) == some(result.full_trip_time)
 
   residents = block.residents_of(floors)
   var climbs = 0.0
@@ -51,9 +53,22 @@ pub fn Route.new(block: Block, floors: [Int]) -> Route {
   }
 }
 
+pub proof fn routes_ignore_the_peak(block: Block, minutes: Minutes, floors: [Int]) {
+  spec longer = Block { ..block, peak_minutes: minutes }
+
+  require block.can_serve(floors) and longer.can_serve(floors)
+  require Route(block, floors) returns _ and Route(longer, floors) returns _
+
+  claim Route(longer, floors).full_trip_time == Route(block, floors).full_trip_time
+  claim Route(longer, floors).leaving == Route(block, floors).leaving
+
+  trips_ignore_the_peak(block, minutes, floors)
+}
+
 // A trip's time is a sum of thousands of chances, and isn't proved to be in range.
 fn checked_trip_time(seconds: F64) -> TripTime {
   claim (F64(result.micros()) - seconds * 1e6).abs() <= 1.0
+  claim Duration.from_float_seconds(seconds) == some(result)
 
   if not (2.0 <= seconds <= 10_000.0) { panic("no round trip takes {seconds} seconds") }
   Duration.from_float_seconds(seconds) else never

@@ -1,7 +1,7 @@
 // The average round trip of one car. It climbs empty to its highest call, collects people on the
 // way down, and lets them out in the lobby. Each of them comes from a floor that's drawn at random,
 // in proportion to its residents.
-import ./block { Block, Residents, max_floors }
+import ./block { Block, Minutes, Residents, max_floors }
 import ./motion
 
 // The times are in seconds. `stops` leaves out the lobby.
@@ -27,6 +27,7 @@ fn mix(from: F64, to: F64, share: F64) -> F64 { from + (to - from) * share }
 pub fn trips_by_load(block: Block, floors: [Int]) -> List<Trip> {
   proved require block.can_serve(floors)
 
+  claim terminates
   claim never panics
   claim result.size == block.capacity
 
@@ -47,6 +48,19 @@ pub fn trips_by_load(block: Block, floors: [Int]) -> List<Trip> {
   }
 
   trips
+}
+
+// A trip with a given load takes as long, however long the peak is.
+pub proof fn trips_ignore_the_peak(block: Block, minutes: Minutes, floors: [Int]) {
+  require block.can_serve(floors)
+
+  spec longer = Block { ..block, peak_minutes: minutes }
+  claim identical(trips_by_load(longer, floors), trips_by_load(block, floors))
+
+  prove longer.can_serve(floors)
+  prove identical(motion.flight_times(longer), motion.flight_times(block))
+  prove floors.map(floor => longer.residents_on(floor))
+    == floors.map(floor => block.residents_on(floor))
 }
 
 // For each run of neighboring floors, the chance that nobody in the car comes from it. Every other

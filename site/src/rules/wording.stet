@@ -22,7 +22,7 @@ pub fn growth_text(queue: People, block: Block) -> Text {
   if rate < 0.1 { "under 0.1 people a minute" } else { "{rate.to_fixed(1)} people a minute" }
 }
 
-// This is rounded up, so that a peak which is this much longer has no queue.
+// This is rounded up, so that the queue is gone by then.
 pub fn whole_minutes(clearing: Duration) -> Int { clearing.ms().ceil_div(60_000) }
 
 pub fn outcome_text(outcome: Outcome) -> Text {

@@ -57,6 +57,25 @@ test "when nothing keeps up, the verdict says how long the peak would have to be
   expect tab.has_text(css("#verdict"), "Residents will wait")
 }
 
+test "a peak that's only just long enough leaves no queue" {
+  // 151.2 people leave floor 2, and the one car carries 14 of them every 50 seconds.
+  tab = open_small_block()
+  tab.type("Floors above the lobby", "2")
+  tab.type("Cars before the work", "2")
+  tab.type("People who fit in a car", "14")
+  tab.type("Share who leave", "90")
+  tab.type("Length of the peak", "5")
+  set_residents(tab, 1, "0")
+  set_residents(tab, 2, "168")
+  expect tab.has_text(css("#verdict"), "spread over 9 minutes.")
+
+  tab.type("Length of the peak", "8")
+  expect tab.has_text(css("#verdict"), "No option keeps up")
+  tab.type("Length of the peak", "9")
+  expect tab.has_text(css("#verdict"), "Residents will wait")
+  expect tab.texts(css(".percent")) == ["100% of capacity"]
+}
+
 test "an option that would strand someone or idle a car isn't offered" {
   tab = open_small_block()
   expect tab.texts(css(".unavailable")) == ["This takes residents on both odd and even floors."]

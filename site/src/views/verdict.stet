@@ -1,9 +1,8 @@
 // The answer, in a sentence or two.
 import ../estate
 import ../rules/comparison { Comparison }
-import ../rules/wording {
-  advice, cars_text, growth_text, people_text, duration_text, whole_minutes,
-}
+import ../rules/longer_peak { minutes_needed }
+import ../rules/wording { advice, cars_text, growth_text, people_text, duration_text }
 
 pub view Verdict(found: Comparison) {
   live outcome = found.best.outcome()
@@ -22,7 +21,7 @@ pub view Verdict(found: Comparison) {
         <h2>"No option keeps up. {advice(found.best.scheme)} to clear the queue soonest"</h2>
         <p class="reason">
           "It grows by {growth_text(people, estate.block)}, to {people_text(people)}. "
-          "There'd be none if departures were spread over {estate.block.peak_minutes + whole_minutes(clearing)} minutes. "
+          "There'd be none if departures were spread over {minutes_needed(estate.block, clearing)} minutes. "
           {before_text(found)}
         </p>
       }

@@ -1,0 +1,58 @@
+// The steps from one bank's capacity to the promise about a longer peak.
+part of longer_peak
+
+// Capacity is rounded down, so a longer peak carries at least as many for each of its minutes.
+proof fn more_minutes_carry_more(
+  block: Block,
+  route: Route,
+  cars: Int,
+  demand: Int,
+  clearing_ms: Int,
+  minutes: Int,
+) {
+  spec had = carried_in(block.peak_minutes, block, route, cars)
+
+  require cars >= 1 and clearing_ms >= 0
+  require (demand - had) * block.peak_minutes * 60_000 <= clearing_ms * had
+  require minutes * 60_000 >= block.peak_minutes * 60_000 + clearing_ms
+
+  claim demand <= carried_in(minutes, block, route, cars)
+
+  spec time = route.full_trip_time.micros()
+  spec places = 100 * (cars * block.capacity) * 60_000_000
+  prove had * time <= places * block.peak_minutes
+  prove demand * block.peak_minutes <= had * minutes
+  prove demand * time * block.peak_minutes <= places * minutes * block.peak_minutes
+  prove demand * time <= places * minutes
+}
+
+// `later` has the same floors in the longer peak, though it may have other cars.
+proof fn bank_keeps_up(block: Block, bank: Bank, minutes: Minutes, later: Bank) {
+  spec longer = Block { ..block, peak_minutes: minutes }
+
+  require bank.is_for(block) and minutes >= block.peak_minutes
+  require if bank.outcome is :queue(_, clearing) { minutes >= minutes_needed(block, clearing) }
+  require later.is_for(longer) and later.floors == bank.floors
+
+  claim has_room(longer, bank.floors, bank.cars)
+
+  cars_have_room(block, bank, minutes)
+  routes_ignore_the_peak(block, minutes, bank.floors)
+}
+
+// The old way to share the cars now has room, so the best way has no queue.
+proof fn plan_keeps_up(block: Block, plan: Plan, minutes: Minutes, later: Plan) {
+  spec longer = Block { ..block, peak_minutes: minutes }
+
+  require identical(make(block, plan.scheme), some(plan))
+  require identical(make(longer, plan.scheme), some(later))
+  require plan.outcome() is :queue(_, clearing) and minutes >= minutes_needed(block, clearing)
+
+  claim later.outcome() is :wait(_)
+
+  prove longer.occupied_floors() == block.occupied_floors()
+  prove later.banks.size == plan.banks.size
+  prove every i in 0..plan.banks.size { later.banks[i].floors == plan.banks[i].floors }
+  bank_keeps_up(block, plan.banks[0], minutes, later.banks[0])
+  if plan.banks.size == 2 { bank_keeps_up(block, plan.banks[1], minutes, later.banks[1]) }
+}
