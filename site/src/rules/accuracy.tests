@@ -1,0 +1,130 @@
+// How near the estimates are to the simulation, on blocks that the wait's formula wasn't fitted to.
+import random { Rng }
+import ./bank { Bank }
+import ./block { Block }
+import ./comparison { compare }
+import ./morning { calls, run }
+import ./plan { make }
+import ./samples { simple_block }
+import ./setting { Setting }
+
+// The entries that an ordinary housing tower might have.
+table ordinary_range(setting: Setting) -> (F64, F64) {
+  :floors          => (10.0, 60.0)
+  :floor_height    => (2.5, 3.5)
+  :usual_residents => (10.0, 80.0)
+  :peak_percent    => (5.0, 60.0)
+  :peak_minutes    => (15.0, 90.0)
+  :cars            => (2.0, 8.0)
+  :capacity        => (8.0, 24.0)
+  :speed           => (1.0, 5.0)
+  :acceleration    => (0.5, 1.2)
+  :door_opening    => (1.5, 4.0)
+  :door_closing    => (2.5, 7.0)
+  :step_time       => (0.8, 2.0)
+}
+
+fn any_range(setting: Setting) -> (F64, F64) { (setting.least, setting.most) }
+
+// A block with every entry drawn from its range, and up to five floors that are empty or crowded.
+fn drawn_block(edit rng: Rng, range_of: fn(Setting) -> (F64, F64)) -> Block {
+  var block = simple_block([])
+  for setting in Setting.all {
+    (least, most) = range_of(setting)
+    number = least + (most - least) * rng.float()
+    text = number.to_fixed(if setting.is_whole { 0 } else { 2 })
+    block = setting.entered(block, text) else panic("it was refused")
+  }
+
+  for _ in 0..rng.below(6) {
+    block.set_residents(
+      1 + rng.below(block.floors),
+      if rng.below(2) == 0 { 0 } else { min(200, 2 * block.usual_residents) },
+    )
+  }
+
+  block
+}
+
+// The average wait in seconds, over enough mornings to carry 2,000 people.
+fn simulated_wait(block: Block, banks: [Bank]) -> F64 {
+  var waits = List<F64>(), seed = 0
+  while waits.size < 2_000 {
+    called = calls(block, seed)
+    for bank in banks {
+      for rider in run(block, bank, called, 1e9).riders {
+        waits.push((rider.picked_up else panic("left behind")) - rider.called)
+      }
+    }
+
+    seed += 1
+  }
+
+  waits.sum() / F64(waits.size)
+}
+
+// Each of the three options, where the zones are divided halfway up.
+fn banks_of(block: Block) -> List<Bank> {
+  plans = [make(block, :all_floors), make(block, :odd_even), make(block, :zones(block.floors / 2))]
+  plans.flat_map(plan => plan?.banks else [])
+}
+
+// The estimated wait over the simulated one, for `count` banks that keep up.
+fn wait_ratios(count: Int, range_of: fn(Setting) -> (F64, F64)) -> List<F64> {
+  var rng = random.new(2027), ratios = List<F64>()
+  while ratios.size < count {
+    block = drawn_block(edit rng, range_of)
+    for bank in banks_of(block) {
+      :wait(estimate) = bank.outcome else continue
+      ratios.push(estimate.float_seconds() / simulated_wait(block, [bank]))
+    }
+  }
+
+  ratios[..count]
+}
+
+test "on ordinary towers, 19 waits in 20 are within a quarter of the simulation's" {
+  ratios = wait_ratios(400, ordinary_range)
+  expect ratios.count(ratio => ratio.is_near(1.0, 0.25)) >= 380
+  expect ratios.all(ratio => ratio.is_near(1.0, 0.4))
+  expect (ratios.sum() / 400.0).is_near(1.0, 0.05)
+}
+
+test "on any blocks that can be entered, 7 waits in 10 are within a quarter" {
+  ratios = wait_ratios(400, any_range)
+  expect ratios.count(ratio => ratio.is_near(1.0, 0.25)) >= 280
+  expect ratios.all(ratio => 0.6 <= ratio <= 3.0)
+}
+
+test "on ordinary towers, the advice is within 15% of the simulation's best option" {
+  var rng = random.new(2027), tried = 0
+  while tried < 40 {
+    block = drawn_block(edit rng, ordinary_range)
+    found = compare(block) else continue
+    if found.best.outcome() is :queue(_, _) or found.plans.size == 1 { continue }
+
+    advised = simulated_wait(block, found.best.banks)
+    for other in [found.plan_for(:all_floors), found.plan_for(:odd_even), found.best_zones] {
+      plan = other else continue
+      expect advised <= 1.15 * simulated_wait(block, plan.banks)
+    }
+
+    tried += 1
+  }
+}
+
+test "on ordinary towers, a long queue clears when the estimate says, to within 5%" {
+  var rng = random.new(2027), tried = 0
+  while tried < 100 {
+    block = Block { ..drawn_block(edit rng, ordinary_range), peak_percent: 100 }
+    for bank in banks_of(block) {
+      :queue(_, clearing) = bank.outcome else continue
+      if bank.percent_full() < 150 { continue }
+
+      riders = run(block, bank, calls(block, 1), 1e9).riders
+      last = riders.map(rider => rider.picked_up else panic("left behind")).max() else 0.0
+      expect (block.peak_seconds() + clearing.float_seconds()).is_near(last, last / 20.0)
+      tried += 1
+    }
+  }
+}
