@@ -33,7 +33,9 @@ pub fn Route.new(block: Block, floors: [Int]) -> Route {
   claim result.leaving.units == result.residents * block.peak_percent
   claim trips_by_load(block, floors) returns _
   spec full = trips_by_load(block, floors)[block.capacity - 1]
-  claim (F64(result.full_trip_time.micros()) - full.seconds() * 1e6).abs() <= 1.0
+  claim (
+    F64(result.full_trip_time.micros()) - (full.travel + full.doors + full.boarding) * 1e6
+  ).abs() <= 1.0
   claim Duration.from_float_seconds(full.seconds()) == some(result.full_trip_time)
 
   residents = block.residents_of(floors)

@@ -1,5 +1,5 @@
 import ./route { Route }
-import ./samples { simple_block }
+import ./samples { extreme_blocks, simple_block }
 
 test "a typical trip climbs to its highest stop, and works its way down to the lobby" {
   block = Block { ..simple_block([200, 0, 200]), capacity: 30, peak_percent: 100 }
@@ -17,7 +17,15 @@ test "the stops are where the residents are" {
   expect typical_stops(simple_block([200, 1, 1, 1]), [1, 2, 3, 4], 2) == [2, 1]
 }
 
-test "a typical trip adds up to the average one" (block: Block) {
+test "a typical trip adds up to the average one" (block: Block) { expect_to_add_up(block) }
+
+test "a typical trip adds up in an extreme block too" {
+  set_time_limit(120s)
+
+  for block in extreme_blocks() { expect_to_add_up(block) }
+}
+
+fn expect_to_add_up(block: Block) {
   floors = block.occupied_floors()
   if floors.is_empty() { return }
 

@@ -1,7 +1,7 @@
 import ./bank { Bank }
 import ./morning { Call }
 import ./route { Route }
-import ./samples { simple_block }
+import ./samples { extreme_blocks, simple_block }
 
 fn three_floors() -> Block { Block { ..simple_block([5, 5, 5]), peak_minutes: 5 } }
 
@@ -26,4 +26,23 @@ test "a car is seen speeding up, stopped with its doors open, and at rest in the
     CarPosition { height: 2.0, aboard: 1, is_open: false },
     CarPosition { height: 0.0, aboard: 0, is_open: false },
   ]
+}
+
+test "in an extreme block, each car is seen in its shaft, and nobody waits on an empty floor" {
+  set_time_limit(120s)
+
+  for i, block in extreme_blocks() {
+    bank = Bank(block, Route(block, block.occupied_floors()), 1 + i % 9)
+    ran = morning.run(block, bank, morning.calls(block, i), block.peak_seconds())
+    for share in [0.0, 0.37, 1.0] {
+      now = share * block.peak_seconds()
+      for car in cars_at(block, ran, now) {
+        expect 0.0 <= car.height <= F64(block.floors) and 0 <= car.aboard <= block.capacity
+      }
+
+      for floor, waiting in landings_at(block, [ran], now) {
+        expect 0 <= waiting <= block.residents_on(floor)
+      }
+    }
+  }
 }

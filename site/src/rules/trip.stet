@@ -30,6 +30,7 @@ pub fn trips_by_load(block: Block, floors: [Int]) -> List<Trip> {
   claim terminates
   claim never panics
   claim result.size == block.capacity
+  claim every i, trip in result { trip.load == F64(i + 1) }
 
   flights = motion.flight_times(block)
   var odds = Odds(floors.map(floor => block.residents_on(floor)))
