@@ -31,6 +31,12 @@ test "a morning has its share of each floor's residents" {
   expect called.all(call => 0.0 <= call.at < 600.0)
 }
 
+test "a floor's part of a person leaves on that share of the mornings" {
+  block = Block { ..simple_block([10]), peak_percent: 12 }
+  mornings = List.filled_by(1_000, seed => calls(block, seed).size)
+  expect mornings.all(leaving => leaving is 1 | 2) and 1_160 <= mornings.sum() <= 1_240
+}
+
 test "in every plan, everyone is carried once, by cars that keep to their floors and their size" (
   residents: [u8],
   cars: CarCount,

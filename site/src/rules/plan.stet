@@ -145,6 +145,11 @@ fn best_share(block: Block, first: [Int], second: [Int]) -> List<Bank> {
 }
 
 fn two_banks(block: Block, first: Route, second: Route, share: Int) -> List<Bank> {
+  // The claims on the best share go through this, so it mustn't leave any share untried.
+  claim result is [one, other]
+    and (one.floors, one.cars) == (first.floors, share)
+    and (other.floors, other.cars) == (second.floors, block.cars - 1 - share)
+
   [Bank(block, first, share), Bank(block, second, block.cars_in_service() - share)]
 }
 

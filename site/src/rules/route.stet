@@ -31,12 +31,12 @@ pub fn Route.new(block: Block, floors: [Int]) -> Route {
   claim result.floors == floors
   claim result.residents == floors.sum(floor => Int(block.residents_on(floor)))
   claim result.leaving.units == result.residents * block.peak_percent
+
+  // A full trip's time is its three parts together, to the nearest microsecond.
   claim trips_by_load(block, floors) returns _
   spec full = trips_by_load(block, floors)[block.capacity - 1]
-  claim (
-    F64(result.full_trip_time.micros()) - (full.travel + full.doors + full.boarding) * 1e6
-  ).abs() <= 1.0
-  claim Duration.from_float_seconds(full.seconds()) == some(result.full_trip_time)
+  claim Duration.from_float_seconds(full.travel + full.doors + full.boarding)
+    == some(result.full_trip_time)
 
   residents = block.residents_of(floors)
   var climbs = 0.0
@@ -55,6 +55,7 @@ pub fn Route.new(block: Block, floors: [Int]) -> Route {
   }
 }
 
+// The same people leave, and a full trip takes as long, however long the peak is.
 pub proof fn routes_ignore_the_peak(block: Block, minutes: Minutes, floors: [Int]) {
   spec longer = Block { ..block, peak_minutes: minutes }
 
@@ -69,7 +70,6 @@ pub proof fn routes_ignore_the_peak(block: Block, minutes: Minutes, floors: [Int
 
 // A trip's time is a sum of thousands of chances, and isn't proved to be in range.
 fn checked_trip_time(seconds: F64) -> TripTime {
-  claim (F64(result.micros()) - seconds * 1e6).abs() <= 1.0
   claim Duration.from_float_seconds(seconds) == some(result)
 
   if not (2.0 <= seconds <= 10_000.0) { panic("no round trip takes {seconds} seconds") }

@@ -32,6 +32,11 @@ pub fn trips_by_load(block: Block, floors: [Int]) -> List<Trip> {
   claim result.size == block.capacity
   claim every i, trip in result { trip.load == F64(i + 1) }
 
+  // The times that are added up are those of the rule for hops, short ones included.
+  claim before Odds.travel(flights: times) {
+    every distance, seconds in times { motion.is_flight_time(seconds, block, distance) }
+  }
+
   flights = motion.flight_times(block)
   var odds = Odds(floors.map(floor => block.residents_on(floor)))
   var trips = List<Trip>()
