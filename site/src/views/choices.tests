@@ -37,6 +37,10 @@ test "an option that can't keep up shows a queue, and no wait" {
   expect tab.texts(css("#card-zones .percent")) == ["74% of capacity", "100% of capacity"]
   expect tab.has_text(css("#card-zones"), "Average wait")
   expect not tab.has_text(css("#card-all_floors"), "Average wait")
+
+  // Only the cars that can't keep up are marked, and those at just 100% can.
+  expect tab.texts(css(".choices li.queue .percent")) == ["106% of capacity"]
+  expect tab.count(css("#verdict.overloaded")) == 0
   expect tab.texts(css("#verdict h2")) == ["Divide the block above floor 1"]
 }
 
@@ -52,6 +56,9 @@ test "when nothing keeps up, the verdict says how long the peak would have to be
   expect tab.has_text(css("#verdict"), "It grows by 4.5 people a minute, to 46 people.")
   expect tab.has_text(css("#verdict"), "spread over 18 minutes.")
   expect tab.has_text(css("#verdict"), "a queue already grows to 26 people.")
+  expect tab.count(css("#verdict.overloaded")) == 1
+  expect tab.has_text(css("#card-zones"), "It takes 8 min more to clear.")
+  expect tab.has_text(css("#card-all_floors"), "It takes 9 min more to clear.")
 
   tab.type("Length of the peak", "18")
   expect tab.has_text(css("#verdict"), "Residents will wait")
@@ -74,6 +81,20 @@ test "a peak that's only just long enough leaves no queue" {
   tab.type("Length of the peak", "9")
   expect tab.has_text(css("#verdict"), "Residents will wait")
   expect tab.texts(css(".percent")) == ["100% of capacity"]
+}
+
+test "odd and even floors are advised when serving all floors can't keep up" {
+  // Floors 1 and 2 send 45 people each. Two cars that serve both carry 84.2, and a car to each
+  // floor carries 54.5 and 46.1. The zones are the same plan, and the simpler name wins the tie.
+  tab = open_small_block()
+  tab.type("Floors above the lobby", "2")
+  set_residents(tab, 2, "")
+  tab.type("Residents per floor", "45")
+  tab.type("Share who leave", "100")
+  expect tab.texts(css("#verdict h2")) == ["Split the cars between odd and even floors"]
+  expect tab.texts(css(".best h3")) == ["Odd and even"]
+  expect tab.texts(css("#card-odd_even .name")) == ["Odd floors, 1 car", "Even floors, 1 car"]
+  expect tab.texts(css("#card-odd_even .percent")) == ["83% of capacity", "98% of capacity"]
 }
 
 test "an option that would strand someone or idle a car isn't offered" {

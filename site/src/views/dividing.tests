@@ -54,12 +54,25 @@ test "trying another floor changes the zones everywhere, but not the advice" {
   expect tab.texts(css("#card-zones .badge")) == ["Your choice"]
   expect tab.has_text(css("#trips"), "Floors 13–40")
   expect tab.texts(css("#verdict h2")) == ["Divide the block above floor 21"]
+  expect tab.has_text(css("#dividing header"), "The best is floor 21: 1 min 33 s wait.")
 
   tab.click(css("#divide-30"))
   expect tab.value("Top floor of the low zone") == "30"
   tab.click("Use the best floor")
   expect tab.texts(css("#card-zones .name")) == ["Floors 1–21, 2 cars", "Floors 22–40, 2 cars"]
   expect tab.texts(css("#card-zones .badge")) == ["Best"]
+}
+
+test "the slider and the labels cover just the floors with residents on both sides" {
+  tab = open_small_block()
+  tab.type("Floors above the lobby", "6")
+  set_residents(tab, 1, "0")
+  expect tab.attribute(css("#dividing input"), "min") == "3"
+  expect tab.attribute(css("#dividing input"), "max") == "5"
+  expect tab.count(css(".column")) == 3
+  for floor in 3..=5 {
+    expect tab.texts(css("#divide-{floor} .floor")) == ["{floor}"]
+  }
 }
 
 test "a chosen floor that's no longer in the block gives way to the best" {

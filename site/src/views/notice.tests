@@ -37,3 +37,17 @@ test "the odd floors' cars stop at odd floors, and the even floors' at even ones
   expect tab.texts(css(".notice .bank :is(h3, p)"))
     == ["Odd floors", "Stops at G, 1, 3, 5, 7", "Even floors", "Stops at G, 2, 4, 6"]
 }
+
+test "nobody is sent to the closed car, or to one that another tab has taken away" {
+  (tab, other) = (open_tab("/"), open_tab("/"))
+  tab.click("Lobby notice for Odd and even")
+  for closed in ["A", "B", "C", "D", "E"] {
+    tab.type("Closed car", closed)
+    expect tab.has_text(css(".notice"), "Car {closed} is closed")
+    expect tab.texts(css(".notice li")).join("") == "ABCDE".replace(closed, "")
+  }
+
+  other.type("Cars before the work", "3")
+  expect tab.has_text(css(".notice"), "Car C is closed")
+  expect tab.texts(css(".notice li")) == ["A", "B"]
+}

@@ -75,6 +75,19 @@ test "each zone's car is drawn in its own shaft, at its own floors" {
   expect (highs.min(), highs.max()) == (some(0.0), some(3.0))
 }
 
+test "people and landings are drawn at their own floor's label, and the last shaft is closed" {
+  tab = open_small_block()
+  set_residents(tab, 1, "0")
+  tab.type("Residents per floor", "200")
+  tab.type("Share who leave", "100")
+
+  // Floor 3 runs from 242 down to 268, and the third shaft from 64 across to 80.
+  expect tab.attribute(css(".storey", text: "3"), "y") == "255"
+  expect tab.attribute(css(".landing"), "y") == "242.5"
+  expect tab.count(css(".person")) > 0 and tab.count(css(`.person:not([cy="255"])`)) == 0
+  expect tab.attribute(css(".closed"), "x1") == "72"
+}
+
 fn floor_of(tab: BrowserTab, bank: Str, x: Str) -> F64 {
   transform = tab.attribute(css("#card-zones {bank} .car"), "transform") else ""
   y = transform.strip_prefix("translate({x} ")?.strip_suffix(")")?.to_float()

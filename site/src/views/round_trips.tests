@@ -43,6 +43,17 @@ test "picking a bar draws that bank's trip" {
   expect style_of(tab, ".ribbon span:first-child").starts_with("width: 25.39")
 }
 
+test "the drawing's axes are marked in floors, and in minutes and seconds" {
+  // With 25 seconds of doors at each stop, the longest trip takes 81.5.
+  tab = open_busy_block()
+  tab.type("Doors opening", "10")
+  tab.type("Doors held and closing", "15")
+  expect tab.texts(css(".time-tick")) == ["0:00", "0:30", "1:00"]
+  expect tab.texts(css(".floor-tick")) == ["G", "1/F", "2/F", "3/F"]
+  expect tab.attribute(css(".floor-tick", text: "3/F"), "style") == "bottom: 100%;"
+  expect (tab.attribute(css(".time-tick", text: "1:00"), "style") else "").starts_with("left: 73.6")
+}
+
 test "if the bank that was picked goes, the first is drawn" {
   tab = open_busy_block()
   tab.click(css("#bar-zones-1"))
