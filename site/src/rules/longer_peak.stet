@@ -31,7 +31,6 @@ pub proof fn longer_peak_has_no_queue(block: Block, minutes: Minutes) {
   prove longer.occupied_floors() == block.occupied_floors()
   if compare(block) is some(found) {
     prove is_possible(block, found.best.scheme)
-    prove is_possible(longer, found.best.scheme)
     if make(longer, found.best.scheme) is some(later) {
       plan_keeps_up(block, found.best, minutes, later)
     }

@@ -22,8 +22,6 @@ proof fn more_minutes_carry_more(
   spec places = 100 * (cars * block.capacity) * 60_000_000
   prove had * time <= places * block.peak_minutes
   prove demand * block.peak_minutes <= had * minutes
-  prove demand * time * block.peak_minutes <= places * minutes * block.peak_minutes
-  prove demand * time <= places * minutes
 }
 
 // `later` has the same floors in the longer peak, though it may have other cars.
@@ -50,7 +48,6 @@ proof fn plan_keeps_up(block: Block, plan: Plan, minutes: Minutes, later: Plan) 
 
   claim later.outcome() is :wait(_)
 
-  prove longer.occupied_floors() == block.occupied_floors()
   prove later.banks.size == plan.banks.size
   prove every i in 0..plan.banks.size { later.banks[i].floors == plan.banks[i].floors }
   bank_keeps_up(block, plan.banks[0], minutes, later.banks[0])
