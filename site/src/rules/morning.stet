@@ -45,6 +45,7 @@ pub fn calls(block: Block, seed: Int) -> List<Call> {
 
 // Runs a bank's cars until `end`, always moving the one that's next free.
 pub fn run(block: Block, bank: Bank, calls: [Call], end: F64) -> Run {
+  claim result.cars.size == bank.cars
   claim every legs in result.cars { are_flights_timed(legs, block) }
 
   served = calls.filter(call => bank.floors.has(call.floor))

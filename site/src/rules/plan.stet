@@ -241,3 +241,13 @@ pub proof fn rank_prefers_shorter_waits(
   claim rank(:wait(long)) < rank(:queue(people, short))
   claim rank(:queue(people, short)) < rank(:queue(other, long))
 }
+
+// The claims on what's best all go through `rank`, so this says all that it does, ties included.
+pub proof fn rank_goes_by_time_alone(one: Outcome, other: Outcome) {
+  claim (rank(one) <= rank(other)) == match (one, other) {
+    (:wait(time), :wait(other_time)) => time.ms() <= other_time.ms()
+    (:wait(_), :queue(_, _)) => true
+    (:queue(_, _), :wait(_)) => false
+    (:queue(_, clearing), :queue(_, other_clearing)) => clearing.ms() <= other_clearing.ms()
+  }
+}
