@@ -30,6 +30,22 @@ test "an entry that's out of range isn't used, and the page says why" {
   expect tab.count(role(:alert)) == 0
 }
 
+test "nor are the first digits of an entry that's out of range" {
+  tab = open_tab("/")
+  tab.type("Residents per floor", "250")
+  expect tab.texts(role(:alert)) == ["Enter a whole number from 0 to 200. The results are for 32."]
+  tab.reload()
+  expect tab.value("Residents per floor") == "32"
+}
+
+test "a refused entry stays marked while the rest of the form is filled in" {
+  tab = open_tab("/")
+  tab.type("Cars before the work", "12")
+  tab.type("People who fit in a car", "20")
+  expect tab.value("Cars before the work") == "12"
+  expect tab.texts(role(:alert)) == ["Enter a whole number from 2 to 10. The results are for 5."]
+}
+
 test "a floor's entry that's out of range isn't used" {
   tab = open_tab("/")
   tab.click("Edit floor by floor")
