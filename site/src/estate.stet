@@ -69,9 +69,12 @@ pub fn set_residents(floor: Int, residents: Residents?) {
   @saved.change(it => it.set_residents(floor, residents))
 }
 
+pub var times_restored = 0
+
 pub action restore_example() {
   restart if running
 
+  @times_restored += 1
   entered = copy @block
   @saved.set(example())
   if await toasts.show_with_button("The example block is back.", "Undo") { @saved.set(entered) }

@@ -22,7 +22,8 @@ pub view BlockForm() {
 view Group(legend: Str, settings: [Setting]) {
   <fieldset>
     <legend>{legend}</legend>
-    for setting in settings { <Field setting={setting}/> }
+    // Restoring the example starts each field afresh, which clears any text that was refused.
+    for setting in settings { <Field key={estate.times_restored} setting={setting}/> }
   </fieldset>
 }
 
@@ -31,12 +32,20 @@ view Field(setting: Setting) {
   var typed = @in_use
   live is_refused = setting.entered(estate.block, @typed) is none
 
-  // The block also changes by other means, such as Undo or another tab. Text that already means the
-  // number in use is left alone, or "2.0" couldn't be typed on the way to "2.05".
-  task follow_block {
-    restart on estate.block
+  // The number from before this edit. A refused "250" goes back to it, and not to the "25" that
+  // took effect on the way.
+  var settled = @in_use
+  live meant = if @is_refused { @settled } else { @typed }
 
-    if setting.entered(estate.block, @typed) != estate.block { @typed = @in_use }
+  // The number also changes by other means, such as Undo or another tab. Text that accounts for it
+  // is left alone, or "2.0" couldn't be typed on the way to "2.05".
+  task follow_number {
+    restart on @in_use
+
+    if setting.entered(estate.block, @meant) != estate.block {
+      @typed = @in_use
+      @settled = @in_use
+    }
   }
 
   <label class="field">
@@ -48,7 +57,8 @@ view Field(setting: Setting) {
         aria-describedby="unit-{setting.name} problem-{setting.name}"
         inputmode={if setting.is_whole { "numeric" } else { "decimal" }}
         value={edit @typed}
-        on.input={estate.enter(setting, @typed)}
+        on.input={estate.enter(setting, @meant)}
+        on.change={@settled = @in_use}
       />
       <span class="unit" id="unit-{setting.name}">{setting.unit}</span>
     </span>

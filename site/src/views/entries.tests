@@ -1,7 +1,9 @@
 // Whatever the manager does in the form, the block is just what they've entered.
 import json
-import test_tabs { BrowserTab, css, open_tab }
-import ../rules/block { Block, example }
+import random
+import test_tabs { BrowserTab, css, open_blank_tab }
+import ../rules/block { Block }
+import ../rules/samples { simple_block }
 import ../rules/setting { Setting }
 
 with test_tabs
@@ -9,10 +11,9 @@ with test_tabs
 // Each of the last three begins as a number that the field would take.
 type Typing = least | more | blank | too_little | too_much | with_a_word | two_points
 type Step = enter(Setting, Typing) | reload
-type Steps = List<Step> where it.size <= 10
 
 // The numbers that were accepted, and the refused text that should still be in its field.
-type Model { numbers: Map<Setting, Text> = Map(), refused: Map<Setting, Text> = Map() }
+type Model { numbers: Map<Setting, Text>, refused: Map<Setting, Text> = Map() }
 
 fn text_for(setting: Setting, typing: Typing) -> Text {
   more = setting.least + 1.0
@@ -48,22 +49,36 @@ fn take_step(tab: BrowserTab, edit model: Model, step: Step) {
 }
 
 fn expect_to_match(tab: BrowserTab, model: Model) {
-  saved = tab.stored(:local, "block").map(text => json.decode<Block>(text)) else example()
-  for setting in Setting.all {
-    number = model.numbers.get(setting) else setting.text_in(example())
+  saved = json.decode<Block>(tab.stored(:local, "block") else "")
+  for setting, number in model.numbers {
     expect setting.text_in(saved) == number
     expect tab.value(setting.label) == (model.refused.get(setting) else number)
-    expect tab.count(css("#problem-{setting.name}")) == Int(model.refused.has(setting))
   }
+
+  expect tab.count(css(".problem")) == model.refused.size
 }
 
-test "the block has each accepted entry, and no part of a refused one" (steps: Steps) {
-  set_time_limit(120s)
-
-  tab = open_tab("/")
-  var model = Model {}
+// The block is small, so that each key is quick.
+fn play(steps: [Step]) {
+  block = simple_block([5, 0, 5])
+  tab = open_blank_tab()
+  tab.store(:local, "block", json.encode(block))
+  tab.visit("/")
+  var model = Model { numbers: Map.of(Setting.all, it => (it, it.text_in(block))) }
   for step in steps {
     take_step(tab, edit model, step)
     expect_to_match(tab, model)
   }
+}
+
+fn every_entry() -> List<Step> {
+  Setting.all.flat_map(setting => Typing.all.map(typing => Step.enter(setting, typing)))
+}
+
+test "the block has each accepted entry, and no part of a refused one" {
+  set_time_limit(120s)
+
+  var rng = random.new(each(1, 2)), steps = every_entry() + List.filled(4, Step.reload)
+  rng.shuffle(edit steps)
+  play(steps)
 }
