@@ -21,6 +21,15 @@ test "a floor can have its own number, until it's left blank" {
   expect tab.texts(css("#population")) == ["1,298 residents. Floor 3 has 50."]
 }
 
+test "closing the list of floors with Escape keeps the last entry too" {
+  tab = open_tab("/")
+  tab.click("Edit floor by floor")
+  tab.type("Residents on floor 25", "50")
+  tab.press("escape")
+  expect tab.count(css(".floor-list")) == 0
+  expect tab.texts(css("#population")) == ["1,298 residents. Floor 25 has 50."]
+}
+
 test "an entry that's out of range isn't used, and the page says why" {
   tab = open_tab("/")
   tab.type("Cars before the work", "1")
