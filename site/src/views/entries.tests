@@ -1,8 +1,8 @@
 // Whatever the manager does in the form, the block is just what they've entered.
 import json
 import random
-import test_tabs { BrowserTab, css, open_blank_tab }
-import ../rules/block { Block }
+import test_tabs { BrowserTab, css, open_blank_tab, role }
+import ../rules/block { Block, Residents }
 import ../rules/samples { simple_block }
 import ../rules/setting { Setting }
 
@@ -10,10 +10,15 @@ with test_tabs
 
 // Each of the last three begins as a number that the field would take.
 type Typing = least | more | blank | too_little | too_much | with_a_word | two_points
-type Step = enter(Setting, Typing) | reload
+type Closing = done | escape | click_outside
+type Step = enter(Setting, Typing) | enter_floor(Int, Text, Closing) | reload
 
 // The numbers that were accepted, and the refused text that should still be in its field.
-type Model { numbers: Map<Setting, Text>, refused: Map<Setting, Text> = Map() }
+type Model {
+  numbers: Map<Setting, Text>,
+  floors: Map<Int, Residents>,
+  refused: Map<Setting, Text> = Map(),
+}
 
 fn text_for(setting: Setting, typing: Typing) -> Text {
   more = setting.least + 1.0
@@ -41,11 +46,38 @@ fn take_step(tab: BrowserTab, edit model: Model, step: Step) {
         model.refused[setting] = text
       }
     }
+    :enter_floor(floor, text, closing) => {
+      tab.click("Edit floor by floor")
+      tab.type("Residents on floor {floor}", text)
+      close_the_list(tab, closing)
+      if text == "" {
+        _ = model.floors.swap_remove(floor)
+      } else if text.to_int() is some(number) and Residents.of(number) is some(residents) {
+        model.floors[floor] = residents
+      } else {
+        expect tab.texts(role(:alert)).any(it => it.starts_with("Residents on floor {floor}"))
+        tab.click("Dismiss")
+      }
+    }
     :reload => {
       tab.reload()
       model.refused = Map()
     }
   }
+}
+
+fn close_the_list(tab: BrowserTab, closing: Closing) {
+  match closing {
+    :done => tab.click("Done")
+    :escape => tab.press("escape")
+    :click_outside => {
+      tab.point_at(css(".floor-list"), -20.0, 20.0)
+      tab.pointer_down()
+      tab.pointer_up()
+    }
+  }
+
+  expect tab.count(css(".floor-list")) == 0
 }
 
 fn expect_to_match(tab: BrowserTab, model: Model) {
@@ -55,6 +87,7 @@ fn expect_to_match(tab: BrowserTab, model: Model) {
     expect tab.value(setting.label) == (model.refused.get(setting) else number)
   }
 
+  expect saved.exceptions == model.floors
   expect tab.count(css(".problem")) == model.refused.size
 }
 
@@ -64,7 +97,11 @@ fn play(steps: [Step]) {
   tab = open_blank_tab()
   tab.store(:local, "block", json.encode(block))
   tab.visit("/")
-  var model = Model { numbers: Map.of(Setting.all, it => (it, it.text_in(block))) }
+  var model = Model {
+    numbers: Map.of(Setting.all, it => (it, it.text_in(block))),
+    floors: block.exceptions,
+  }
+
   for step in steps {
     take_step(tab, edit model, step)
     expect_to_match(tab, model)
@@ -81,4 +118,12 @@ test "the block has each accepted entry, and no part of a refused one" {
   var rng = random.new(each(1, 2)), steps = every_entry() + List.filled(4, Step.reload)
   rng.shuffle(edit steps)
   play(steps)
+}
+
+test "a floor's entry is kept, or refused aloud, however the list is closed" {
+  set_time_limit(120s)
+
+  closing = each(Closing.all)
+  texts = ["50", "500", "", "few", "0", "-1", "200"]
+  play(texts.flat_map(text => [1, 3].map(floor => Step.enter_floor(floor, text, closing))))
 }
