@@ -1,4 +1,5 @@
-// The fields for the block. Each valid entry takes effect as it's typed.
+// The fields for the block. A setting takes effect as it's typed, and a floor's own number as its
+// field is left.
 import widgets/dialog
 import ../estate
 import ../rules/block { Block }
@@ -83,7 +84,16 @@ view Population() {
 }
 
 view FloorList(on.close) {
-  <dialog.Dialog class="floor-list" aria-label="Residents floor by floor" on.close={on.close()}>
+  // An entry is taken as its field loses the focus, which has to happen before the field goes.
+  action close() {
+    skip if running
+
+    Window.focus("floors-done")
+    await next_draw()
+    await on.close()
+  }
+
+  <dialog.Dialog class="floor-list" aria-label="Residents floor by floor" on.close={close()}>
     <h2>"Residents floor by floor"</h2>
     <p>
       "A blank floor has the usual {estate.block.usual_residents}. Enter up to 200, or 0 for a refuge floor or any other where nobody lives."
@@ -102,7 +112,7 @@ view FloorList(on.close) {
         </label>
       }
     </div>
-    <footer><button class="primary" on.click={on.close()}>"Done"</button></footer>
+    <footer><button id="floors-done" class="primary" on.click={close()}>"Done"</button></footer>
   </dialog.Dialog>
 }
 

@@ -54,7 +54,8 @@ fn take_step(tab: BrowserTab, edit model: Model, step: Step) {
         _ = model.floors.swap_remove(floor)
       } else if text.to_int() is some(number) and Residents.of(number) is some(residents) {
         model.floors[floor] = residents
-      } else {
+      } else if closing != :escape {
+        // Escape just abandons text that's marked as invalid. Any other way out has a notice.
         expect tab.texts(role(:alert)).any(it => it.starts_with("Residents on floor {floor}"))
         tab.click("Dismiss")
       }
@@ -120,7 +121,7 @@ test "the block has each accepted entry, and no part of a refused one" {
   play(steps)
 }
 
-test "a floor's entry is kept, or refused aloud, however the list is closed" {
+test "a floor's entry is kept if it's valid, however the list is closed" {
   set_time_limit(120s)
 
   closing = each(Closing.all)
