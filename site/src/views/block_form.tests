@@ -1,4 +1,4 @@
-import test_tabs { css, open_tab, role }
+import test_tabs { BrowserTab, css, open_tab, role }
 
 with test_tabs
 
@@ -75,6 +75,29 @@ test "an entry in another tab reaches this one" {
   other.type("Full speed", "3")
   tab.type("Floor height", "3.1")
   expect tab.value("Full speed") == "3" and other.value("Floor height") == "3.1"
+}
+
+// Another tab saves a seventh car, and this one hasn't heard yet.
+fn open_stale_tab() -> BrowserTab {
+  tab = open_tab("/")
+  tab.type("Share who leave", "60")
+  saved = tab.stored(:local, "block") else panic("nothing was saved")
+  tab.store(:local, "block", saved.replace(`"cars":5`, `"cars":7`), is_heard: false)
+  tab
+}
+
+test "an entry doesn't erase one that another tab has only just saved" {
+  tab = open_stale_tab()
+  tab.type("Full speed", "3")
+  tab.reload()
+  expect tab.value("Full speed") == "3" and tab.value("Cars before the work") == "7"
+}
+
+test "nor does restoring the example and undoing that" {
+  tab = open_stale_tab()
+  tab.click("Restore the example")
+  tab.click("Undo")
+  expect tab.value("Share who leave") == "60" and tab.value("Cars before the work") == "7"
 }
 
 test "the entries are still there after a reload" {
