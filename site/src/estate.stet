@@ -62,7 +62,9 @@ fn banks_of(choice: Choice) -> List<NamedBank> {
 
 // Text that the setting can't have changes nothing.
 pub fn enter(setting: Setting, typed: Str) {
-  if setting.entered(@block, typed) is some(changed) { @saved.set(changed) }
+  @saved.change(it => {
+    if setting.entered(it, typed) is some(changed) { it = changed }
+  })
 }
 
 pub fn set_residents(floor: Int, residents: Residents?) {
@@ -75,7 +77,6 @@ pub action restore_example() {
   restart if running
 
   @times_restored += 1
-  entered = copy @block
-  @saved.set(example())
+  entered = @saved.change(it => replace(edit it, example()))
   if await toasts.show_with_button("The example block is back.", "Undo") { @saved.set(entered) }
 }
