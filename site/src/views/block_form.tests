@@ -117,6 +117,17 @@ test "restoring the example can be undone" {
   expect tab.value("Share who leave") == "60"
 }
 
+test "Undo keeps what was entered after the example was restored, in either tab" {
+  (tab, other) = (open_tab("/"), open_tab("/"))
+  tab.type("Share who leave", "60")
+  tab.click("Restore the example")
+  tab.type("Full speed", "3")
+  other.type("Cars before the work", "7")
+  tab.click("Undo")
+  labels = ["Share who leave", "Full speed", "Cars before the work"]
+  expect labels.map(label => other.value(label)) == ["60", "3", "7"]
+}
+
 test "restoring the example clears an entry that was refused" {
   tab = open_tab("/")
   tab.type("Share who leave", "60")
