@@ -1,8 +1,8 @@
 // Whatever the manager does in the form, the block is just what they've entered.
 import json
 import random
-import test_tabs { BrowserTab, css, open_blank_tab, role }
-import ../rules/block { Block, Residents }
+import test_tabs { BrowserTab, css, open_blank_tab, open_tab, role }
+import ../rules/block { Block, Residents, example }
 import ../rules/samples { simple_block }
 import ../rules/setting { Setting }
 
@@ -92,17 +92,21 @@ fn expect_to_match(tab: BrowserTab, model: Model) {
   expect tab.count(css(".problem")) == model.refused.size
 }
 
+fn model_of(block: Block) -> Model {
+  Model { numbers: Map.of(Setting.all, it => (it, it.text_in(block))), floors: block.exceptions }
+}
+
 // The block is small, so that each key is quick.
-fn play(steps: [Step]) {
+fn open_with_model() -> (BrowserTab, Model) {
   block = simple_block([5, 0, 5])
   tab = open_blank_tab()
   tab.store(:local, "block", json.encode(block))
   tab.visit("/")
-  var model = Model {
-    numbers: Map.of(Setting.all, it => (it, it.text_in(block))),
-    floors: block.exceptions,
-  }
+  (tab, model_of(block))
+}
 
+fn play(steps: [Step]) {
+  var (tab, model) = open_with_model()
   for step in steps {
     take_step(tab, edit model, step)
     expect_to_match(tab, model)
@@ -127,4 +131,21 @@ test "a floor's entry is kept if it's valid, however the list is closed" {
   closing = each(Closing.all)
   texts = ["50", "500", "", "few", "0", "-1", "200"]
   play(texts.flat_map(text => [1, 3].map(floor => Step.enter_floor(floor, text, closing))))
+}
+
+test "after Undo, the block is as if the example had never been restored" {
+  set_time_limit(120s)
+
+  var rng = random.new(each(0..4))
+  var steps = Setting.all.map(setting => Step.enter(setting, :more))
+    + [:enter_floor(1, "50", :done), :enter_floor(2, "9", :done)]
+  rng.shuffle(edit steps)
+
+  var (tab, model) = open_with_model()
+  tabs = [tab, open_tab("/")]
+  tab.click("Restore the example")
+  expect_to_match(tab, model_of(example()))
+  for step in steps[..steps.size / 2] { take_step(tabs[rng.below(2)], edit model, step) }
+  tab.click("Undo")
+  for either in tabs { expect_to_match(either, model) }
 }
