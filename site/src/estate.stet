@@ -5,7 +5,7 @@ import ./rules/bank { Bank }
 import ./rules/block { Block, Residents, example }
 import ./rules/comparison { compare }
 import ./rules/plan { Plan }
-import ./rules/setting { Setting }
+import ./rules/setting { Setting, repeat_entries }
 import ./rules/wording { bank_name }
 
 // The three kinds of scheme that are shown side by side.
@@ -78,5 +78,11 @@ pub action restore_example() {
 
   @times_restored += 1
   entered = @saved.change(it => replace(edit it, example()))
-  if await toasts.show_with_button("The example block is back.", "Undo") { @saved.set(entered) }
+  if await toasts.show_with_button("The example block is back.", "Undo") {
+    // Whatever has been entered meanwhile, in any tab, is kept.
+    @saved.change(it => {
+      now = replace(edit it, entered)
+      repeat_entries(edit it, example(), now)
+    })
+  }
 }

@@ -59,3 +59,18 @@ pub fn Setting.entered(self, take block: Block, typed: Str) -> Block? {
 
   block
 }
+
+// Makes the same entries in `block` as turned `start` into `now`.
+pub fn repeat_entries(edit block: Block, start: Block, now: Block) {
+  for setting in Setting.all {
+    text = setting.text_in(now)
+    if text != setting.text_in(start) {
+      block = setting.entered(block, text) else panic("a setting's own text can be entered")
+    }
+  }
+
+  for floor in start.exceptions.keys() + now.exceptions.keys() {
+    residents = now.exceptions.get(floor)
+    if residents != start.exceptions.get(floor) { block.set_residents(floor, residents) }
+  }
+}
