@@ -51,3 +51,12 @@ test "nobody is sent to the closed car, or to one that another tab has taken awa
   expect tab.has_text(css(".notice"), "Car C is closed")
   expect tab.texts(css(".notice li")) == ["A", "B"]
 }
+
+test "the closed car is remembered when the notice is opened again" {
+  tab = open_tab("/")
+  tab.click("Lobby notice for All floors")
+  tab.type("Closed car", "B")
+  tab.click("Close")
+  tab.click("Lobby notice for All floors")
+  expect tab.texts(css(".notice .lead")) == ["Car B is closed while it's being replaced."]
+}
