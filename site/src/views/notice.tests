@@ -1,4 +1,6 @@
 import test_tabs { css, open_tab }
+import ../estate { Choice }
+import ./by_hand { open_small_block, set_residents }
 
 with test_tabs
 
@@ -59,4 +61,27 @@ test "the closed car is remembered when the notice is opened again" {
   tab.click("Close")
   tab.click("Lobby notice for All floors")
   expect tab.texts(css(".notice .lead")) == ["Car B is closed while it's being replaced."]
+}
+
+test "every notice leaves out the car that was picked, in another tab and on another day" {
+  set_time_limit(120s)
+
+  letters = "ABCDEFGHIJ"[..each(3, 6, 10)]
+  tab = open_small_block()
+  set_residents(tab, 2, "")
+  tab.type("Cars before the work", "{letters.size}")
+  other = open_tab("/")
+  for letter in letters.chars {
+    tab.click("Lobby notice for All floors")
+    tab.type("Closed car", "{letter}")
+    tab.reload()
+    for choice in Choice.all {
+      for either in [tab, other] {
+        either.click("Lobby notice for {choice.title}")
+        expect either.has_text(css(".notice .lead"), "Car {letter} is closed")
+        expect either.texts(css(".notice li")).join("") == letters.replace("{letter}", "")
+        either.click("Close")
+      }
+    }
+  }
 }
