@@ -2,7 +2,7 @@
 import storage
 import widgets/toasts
 import ./rules/bank { Bank }
-import ./rules/block { Block, Residents, example }
+import ./rules/block { Block, Residents, example, max_cars }
 import ./rules/comparison { compare }
 import ./rules/plan { Plan }
 import ./rules/setting { Setting, repeat_entries }
@@ -22,6 +22,16 @@ pub live is_example = @block == example()
 
 // This is none if nobody lives in the block.
 pub live comparison = compare(@block)
+
+// A car's place in the lobby, where 0 is car A.
+pub type CarNumber = Int where 0 <= it < max_cars
+
+live picked_car = storage.slot<CarNumber?>("closed_car", none)
+
+// The car that's being replaced is the last, unless the manager has picked another of the block's.
+pub live closed_car = min(@picked_car.value else max_cars, @block.cars - 1)
+
+pub fn close_car(car: CarNumber) { @picked_car.set(car) }
 
 // A dividing floor that the manager is trying in place of the best.
 var tried_divide: Int? = none

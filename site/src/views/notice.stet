@@ -17,9 +17,7 @@ pub view NoticeButton(plan: Plan, title: Str) {
 
 view Notice(plan: Plan, on.close) {
   // The towers draw the closed shaft last, but it may be any of the real ones.
-  var picked: Int? = none
-  live last = estate.block.cars - 1
-  live closed = min(@picked else @last, @last)
+  live closed = estate.closed_car
 
   <dialog.Dialog class="notice" aria-label="Lobby notice" on.close={on.close()}>
     <h2>"Which car do I take?"</h2>
@@ -42,8 +40,8 @@ view Notice(plan: Plan, on.close) {
     <footer>
       <label>
         "Closed car"
-        <select value={@closed} on.change={@picked = value}>
-          for car in 0..=@last { <option value="{car}">{letter(car)}</option> }
+        <select value={@closed} on.change={estate.close_car(value)}>
+          for car in 0..estate.block.cars { <option value="{car}">{letter(car)}</option> }
         </select>
       </label>
       <button on.click={on.close()}>"Close"</button>
