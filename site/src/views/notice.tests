@@ -85,3 +85,14 @@ test "every notice leaves out the car that was picked, in another tab and on ano
     }
   }
 }
+
+// A sheet of A4, inside the browser's usual margins, in pixels.
+const a4 = (718, 1047)
+
+test "the notice prints on one sheet" {
+  tab = open_tab("/")
+  tab.resize(a4.0, a4.1)
+  tab.click("Lobby notice for Low and high zones")
+  tab.set_printing(true)
+  expect tab.bounding_box(css("body")).height <= F64(a4.1)
+}
