@@ -96,3 +96,30 @@ test "the notice prints on one sheet" {
   tab.set_printing(true)
   expect tab.bounding_box(css("body")).height <= F64(a4.1)
 }
+
+test "any notice is all that's printed, and fits a sheet either way round" {
+  set_time_limit(120s)
+
+  tab = open_tab("/")
+  tab.type("Cars before the work", "10")
+  tab.type("Floors above the lobby", each("2", "80"))
+  for (width, height) in [a4, (a4.1, a4.0)] {
+    tab.resize(width, height)
+    for choice in Choice.all {
+      tab.click("Lobby notice for {choice.title}")
+      tab.set_printing(true)
+      expect tab.texts(css("h1, h2, button")) == ["Which car do I take?"]
+      for box in tab.bounding_boxes(css("body, .notice, .notice p")) {
+        expect box.x >= 0.0 and box.x + box.width <= F64(width)
+        expect box.y >= 0.0 and box.y + box.height <= F64(height)
+      }
+
+      tab.set_printing(false)
+      tab.click("Close")
+    }
+  }
+
+  // With no notice open, it's the results that are printed.
+  tab.set_printing(true)
+  expect tab.is_visible(css("#verdict")) and tab.is_visible(css("#figures"))
+}
