@@ -95,3 +95,8 @@ main { display: grid; grid-template-columns: minmax(0, 1fr); gap: 1.1rem }
   .masthead h1 { font-size: 1.45rem }
   .panel { padding-inline: 0.9rem }
 }
+
+/* The look covers the page to print a dialog, but what's covered would still take up blank sheets. */
+@media print {
+  .page:has(dialog) :not(:has(dialog), dialog, dialog *) { display: none }
+}
