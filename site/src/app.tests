@@ -1,4 +1,8 @@
-import test_tabs { css, open_tab }
+import json
+import random
+import test_tabs { css, open_tab, role }
+import ./rules/block { Block }
+import ./rules/samples { extreme_blocks }
 
 with test_tabs
 
@@ -28,6 +32,23 @@ test "the smallest block is worked out" {
   // That's the 3.7 seconds that a car takes to climb one floor.
   expect tab.texts(css(".headline strong")) == ["4 s"]
   expect tab.count(css("#dividing")) == 0
+}
+
+test "an extreme block is drawn in full, with a number wherever one belongs" {
+  set_time_limit(120s)
+
+  var blocks = extreme_blocks(), rng = random.new(2027)
+  rng.shuffle(edit blocks)
+  tab = open_tab("/")
+  for i, block in blocks[..18] {
+    cars = 2 + i % 9
+    tab.store(:local, "block", json.encode(Block { ..block, cars }))
+    tab.type("Time into the peak", "{rng.below(300)}")
+    expect tab.count(css("#card-all_floors .car")) == cars - 1
+    expect tab.count(css(".trip-chart svg")) == 1 and tab.count(role(:alert)) == 0
+    expect tab.count(css(`[points*="NaN"], [style*="NaN"], [transform*="NaN"]`)) == 0
+    expect not tab.has_text(css("main"), "NaN")
+  }
 }
 
 test "saved entries that break a limit give way to the example" {
