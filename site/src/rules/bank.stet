@@ -89,6 +89,7 @@ pub spec fn Bank.is_for(self, block: Block) -> Bool {
 
 // The prover can't follow the powers in the wait's formula, so its range is checked on every call.
 fn checked_wait(seconds: F64) -> Duration {
+  claim Duration.from_float_seconds(seconds) == some(result)
   claim 1s <= result <= 24h
 
   if not (1.5 <= seconds <= 80_000.0) { panic("no car keeps up with a wait of {seconds} seconds") }

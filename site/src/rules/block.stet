@@ -111,6 +111,12 @@ pub fn Block.population(self) -> Int { @residents_of(@occupied_floors()) }
 
 // With none, the floor goes back to having the usual number.
 pub fn Block.set_residents(edit self, floor: Int, residents: Residents?) {
+  // A floor that's entered as occupied is one that the plans have to serve.
+  claim if 1 <= floor <= @floors { @residents_on(floor) == (residents else @usual_residents) }
+  claim every other: Int {
+    other == floor or @residents_on(other) == (old self).residents_on(other)
+  }
+
   if residents is some(count) {
     @exceptions[floor] = count
   } else {
