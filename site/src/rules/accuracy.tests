@@ -128,3 +128,46 @@ test "on ordinary towers, a long queue clears when the estimate says, to within 
     }
   }
 }
+
+// The drawn blocks are nearly even, and miss these two. If a better formula mends them, change what
+// README.md and the page say about it.
+test "with slow stops and uneven floors, a wait can be far too long or too short" {
+  slow = Block { ..simple_block([]), door_opening: 12.0, door_closing: 12.0, step_time: 12.0 }
+
+  one_floor = Block {
+    ..slow,
+    floors: 2,
+    exceptions: simple_block([0, 200]).exceptions,
+    peak_percent: 42,
+    peak_minutes: 6,
+    cars: 8,
+    capacity: 26,
+    floor_height: 3.4,
+    acceleration: 1.2,
+    speed: 9.0,
+    door_opening: 4.0,
+    door_closing: 14.5,
+    step_time: 13.2,
+  }
+
+  crowded_below = Block {
+    ..slow,
+    floors: 63,
+    floor_height: 2.25,
+    usual_residents: 4,
+    exceptions: simple_block(List.filled_by(15, _ => 120)).exceptions,
+    peak_minutes: 120,
+    cars: 10,
+    capacity: 20,
+    speed: 2.5,
+    acceleration: 1.5,
+  }
+
+  ratios = [one_floor, crowded_below].map(block => {
+    bank = (make(block, :all_floors) else panic("there's no plan")).banks[0]
+    :wait(estimate) = bank.outcome else panic("there's a queue")
+    (estimate.float_seconds() / simulated_wait(block, [bank])).round_to(1)
+  })
+
+  expect ratios == [4.7, 0.6]
+}

@@ -10,7 +10,7 @@ pub view Method() {
         "Every possible hop is timed by itself, speeding up and slowing down, and weighted by its chance. On a short one, the car has to brake before it reaches full speed."
       </Point>
       <Point title="Waits">
-        "A wait is the car's climb from the lobby, more when the cars are busy, and more again when they come by full. The formula is fitted to simulated mornings. For an ordinary tower it's nearly always within a quarter of them, but with only a few floors or very slow stops it can be more than twice as long. Treat a few seconds between options as a tie."
+        "A wait is the car's climb from the lobby, more when the cars are busy, and more again when they come by full. The formula is fitted to simulated mornings. For an ordinary tower it's nearly always within a quarter of them, but with only a few floors, very uneven ones or very slow stops, it can be several times as long, or little over half. Treat a few seconds between options as a tie."
       </Point>
       <Point title="Queues">
         "Capacity is what full cars can carry during the peak. If more people leave than that, the wait keeps rising and has no steady average, so the page shows the queue. That's on top of those who'd be waiting anyway."
