@@ -16,7 +16,7 @@ pub view RoundTrips(banks: [NamedBank]) {
     <header>
       <h2>"Where a round trip goes"</h2>
       <p>
-        "Fewer floors to serve means fewer stops, and a car that's back sooner. Pick a bar to see its trip."
+        "Fewer floors to serve means fewer stops, and a car that's back sooner. Pick a bar to see a typical trip, which is stretched or squeezed to match the bar's averages."
       </p>
     </header>
     <tabs.Tabs
