@@ -81,6 +81,7 @@ pub fn set_residents(floor: Int, residents: Residents?) {
   @saved.change(it => it.set_residents(floor, residents))
 }
 
+// The form starts its fields afresh whenever this changes.
 pub var times_restored = 0
 
 pub action restore_example() {
