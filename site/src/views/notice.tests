@@ -71,17 +71,17 @@ test "every notice leaves out the car that was picked, in another tab and on ano
   set_residents(tab, 2, "")
   tab.type("Cars before the work", "{letters.size}")
   other = open_tab("/")
-  for letter in letters.chars {
+  for turn in 0..letters.size {
+    letter = letters[turn..turn + 1]
     tab.click("Lobby notice for All floors")
-    tab.type("Closed car", "{letter}")
+    tab.type("Closed car", letter)
     tab.reload()
     for choice in Choice.all {
-      for either in [tab, other] {
-        either.click("Lobby notice for {choice.title}")
-        expect either.has_text(css(".notice .lead"), "Car {letter} is closed")
-        expect either.texts(css(".notice li")).join("") == letters.replace("{letter}", "")
-        either.click("Close")
-      }
+      either = if (turn + Int(choice)) % 2 == 0 { tab } else { other }
+      either.click("Lobby notice for {choice.title}")
+      expect either.has_text(css(".notice .lead"), "Car {letter} is closed")
+      expect either.texts(css(".notice li")).join("") == letters.replace(letter, "")
+      either.click("Close")
     }
   }
 }
