@@ -1,4 +1,9 @@
+import json
+import random { Rng }
 import test_tabs { BrowserTab, css, open_tab }
+import ../rules/block { Block, Residents }
+import ../rules/plan { make }
+import ../rules/samples { simple_block }
 import ./by_hand { set_residents }
 
 with test_tabs
@@ -22,4 +27,74 @@ test "a short average doesn't hide a zone that waits much longer" {
   expect reason(tab).starts_with(
     "Residents will wait about 27 s on average. Those on floors 1–17 wait 19 s, and those on floors 18–40 wait 1 min 20 s."
   )
+}
+
+// A short, uneven block, in which serving all floors takes from about 60% to 120% of capacity.
+fn drawn_block(edit rng: Rng) -> Block {
+  layout: List<Residents> =
+    List.filled_by(rng.between(2, 10), _ => 10 + rng.below(2) * rng.below(150))
+  block = Block {
+    ..simple_block(layout),
+    cars: rng.between(2, 6),
+    capacity: rng.between(4, 10),
+    peak_percent: 100,
+  }
+
+  all_floors = make(block, :all_floors) else panic("nobody lives there")
+  share = 100 * rng.between(60, 120) / all_floors.banks[0].percent_full()
+  Block { ..block, peak_percent: share.clamp(1, 100) }
+}
+
+// The wait in a row of the table of figures, or none if that row has a queue.
+fn wait_in_table(tab: BrowserTab, name: Str) -> Text? {
+  cells = tab.texts(css("#figures .figure"))
+  at = cells.find(name) else panic("there's no such row")
+  "{try cells[at + 9].strip_suffix(" wait")}"
+}
+
+// What the verdict has to say of the option that's marked as the best, going by the rest of the
+// page.
+fn sentences_due(tab: BrowserTab) -> List<Text> {
+  names = tab.texts(css(".best .name")).map(text => "{text.cut(',').0}")
+  average = tab.texts(css(".best .headline strong"))[0]
+  if average == "Queue grows" { return [] }
+
+  var due: List<Text> = ["Residents will wait about {average} on average."]
+  if names.size == 2 {
+    waits = names.map(name => "{name.lower_ascii()} wait {wait_in_table(tab, name) else "?"}")
+    due.push("Those on {waits[0]}, and those on {waits[1]}.")
+  }
+
+  due
+}
+
+// This leaves out what's said of a queue, and of the time before the work.
+fn sentences_shown(tab: BrowserTab) -> List<Text> {
+  text = tab.texts(css("#verdict p:not(.eyebrow)")).join(" ").replace(". ", ".\n")
+  text.lines().map(line => "{line}").filter(sentence => {
+    not ["It grows", "There'd be none", "With all"].any(start => sentence.starts_with(start))
+  })
+}
+
+test "the verdict says what the page shows for the best option, whichever floor is chosen" {
+  set_time_limit(120s)
+
+  var rng = random.new(2027), seen = List<Text>()
+  tab = open_tab("/")
+  for _ in 0..60 {
+    block = drawn_block(edit rng)
+    tab.store(:local, "block", json.encode(block))
+    expect sentences_shown(tab) == sentences_due(tab)
+
+    verdict = tab.texts(css("#verdict"))
+    seen.extend(verdict)
+    if block.cars > 2 {
+      tab.click(css("#divide-{1 + rng.below(block.floors - 1)}"))
+      expect tab.texts(css("#verdict")) == verdict
+      tab.click(css(".column.best"))
+    }
+  }
+
+  kinds = ["Let every car", "Those on odd floors", "Those on floors", "No option keeps up"]
+  expect kinds.filter(kind => not seen.any(verdict => verdict.contains(kind))) == []
 }
