@@ -21,8 +21,9 @@ test "each option shows its wait, its cars and how full they are" {
 
   expect tab.texts(css(".best h3")) == ["All floors"]
   expect tab.texts(css("#verdict h2")) == ["Let every car serve every floor"]
-  expect tab.texts(css("#verdict .reason"))
-    == ["Residents will wait about 12 s. With all 3 cars serving every floor, the wait is 9 s."]
+  expect tab.texts(css("#verdict .reason")) == [
+    "Residents will wait about 12 s on average. With all 3 cars serving every floor, the wait is 9 s.",
+  ]
 }
 
 test "an option that can't keep up shows a queue, and no wait" {

@@ -1,8 +1,9 @@
-// The answer, in a sentence or two.
+// The answer, in a few sentences. It's about the advised option, whichever floor has been chosen.
 import ../estate
 import ../rules/comparison { Comparison }
 import ../rules/longer_peak { minutes_needed }
-import ../rules/wording { advice, cars_text, growth_text, people_text, duration_text }
+import ../rules/plan { Plan }
+import ../rules/wording { advice, bank_name, cars_text, growth_text, people_text, duration_text }
 
 pub view Verdict(found: Comparison) {
   live outcome = found.best.outcome()
@@ -14,7 +15,11 @@ pub view Verdict(found: Comparison) {
       :wait(time) => {
         <h2>{advice(found.best.scheme)}</h2>
         <p class="reason">
-          "Residents will wait about {duration_text(time)}. {before_text(found)}"
+          "Residents will wait about {duration_text(time)} on average. "
+          if found.best.banks.size == 2 {
+            "Those on {bank_wait_text(found.best, 0)}, and those on {bank_wait_text(found.best, 1)}. "
+          }
+          {before_text(found)}
         </p>
       }
       :queue(people, clearing) => {
@@ -27,6 +32,11 @@ pub view Verdict(found: Comparison) {
       }
     }
   </section>
+}
+
+fn bank_wait_text(plan: Plan, position: Int) -> Text {
+  :wait(time) = plan.banks[position].outcome else panic("an option with a wait has no queue")
+  "{bank_name(plan, position).lower_ascii()} wait {duration_text(time)}"
 }
 
 fn before_text(found: Comparison) -> Text {
