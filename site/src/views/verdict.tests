@@ -12,6 +12,8 @@ fn heading(tab: BrowserTab) -> Text { tab.texts(css("#verdict h2"))[0] }
 
 fn reason(tab: BrowserTab) -> Text { tab.texts(css("#verdict .reason"))[0] }
 
+fn warnings(tab: BrowserTab) -> List<Text> { tab.texts(css("#verdict .caution")) }
+
 // Most people live on the three lowest floors.
 fn open_uneven_block() -> BrowserTab {
   tab = open_tab("/")
@@ -27,6 +29,41 @@ test "a short average doesn't hide a zone that waits much longer" {
   expect reason(tab).starts_with(
     "Residents will wait about 27 s on average. Those on floors 1–17 wait 19 s, and those on floors 18–40 wait 1 min 20 s."
   )
+  expect warnings(tab) == []
+}
+
+test "the verdict warns of a zone that's above 90% of capacity, and not of one that's at it" {
+  tab = open_tab("/")
+  tab.type("Share who leave", "39")
+  expect heading(tab) == "Divide the block above floor 21"
+  expect reason(tab).starts_with(
+    "Residents will wait about 2 min 2 s on average. Those on floors 1–21 wait 1 min 45 s, and those on floors 22–40 wait 2 min 21 s."
+  )
+  expect warnings(tab) == [
+    "Demand from floors 22–40 is at 100% of capacity, so a slightly busier morning could bring a growing queue.",
+  ]
+
+  tab.type("Share who leave", "35")
+  expect tab.texts(css(".best .percent")) == ["89% of capacity", "90% of capacity"]
+  expect warnings(tab) == []
+}
+
+test "it warns when the one car that's left is nearly full" {
+  tab = open_tab("/")
+  tab.type("Cars before the work", "2")
+  tab.type("Share who leave", "8")
+  expect heading(tab) == "Let every car serve every floor"
+  expect reason(tab).starts_with("Residents will wait about 2 min 52 s on average. With all")
+  expect warnings(tab) == [
+    "Demand from all floors is at 97% of capacity, so a slightly busier morning could bring a growing queue.",
+  ]
+}
+
+test "it doesn't warn of an option that isn't advised" {
+  tab = open_tab("/")
+  tab.type("Share who leave", "30")
+  expect tab.texts(css("#card-all_floors .percent")) == ["91% of capacity"]
+  expect warnings(tab) == []
 }
 
 // A short, uneven block, in which serving all floors takes from about 60% to 120% of capacity.
