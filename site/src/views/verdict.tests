@@ -82,6 +82,8 @@ fn drawn_block(edit rng: Rng) -> Block {
   Block { ..block, peak_percent: share.clamp(1, 100) }
 }
 
+fn number_in(text: Str) -> Int { text.to_int() else panic("it isn't a number") }
+
 // The wait in a row of the table of figures, or none if that row has a queue.
 fn wait_in_table(tab: BrowserTab, name: Str) -> Text? {
   cells = tab.texts(css("#figures .figure"))
@@ -100,6 +102,14 @@ fn sentences_due(tab: BrowserTab) -> List<Text> {
   if names.size == 2 {
     waits = names.map(name => "{name.lower_ascii()} wait {wait_in_table(tab, name) else "?"}")
     due.push("Those on {waits[0]}, and those on {waits[1]}.")
+  }
+
+  percents = tab.texts(css(".best .percent")).map(text => number_in(text.cut('%').0))
+  fullest = if percents[0] >= percents[percents.size - 1] { 0 } else { 1 }
+  if percents[fullest] > 90 {
+    due.push(
+      "Demand from {names[fullest].lower_ascii()} is at {percents[fullest]}% of capacity, so a slightly busier morning could bring a growing queue."
+    )
   }
 
   due
@@ -132,6 +142,13 @@ test "the verdict says what the page shows for the best option, whichever floor 
     }
   }
 
-  kinds = ["Let every car", "Those on odd floors", "Those on floors", "No option keeps up"]
+  kinds = [
+    "Let every car",
+    "Those on odd floors",
+    "Those on floors",
+    "No option keeps up",
+    "Demand from all floors",
+    "Demand from floors 1–",
+  ]
   expect kinds.filter(kind => not seen.any(verdict => verdict.contains(kind))) == []
 }
