@@ -1,5 +1,7 @@
 // The answer, in a few sentences. It's about the advised option, whichever floor has been chosen.
+import icons { Icon }
 import ../estate
+import ../rules/caveats { nearly_full_bank }
 import ../rules/comparison { Comparison }
 import ../rules/longer_peak { minutes_needed }
 import ../rules/plan { Plan }
@@ -21,6 +23,12 @@ pub view Verdict(found: Comparison) {
           }
           {before_text(found)}
         </p>
+        if nearly_full_bank(found.best) is some(position) {
+          <p class="caution">
+            <Icon name={icons.triangle_alert}/>
+            {caution_text(found.best, position)}
+          </p>
+        }
       }
       :queue(people, clearing) => {
         <h2>"No option keeps up. {advice(found.best.scheme)} to clear the queue soonest"</h2>
@@ -37,6 +45,12 @@ pub view Verdict(found: Comparison) {
 fn bank_wait_text(plan: Plan, position: Int) -> Text {
   :wait(time) = plan.banks[position].outcome else panic("an option with a wait has no queue")
   "{bank_name(plan, position).lower_ascii()} wait {duration_text(time)}"
+}
+
+fn caution_text(plan: Plan, position: Int) -> Text {
+  floors = bank_name(plan, position).lower_ascii()
+  percent = plan.banks[position].percent_full()
+  "Demand from {floors} is at {percent}% of capacity, so a slightly busier morning could bring a growing queue."
 }
 
 fn before_text(found: Comparison) -> Text {

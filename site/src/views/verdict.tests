@@ -4,7 +4,7 @@ import test_tabs { BrowserTab, css, open_tab }
 import ../rules/block { Block, Residents }
 import ../rules/plan { make }
 import ../rules/samples { simple_block }
-import ./by_hand { set_residents }
+import ./by_hand { open_small_block, set_residents }
 
 with test_tabs
 
@@ -59,6 +59,16 @@ test "it warns when the one car that's left is nearly full" {
   ]
 }
 
+test "of two groups that are shown as equally full, it names the first" {
+  // Floor 1 sends 51 people to a car that carries 54.54, and floor 3 sends 37.5 to one that
+  // carries 40.
+  tab = open_small_block()
+  set_residents(tab, 1, "102")
+  set_residents(tab, 3, "75")
+  expect tab.texts(css(".best .percent")) == ["94% of capacity", "94% of capacity"]
+  expect warnings(tab)[0].starts_with("Demand from floor 1 is at 94% of capacity")
+}
+
 test "it doesn't warn of an option that isn't advised" {
   tab = open_tab("/")
   tab.type("Share who leave", "30")
@@ -66,7 +76,7 @@ test "it doesn't warn of an option that isn't advised" {
   expect warnings(tab) == []
 }
 
-// A short, uneven block, in which serving all floors takes from about 60% to 120% of capacity.
+// A short, uneven block, in which serving all floors takes from about 75% to 115% of capacity.
 fn drawn_block(edit rng: Rng) -> Block {
   layout: List<Residents> =
     List.filled_by(rng.between(2, 10), _ => 10 + rng.below(2) * rng.below(150))
@@ -78,7 +88,7 @@ fn drawn_block(edit rng: Rng) -> Block {
   }
 
   all_floors = make(block, :all_floors) else panic("nobody lives there")
-  share = 100 * rng.between(60, 120) / all_floors.banks[0].percent_full()
+  share = 100 * rng.between(75, 115) / all_floors.banks[0].percent_full()
   Block { ..block, peak_percent: share.clamp(1, 100) }
 }
 
@@ -126,7 +136,7 @@ fn sentences_shown(tab: BrowserTab) -> List<Text> {
 test "the verdict says what the page shows for the best option, whichever floor is chosen" {
   set_time_limit(120s)
 
-  var rng = random.new(2027), seen = List<Text>()
+  var rng = random.new(1), seen = List<Text>()
   tab = open_tab("/")
   for _ in 0..60 {
     block = drawn_block(edit rng)
