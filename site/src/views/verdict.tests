@@ -29,6 +29,7 @@ test "a short average doesn't hide a zone that waits much longer" {
   expect reason(tab).starts_with(
     "Residents will wait about 27 s on average. Those on floors 1–17 wait 19 s, and those on floors 18–40 wait 1 min 20 s."
   )
+  expect reason(tab).contains("Serving all floors is about as good, at 30 s.")
   expect warnings(tab) == []
 }
 
@@ -74,6 +75,23 @@ test "it doesn't warn of an option that isn't advised" {
   tab.type("Share who leave", "30")
   expect tab.texts(css("#card-all_floors .percent")) == ["91% of capacity"]
   expect warnings(tab) == []
+}
+
+test "zones that gain one second are still advised, but serving all floors is about as good" {
+  tab = open_tab("/")
+  tab.type("Share who leave", "25")
+  expect heading(tab) == "Divide the block above floor 11"
+  expect tab.texts(css(".best h3")) == ["Low and high zones"]
+  expect reason(tab).starts_with("Residents will wait about 1 min 6 s on average.")
+  expect reason(tab).contains("Serving all floors is about as good, at 1 min 7 s.")
+}
+
+test "serving all floors isn't about as good when it's six seconds slower" {
+  tab = open_tab("/")
+  tab.type("Share who leave", "30")
+  expect tab.texts(css("#card-zones strong")) == ["1 min 17 s"]
+  expect tab.texts(css("#card-all_floors strong")) == ["1 min 23 s"]
+  expect not reason(tab).contains("about as good")
 }
 
 // A short, uneven block, in which serving all floors takes from about 75% to 115% of capacity.
