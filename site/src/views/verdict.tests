@@ -112,6 +112,16 @@ fn drawn_block(edit rng: Rng) -> Block {
 
 fn number_in(text: Str) -> Int { text.to_int() else panic("it isn't a number") }
 
+// Reads a time such as "1 min 7 s".
+fn seconds_in(time: Str) -> Int {
+  match time.words().list() {
+    [seconds, "s"] => number_in(seconds)
+    [minutes, "min"] => 60 * number_in(minutes)
+    [minutes, "min", seconds, "s"] => 60 * number_in(minutes) + number_in(seconds)
+    else => panic("it isn't a time")
+  }
+}
+
 // The wait in a row of the table of figures, or none if that row has a queue.
 fn wait_in_table(tab: BrowserTab, name: Str) -> Text? {
   cells = tab.texts(css("#figures .figure"))
@@ -130,6 +140,10 @@ fn sentences_due(tab: BrowserTab) -> List<Text> {
   if names.size == 2 {
     waits = names.map(name => "{name.lower_ascii()} wait {wait_in_table(tab, name) else "?"}")
     due.push("Those on {waits[0]}, and those on {waits[1]}.")
+    if wait_in_table(tab, "All floors") is some(time)
+        and seconds_in(time) - seconds_in(average) <= 5 {
+      due.push("Serving all floors is about as good, at {time}.")
+    }
   }
 
   percents = tab.texts(css(".best .percent")).map(text => number_in(text.cut('%').0))
@@ -177,6 +191,7 @@ test "the verdict says what the page shows for the best option, whichever floor 
     "No option keeps up",
     "Demand from all floors",
     "Demand from floors 1–",
+    "about as good",
   ]
   expect kinds.filter(kind => not seen.any(verdict => verdict.contains(kind))) == []
 }
