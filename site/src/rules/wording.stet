@@ -4,13 +4,21 @@ import ./block { Block }
 import ./plan { Plan, Scheme }
 import ./route { People, as_float }
 
-pub fn time_text(seconds: F64) -> Text {
-  whole = seconds.round().to_int_clamped(0)
+fn seconds_text(whole: Int) -> Text {
   if whole < 60 { return "{whole} s" }
   if whole % 60 == 0 { "{whole / 60} min" } else { "{whole / 60} min {whole % 60} s" }
 }
 
-pub fn duration_text(time: Duration) -> Text { time_text(F64(time.ms()) / 1000.0) }
+pub fn time_text(seconds: F64) -> Text { seconds_text(seconds.round().to_int_clamped(0)) }
+
+// The seconds that a time is shown as.
+pub fn whole_seconds(time: Duration) -> Int {
+  claim 1000 * result - 500 <= time.ms() < 1000 * result + 500
+
+  (time.ms() + 500).floor_div(1000)
+}
+
+pub fn duration_text(time: Duration) -> Text { seconds_text(whole_seconds(time)) }
 
 // Part of a person counts as a whole one, so that no queue reads as empty.
 pub fn people_text(people: People) -> Text {

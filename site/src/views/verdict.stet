@@ -1,7 +1,7 @@
 // The answer, in a few sentences. It's about the advised option, whichever floor has been chosen.
 import icons { Icon }
 import ../estate
-import ../rules/caveats { nearly_full_bank }
+import ../rules/caveats { about_as_good, nearly_full_bank }
 import ../rules/comparison { Comparison }
 import ../rules/longer_peak { minutes_needed }
 import ../rules/plan { Plan }
@@ -20,6 +20,9 @@ pub view Verdict(found: Comparison) {
           "Residents will wait about {duration_text(time)} on average. "
           if found.best.banks.size == 2 {
             "Those on {bank_wait_text(found.best, 0)}, and those on {bank_wait_text(found.best, 1)}. "
+          }
+          if about_as_good(found) is some(other) {
+            "Serving all floors is about as good, at {duration_text(other)}. "
           }
           {before_text(found)}
         </p>

@@ -94,6 +94,15 @@ test "serving all floors isn't about as good when it's six seconds slower" {
   expect not reason(tab).contains("about as good")
 }
 
+test "five seconds slower goes by the whole seconds that are shown" {
+  // The waits are 77.07 and 82.43 seconds.
+  tab = open_tab("/")
+  tab.type("Share who leave", "29")
+  tab.type("Residents per floor", "33")
+  expect tab.texts(css("#card-zones strong")) == ["1 min 17 s"]
+  expect reason(tab).contains("Serving all floors is about as good, at 1 min 22 s.")
+}
+
 // A short, uneven block, in which serving all floors takes from about 75% to 115% of capacity.
 fn drawn_block(edit rng: Rng) -> Block {
   layout: List<Residents> =
