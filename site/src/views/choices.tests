@@ -54,8 +54,8 @@ test "when nothing keeps up, the verdict says how long the peak would have to be
   // would need 18.4. Three cars carry 114.28.
   expect tab.texts(css("#verdict h2"))
     == ["No option keeps up. Divide the block above floor 1 to clear the queue soonest"]
-  expect tab.has_text(css("#verdict"), "It grows by 4.5 people a minute, to 46 people.")
-  expect tab.has_text(css("#verdict"), "spread over 18 minutes.")
+  expect tab.has_text(css("#verdict"), "The queue grows by 4.5 people a minute, to 46 people.")
+  expect tab.has_text(css("#verdict"), "spread over at least 18 minutes.")
   expect tab.has_text(css("#verdict"), "a queue already grows to 26 people.")
   expect tab.count(css("#verdict.overloaded")) == 1
   expect tab.has_text(css("#card-zones"), "It takes 8 min more to clear.")
@@ -75,7 +75,7 @@ test "a peak that's only just long enough leaves no queue" {
   tab.type("Length of the peak", "5")
   set_residents(tab, 1, "0")
   set_residents(tab, 2, "168")
-  expect tab.has_text(css("#verdict"), "spread over 9 minutes.")
+  expect tab.has_text(css("#verdict"), "spread over at least 9 minutes.")
 
   tab.type("Length of the peak", "8")
   expect tab.has_text(css("#verdict"), "No option keeps up")

@@ -36,8 +36,8 @@ pub view Verdict(found: Comparison) {
       :queue(people, clearing) => {
         <h2>"No option keeps up. {advice(found.best.scheme)} to clear the queue soonest"</h2>
         <p class="reason">
-          "It grows by {growth_text(people, estate.block)}, to {people_text(people)}. "
-          "There'd be none if departures were spread over {minutes_needed(estate.block, clearing)} minutes. "
+          "The queue grows by {growth_text(people, estate.block)}, to {people_text(people)}. "
+          "There'd be none if departures were spread over at least {minutes_needed(estate.block, clearing)} minutes. "
           {before_text(found)}
         </p>
       }

@@ -103,6 +103,15 @@ test "five seconds slower goes by the whole seconds that are shown" {
   expect reason(tab).contains("Serving all floors is about as good, at 1 min 22 s.")
 }
 
+test "an overloaded verdict names the queue, and gives no group's wait and no warning" {
+  tab = open_tab("/")
+  tab.type("Share who leave", "60")
+  expect reason(tab).starts_with(
+    "The queue grows by 8.6 people a minute, to 259 people. There'd be none if departures were spread over at least 47 minutes."
+  )
+  expect not reason(tab).contains("wait") and warnings(tab) == []
+}
+
 // A short, uneven block, in which serving all floors takes from about 75% to 115% of capacity.
 fn drawn_block(edit rng: Rng) -> Block {
   layout: List<Residents> =
@@ -170,7 +179,7 @@ fn sentences_due(tab: BrowserTab) -> List<Text> {
 fn sentences_shown(tab: BrowserTab) -> List<Text> {
   text = tab.texts(css("#verdict p:not(.eyebrow)")).join(" ").replace(". ", ".\n")
   text.lines().map(line => "{line}").filter(sentence => {
-    not ["It grows", "There'd be none", "With all"].any(start => sentence.starts_with(start))
+    not ["The queue", "There'd be none", "With all"].any(start => sentence.starts_with(start))
   })
 }
 
