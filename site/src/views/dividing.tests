@@ -93,3 +93,28 @@ test "sliding back to the best floor follows it from then on" {
     and not tab.has_text(css("#card-zones"), "Floors 1–21")
   expect tab.has_text(css(".tried h3"), "above floor {tab.value("Top floor of the low zone")}:")
 }
+
+fn zones_on_the_notice(tab: BrowserTab) -> List<Text> {
+  tab.click("Lobby notice for Low and high zones")
+  zones = tab.texts(css(".notice h3"))
+  tab.click("Close")
+  zones
+}
+
+test "a chosen floor is still on the notice after a reload, until the best is used" {
+  tab = open_tab("/")
+  tab.click(css("#divide-18"))
+  tab.reload()
+  expect zones_on_the_notice(tab) == ["Floors 1–18", "Floors 19–40"]
+  expect tab.texts(css("#card-zones .name")) == ["Floors 1–18, 2 cars", "Floors 19–40, 2 cars"]
+  expect tab.texts(css("#card-zones .badge")) == ["Your choice"]
+  expect tab.texts(css("#verdict h2")) == ["Divide the block above floor 21"]
+  expect tab.has_text(
+    css("#verdict"),
+    "floors 1–21 wait 1 min 18 s, and those on floors 22–40 wait 1 min 51 s.",
+  )
+
+  tab.click("Use the best floor")
+  tab.reload()
+  expect zones_on_the_notice(tab) == ["Floors 1–21", "Floors 22–40"]
+}
