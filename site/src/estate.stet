@@ -2,7 +2,7 @@
 import storage
 import widgets/toasts
 import ./rules/bank { Bank }
-import ./rules/block { Block, Residents, example, max_cars }
+import ./rules/block { Block, Residents, example, max_cars, max_floors }
 import ./rules/comparison { compare }
 import ./rules/plan { Plan }
 import ./rules/setting { Setting, repeat_entries }
@@ -18,7 +18,7 @@ pub table Choice | title: Str {
 live saved = storage.slot("block", example())
 
 pub live block = @saved.value
-pub live is_example = @block == example()
+pub live is_example = @block == example() and @chosen_divide.value is none
 
 // This is none if nobody lives in the block.
 pub live comparison = compare(@block)
@@ -33,15 +33,19 @@ pub live closed_car = min(@picked_car.value else max_cars, @block.cars - 1)
 
 pub fn close_car(car: CarNumber) { @picked_car.set(car) }
 
-// A dividing floor that the manager is trying in place of the best.
-var tried_divide: Int? = none
+// The top floor of the low zone.
+pub type DividingFloor = Int where 1 <= it < max_floors
 
-pub fn divide_at(floor: Int) {
+// The floor that the manager has chosen in place of the best. It's kept while it can't divide the
+// block, so that a slip in typing the floors loses nothing.
+live chosen_divide = storage.slot<DividingFloor?>("dividing_floor", none)
+
+pub fn divide_at(floor: DividingFloor) {
   is_best = @comparison?.best_zones?.scheme == some(:zones(floor))
-  @tried_divide = if is_best { none } else { floor }
+  @chosen_divide.set(if is_best { none } else { floor })
 }
 
-pub fn divide_at_best() { @tried_divide = none }
+pub fn divide_at_best() { @chosen_divide.set(none) }
 
 pub fn plan_for(choice: Choice) -> Plan? {
   found = try @comparison
@@ -49,8 +53,8 @@ pub fn plan_for(choice: Choice) -> Plan? {
     :all_floors => found.plan_for(:all_floors)
     :odd_even => found.plan_for(:odd_even)
     :zones => {
-      if @tried_divide is some(floor) and found.plan_for(:zones(floor)) is some(tried) {
-        return tried
+      if @chosen_divide.value is some(floor) and found.plan_for(:zones(floor)) is some(chosen) {
+        return chosen
       }
 
       found.best_zones
@@ -89,11 +93,15 @@ pub action restore_example() {
 
   @times_restored += 1
   entered = @saved.change(it => replace(edit it, example()))
+  chosen = @chosen_divide.change(it => it.take())
   if await toasts.show_with_button("The example block is back.", "Undo") {
-    // Whatever has been entered meanwhile, in any tab, is kept.
+    // Whatever has been entered or chosen meanwhile, in any tab, is kept.
     @saved.change(it => {
       now = replace(edit it, entered)
       repeat_entries(edit it, example(), now)
+    })
+    @chosen_divide.change(it => {
+      if it is none { it = chosen }
     })
   }
 }

@@ -118,3 +118,34 @@ test "a chosen floor is still on the notice after a reload, until the best is us
   tab.reload()
   expect zones_on_the_notice(tab) == ["Floors 1–21", "Floors 22–40"]
 }
+
+test "a chosen floor is kept while it can't divide the block" {
+  (label, number) = each(("Floors above the lobby", "18"), ("Cars before the work", "2"))
+  tab = open_tab("/")
+  tab.click(css("#divide-18"))
+  before = tab.value(label)
+  tab.type(label, number)
+  tab.reload()
+  expect not tab.has_text(css("#card-zones"), "Your choice")
+  tab.type(label, before)
+  expect zones_on_the_notice(tab) == ["Floors 1–18", "Floors 19–40"]
+}
+
+test "restoring the example drops a chosen floor, and Undo brings it back" {
+  tab = open_tab("/")
+  tab.click(css("#divide-18"))
+  tab.click("Restore the example")
+  expect zones_on_the_notice(open_tab("/")) == ["Floors 1–21", "Floors 22–40"]
+  tab.click("Undo")
+  tab.reload()
+  expect zones_on_the_notice(tab) == ["Floors 1–18", "Floors 19–40"]
+}
+
+test "Undo keeps a floor that was chosen after the example was restored" {
+  (tab, other) = (open_tab("/"), open_tab("/"))
+  tab.click(css("#divide-18"))
+  tab.click("Restore the example")
+  other.click(css("#divide-12"))
+  tab.click("Undo")
+  expect zones_on_the_notice(tab) == ["Floors 1–12", "Floors 13–40"]
+}
