@@ -1,5 +1,6 @@
 // Nothing that was saved gives way to a default without a word.
 import test_tabs { BrowserTab, css, open_tab, role }
+import ./by_hand { set_residents }
 
 with test_tabs
 
@@ -17,4 +18,57 @@ test "a damaged block gives way to the example, and the form says so until somet
   expect messages(tab) == []
   tab.reload()
   expect messages(tab) == [] and tab.value("Floors above the lobby") == "30"
+}
+
+// Each is the least that counts as an entry. The last two leave the block as it was.
+type Entry = setting | floor | same_setting | same_floor
+
+fn enter(tab: BrowserTab, entry: Entry) {
+  match entry {
+    :setting => tab.type("People who fit in a car", "9")
+    :floor => set_residents(tab, 2, "7")
+    :same_setting => tab.type("Cars before the work", "5")
+    :same_floor => {
+      tab.click("Edit floor by floor")
+      tab.type("Residents on floor 3", "")
+      tab.fire_event("Residents on floor 3", "change")
+      tab.click("Done")
+    }
+  }
+}
+
+test "whatever was saved and can't be read is reported, until anything is entered" {
+  set_time_limit(120s)
+
+  (damage, entry) = each(
+    ("", Entry.setting),
+    ("\{", Entry.floor),
+    ("[]", Entry.same_setting),
+    ("-1", Entry.same_floor),
+  )
+
+  tab = open_tab("/")
+  tab.type("Floors above the lobby", "4")
+  tab.click(css(".column:not(.best):last-child"))
+  tab.click("Lobby notice for All floors")
+  tab.type("Closed car", "B")
+  tab.reload()
+  keys = tab.stored_keys(:local)
+  expect keys.size == 3 and messages(tab) == []
+
+  for key in keys {
+    tab.store(:local, key, damage)
+    tab.reload()
+    expect messages(tab).size == 1
+
+    // Neither a reload nor text that's refused is an entry.
+    tab.type("Full speed", "fast")
+    tab.reload()
+    expect messages(tab).size == 1
+
+    enter(tab, entry)
+    expect messages(tab) == []
+    tab.reload()
+    expect messages(tab) == []
+  }
 }
