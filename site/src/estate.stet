@@ -1,4 +1,5 @@
 // The block that the manager has entered, which is saved in the browser, and what follows from it.
+import json { Json }
 import storage
 import widgets/toasts
 import ./rules/bank { Bank }
@@ -15,7 +16,11 @@ pub table Choice | title: Str {
   zones          | "Low and high zones"
 }
 
-live saved = storage.slot("block", example())
+const block_key = "block"
+const car_key = "closed_car"
+const divide_key = "dividing_floor"
+
+live saved = storage.slot(block_key, example())
 
 pub live block = @saved.value
 pub live is_example = @block == example() and @chosen_divide.value is none
@@ -26,7 +31,7 @@ pub live comparison = compare(@block)
 // A car's place in the lobby, where 0 is car A.
 pub type CarNumber = Int where 0 <= it < max_cars
 
-live picked_car = storage.slot<CarNumber?>("closed_car", none)
+live picked_car = storage.slot<CarNumber?>(car_key, none)
 
 // The car that's being replaced is the last, unless the manager has picked another of the block's.
 pub live closed_car = min(@picked_car.value else max_cars, @block.cars - 1)
@@ -38,7 +43,7 @@ pub type DividingFloor = Int where 1 <= it < max_floors
 
 // The floor that the manager has chosen in place of the best. It's kept while it can't divide the
 // block, so that a slip in typing the floors loses nothing.
-live chosen_divide = storage.slot<DividingFloor?>("dividing_floor", none)
+live chosen_divide = storage.slot<DividingFloor?>(divide_key, none)
 
 pub fn divide_at(floor: DividingFloor) {
   is_best = @comparison?.best_zones?.scheme == some(:zones(floor))
@@ -74,6 +79,26 @@ fn banks_of(choice: Choice) -> List<NamedBank> {
   })
 }
 
+// What was saved and can't be read has given way to a default, which the form has to say.
+pub live is_block_unreadable = @saved.is_unreadable
+pub live is_closed_car_unreadable = @picked_car.is_unreadable
+pub live is_divide_unreadable = @chosen_divide.is_unreadable
+
+// Any entry settles for those defaults, even one that changes nothing.
+pub fn accept_defaults() {
+  set_aside_if_unreadable<Block>(block_key)
+  set_aside_if_unreadable<CarNumber?>(car_key)
+  set_aside_if_unreadable<DividingFloor?>(divide_key)
+}
+
+// A slot does this itself, but only when its value changes.
+fn set_aside_if_unreadable<T: Json + Owned>(key: Str) {
+  text = Storage.get(:local, key) else return
+  if json.try_decode<T>(text) is not none { return }
+  _ = Storage.set(:local, "{key}.unread", text)
+  _ = Storage.set(:local, key, none)
+}
+
 // Text that the setting can't have changes nothing.
 pub fn enter(setting: Setting, typed: Str) {
   @saved.change(it => {
@@ -82,6 +107,7 @@ pub fn enter(setting: Setting, typed: Str) {
 }
 
 pub fn set_residents(floor: Int, residents: Residents?) {
+  accept_defaults()
   @saved.change(it => it.set_residents(floor, residents))
 }
 

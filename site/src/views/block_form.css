@@ -16,6 +16,8 @@ aside {
   aside { grid-template-columns: 1fr 1fr; align-items: start; column-gap: 2rem }
 }
 
+.unreadable { grid-column: 1 / -1; margin: 0 }
+
 fieldset { display: grid; gap: 0.3rem; min-width: 0; margin: 0; padding: 0; border: 0 }
 
 legend {

@@ -7,6 +7,15 @@ import ../rules/setting { Setting }
 
 pub view BlockForm() {
   <aside id="entries" aria-label="Entries">
+    if estate.is_block_unreadable {
+      <Unreadable>"The saved entries couldn't be read, so this is the example."</Unreadable>
+    }
+    if estate.is_divide_unreadable {
+      <Unreadable>"The saved dividing floor couldn't be read, so the best is shown."</Unreadable>
+    }
+    if estate.is_closed_car_unreadable {
+      <Unreadable>"The saved closed car couldn't be read. Check it on the lobby notice."</Unreadable>
+    }
     <div>
       <Group legend="The block" settings={[:floors, :floor_height, :usual_residents]}/>
       <Population/>
@@ -18,6 +27,10 @@ pub view BlockForm() {
       "Restore the example"
     </button>
   </aside>
+}
+
+view Unreadable(children: view()) {
+  <p class="unreadable alert warning" role="alert">children()</p>
 }
 
 view Group(legend: Str, settings: [Setting]) {
@@ -58,7 +71,10 @@ view Field(setting: Setting) {
         aria-describedby="unit-{setting.name} problem-{setting.name}"
         inputmode={if setting.is_whole { "numeric" } else { "decimal" }}
         value={edit @typed}
-        on.input={estate.enter(setting, @meant)}
+        on.input={
+          if not @is_refused { estate.accept_defaults() }
+          estate.enter(setting, @meant)
+        }
         on.change={@settled = @in_use}
       />
       <span class="unit" id="unit-{setting.name}">{setting.unit}</span>

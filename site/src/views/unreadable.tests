@@ -23,10 +23,10 @@ test "a damaged block gives way to the example, and the form says so until somet
 // Each is the least that counts as an entry. The last two leave the block as it was.
 type Entry = setting | floor | same_setting | same_floor
 
-fn enter(tab: BrowserTab, entry: Entry) {
+fn enter(tab: BrowserTab, entry: Entry, turn: Int) {
   match entry {
-    :setting => tab.type("People who fit in a car", "9")
-    :floor => set_residents(tab, 2, "7")
+    :setting => tab.type("People who fit in a car", "{5 + turn}")
+    :floor => set_residents(tab, 2, "{5 + turn}")
     :same_setting => tab.type("Cars before the work", "5")
     :same_floor => {
       tab.click("Edit floor by floor")
@@ -56,7 +56,7 @@ test "whatever was saved and can't be read is reported, until anything is entere
   keys = tab.stored_keys(:local)
   expect keys.size == 3 and messages(tab) == []
 
-  for key in keys {
+  for turn, key in keys {
     tab.store(:local, key, damage)
     tab.reload()
     expect messages(tab).size == 1
@@ -66,9 +66,29 @@ test "whatever was saved and can't be read is reported, until anything is entere
     tab.reload()
     expect messages(tab).size == 1
 
-    enter(tab, entry)
+    enter(tab, entry, turn)
     expect messages(tab) == []
     tab.reload()
     expect messages(tab) == []
   }
+}
+
+test "an entry ends the message even if it can't be saved" {
+  tab = open_tab("/")
+  tab.store(:local, "block", "damaged")
+  tab.reload()
+  tab.set_storage_full(true)
+  tab.type("Floors above the lobby", "30")
+  expect messages(tab) == []
+  expect tab.texts(css("#population")) == ["928 residents. Floor 25 is empty."]
+}
+
+test "an entry keeps a copy of damaged text, and doesn't erase what another tab has just mended" {
+  tab = open_tab("/")
+  tab.store(:local, "block", "damaged")
+  tab.store(:local, "closed_car", "damaged")
+  tab.reload()
+  tab.store(:local, "closed_car", "1", is_heard: false)
+  tab.type("Floors above the lobby", "30")
+  expect tab.stored(:local, "block.unread") == "damaged" and tab.stored(:local, "closed_car") == "1"
 }
