@@ -156,3 +156,19 @@ test "the block can be changed, or emptied, while a morning plays" {
   tab.type("Residents per floor", "9")
   expect tab.count(css(".landing")) == 2
 }
+
+fn expect_towers_clear_of_the_bar(tab: BrowserTab, height: Int) {
+  bar = tab.bounding_box(css(".player"))
+  boxes = tab.bounding_boxes(css(".morning > svg, .queue-chart"))
+  expect boxes.size == 6 and bar.y + bar.height <= F64(height) + 0.5
+  for box in boxes { expect box.y >= 0.0 and box.y + box.height <= bar.y }
+}
+
+test "Play leaves the towers and their charts in view on a laptop, clear of the bar" {
+  tab = open_tab("/")
+  tab.resize(1280, 800)
+  tab.set_frame_rate(2)
+  tab.click("Play a morning")
+  wait(1s)
+  expect_towers_clear_of_the_bar(tab, 800)
+}
