@@ -172,3 +172,33 @@ test "Play leaves the towers and their charts in view on a laptop, clear of the 
   wait(1s)
   expect_towers_clear_of_the_bar(tab, 800)
 }
+
+test "Play shows the towers and charts wherever they're side by side, from any scroll" {
+  set_time_limit(120s)
+
+  (width, height) = each((640, 900), (768, 1024), (1024, 640), (1280, 800), (1440, 700))
+  tab = open_tab("/")
+  tab.resize(width, height)
+  tab.set_frame_rate(2)
+
+  // This has the longest kind of verdict.
+  tab.type("Share who leave", "39")
+  for distance in [-2000.0, 500.0] {
+    tab.scroll_by(css("html"), 0.0, distance)
+    tab.click("Play a morning")
+    wait(1s)
+    expect_towers_clear_of_the_bar(tab, height)
+    tab.click("Pause")
+  }
+}
+
+test "on a phone, Play stays with the tower that's in view" {
+  tab = open_tab("/")
+  tab.resize(390, 800)
+  tab.set_frame_rate(2)
+  tab.scroll_by(css("html"), 0.0, tab.bounding_box(css("#card-zones")).y)
+  before = tab.bounding_box(css("#card-zones"))
+  tab.click("Play a morning")
+  wait(1s)
+  expect before.y.is_near(0.0, 1.0) and tab.bounding_box(css("#card-zones")) == before
+}
