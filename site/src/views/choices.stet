@@ -34,7 +34,7 @@ view Card(choice: Choice, found: Comparison) {
           <BankLine name={bank_name(plan, i)} bank={bank} class.second={i == 1}/>
         }
       </ul>
-      <div class="morning" class.queue={plan.outcome() is :queue(_, _)}>
+      <div id="morning-{choice.name}" class="morning" class.queue={plan.outcome() is :queue(_, _)}>
         <Tower plan={plan} runs={replay.runs[Int(choice)]}/>
         <QueueChart choice={choice}/>
       </div>

@@ -8,8 +8,17 @@ pub view Player() {
   live second = replay.now.round().to_int_clamped(0)
   live clock = "{@second / 60}:{(@second % 60).zero_pad(2)} of {estate.block.peak_minutes} min"
 
+  // Where the towers are side by side, as choices.css has it, showing one shows them all. On a
+  // phone, the one that's in view stays there.
+  fn play_or_pause() {
+    replay.play_or_pause()
+    if replay.is_playing and Window.matches_media("(width >= 40rem)") {
+      Window.scroll_into_view("morning-all_floors")
+    }
+  }
+
   <section class="player" aria-label="A simulated morning">
-    <button class="primary play" on.click={replay.play_or_pause()}>
+    <button class="primary play" on.click={play_or_pause()}>
       if replay.is_playing {
         <Icon name={icons.pause}/>
         "Pause"
