@@ -27,6 +27,7 @@
 .column.shown .wait, .column.shown .queue { opacity: 1 }
 .column.best::before { content: "Best"; position: absolute; bottom: 100%; left: 50%; font-weight: 700; translate: -50% }
 .floor { z-index: 1; grid-row: 3; place-self: end center; color: var(--muted-foreground) }
+.axis-title { margin: 0; color: var(--muted-foreground); font-weight: 600; text-align: center }
 
 .shares { position: relative; display: flex; margin-block: 0.3rem; line-height: 1.3rem }
 .shares .scale { translate: none }

@@ -22,6 +22,7 @@ pub view Dividing(plans: [Plan], best: Plan, shown: Plan) {
     </ul>
     <div class="chart" style.--columns={plans.size}>
       <Columns plans={plans} best={best} shown={shown}/>
+      <p class="axis-title">"Top floor of the low zone"</p>
       <CarShares plans={plans}/>
       <input
         type="range"

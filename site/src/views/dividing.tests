@@ -75,6 +75,15 @@ test "the slider and the labels cover just the floors with residents on both sid
   }
 }
 
+test "the row of floor numbers has a title just below it" {
+  tab = open_small_block()
+  tab.resize(each(360, 1280), 800)
+  expect tab.texts(css(".axis-title")) == ["Top floor of the low zone"]
+  (number, title) =
+    (tab.bounding_box(css("#divide-1 .floor")), tab.bounding_box(css(".axis-title")))
+  expect title.y.is_near(number.y + number.height, 4.0)
+}
+
 test "a chosen floor that's no longer in the block gives way to the best" {
   tab = open_small_block()
   tab.type("Floors above the lobby", "30")
