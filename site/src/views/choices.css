@@ -28,8 +28,8 @@ h3 { margin: 0; font-family: var(--font-sans); font-size: 0.95rem }
 .morning.queue { --queue-chart: var(--queue) }
 .unavailable { margin: 0; color: var(--muted-foreground) }
 
-/* Play scrolls to this, and leaves room below it for the play bar, which may take two rows. */
-.morning { scroll-margin-block: 0.5rem 6.5rem }
+/* Play scrolls to this, and leaves room below it for the foot of the card and the play bar. */
+.morning { scroll-margin-block: 0.5rem 5.75rem }
 
 ul { display: grid; align-content: start; gap: 0.4rem; margin: 0; padding: 0; font-size: 0.8rem }
 li { display: flex; flex-wrap: wrap; justify-content: space-between; gap: 0.1rem 0.5rem; margin: 0 }

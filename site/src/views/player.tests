@@ -168,9 +168,13 @@ test "Play leaves the towers and their charts in view on a laptop, clear of the 
   tab = open_tab("/")
   tab.resize(1280, 800)
   tab.set_frame_rate(2)
+  before = tab.bounding_box(css(".play"))
   tab.click("Play a morning")
   wait(1s)
   expect_towers_clear_of_the_bar(tab, 800)
+
+  // Pause is still under the pointer.
+  expect tab.bounding_box(css(".play")).y.is_near(before.y, 2.0)
 }
 
 test "Play shows the towers and charts wherever they're side by side, from any scroll" {
