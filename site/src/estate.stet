@@ -126,6 +126,7 @@ pub action restore_example() {
       now = replace(edit it, entered)
       repeat_entries(edit it, example(), now)
     })
+
     @chosen_divide.change(it => {
       if it is none { it = chosen }
     })

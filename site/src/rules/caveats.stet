@@ -29,7 +29,12 @@ pub fn nearly_full_bank(plan: Plan) -> Int? {
   }
 
   if plan.outcome() is :queue(_, _) { return none }
-  fullest = if plan.banks is [one, other] and other.percent_full() > one.percent_full() { 1 } else { 0 }
+  fullest = if plan.banks is [one, other] and other.percent_full() > one.percent_full() {
+    1
+  } else {
+    0
+  }
+
   if plan.banks[fullest].percent_full() > comfortable_percent { fullest } else { none }
 }
 
@@ -37,10 +42,14 @@ pub fn nearly_full_bank(plan: Plan) -> Int? {
 pub fn about_as_good(found: Comparison) -> Duration? {
   claim never panics
   claim if found.best.scheme != :all_floors
-    and found.best.outcome() is :wait(best)
-    and found.plan_for(:all_floors) is some(plan)
-    and plan.outcome() is :wait(time) {
-    if whole_seconds(time) <= whole_seconds(best) + 5 { result == some(time) } else { result is none }
+      and found.best.outcome() is :wait(best)
+      and found.plan_for(:all_floors) is some(plan)
+      and plan.outcome() is :wait(time) {
+    if whole_seconds(time) <= whole_seconds(best) + 5 {
+      result == some(time)
+    } else {
+      result is none
+    }
   } else {
     result is none
   }

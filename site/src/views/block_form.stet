@@ -14,7 +14,9 @@ pub view BlockForm() {
       <Unreadable>"The saved dividing floor couldn't be read, so the best is shown."</Unreadable>
     }
     if estate.is_closed_car_unreadable {
-      <Unreadable>"The saved closed car couldn't be read. Check it on the lobby notice."</Unreadable>
+      <Unreadable>
+        "The saved closed car couldn't be read. Check it on the lobby notice."
+      </Unreadable>
     }
     <div>
       <Group legend="The block" settings={[:floors, :floor_height, :usual_residents]}/>
