@@ -122,6 +122,7 @@ fn wait_for_room(block: Block, route: Route, cars: Int, strain: F64) -> F64 {
 // Demand as a percentage of capacity. It's rounded up, so that an overload never reads as 100%.
 pub fn Bank.percent_full(self) -> Int {
   claim never panics
+  claim (result - 1) * @capacity.units < 100 * @demand.units <= result * @capacity.units
   claim (result > 100) == (@outcome is :queue(_, _))
 
   (@demand.units * 100).ceil_div(@capacity.units)
