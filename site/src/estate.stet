@@ -3,7 +3,7 @@ import json { Json }
 import storage
 import widgets/toasts
 import ./rules/bank { Bank }
-import ./rules/block { Block, Residents, example, max_cars, max_floors }
+import ./rules/block { Block, CarNumber, Residents, example, max_cars, max_floors }
 import ./rules/comparison { compare }
 import ./rules/plan { Plan }
 import ./rules/setting { Setting, repeat_entries }
@@ -27,9 +27,6 @@ pub live is_example = @block == example() and @chosen_divide.value is none
 
 // This is none if nobody lives in the block.
 pub live comparison = compare(@block)
-
-// A car's place in the lobby, where 0 is car A.
-pub type CarNumber = Int where 0 <= it < max_cars
 
 live picked_car = storage.slot<CarNumber?>(car_key, none)
 

@@ -1,5 +1,6 @@
 // What the manager enters about the block, its residents and its cars.
 import json { Json }
+import ./landings { Landings }
 
 pub const max_floors = 80
 pub const max_residents = 200
@@ -11,11 +12,15 @@ pub type Residents = Int where 0 <= it <= max_residents
 pub type Percent = Int where 1 <= it <= 100
 pub type Minutes = Int where 5 <= it <= 120
 pub type CarCount = Int where 2 <= it <= max_cars
+
+// A car's place in the lobby, where 0 is car A.
+pub type CarNumber = Int where 0 <= it < max_cars
 pub type Capacity = Int where 2 <= it <= 30
 pub type FloorHeight = F64 where 2.0 <= it <= 6.0
 pub type Speed = F64 where 0.5 <= it <= 10.0
 pub type Acceleration = F64 where 0.3 <= it <= 2.0
 pub type Pause = F64 where 0.5 <= it <= 15.0
+pub type Limited = Landings where it.has_limits()
 
 // The lobby is floor 0, and people live on floors 1 to `floors`.
 pub data Block {
@@ -36,6 +41,8 @@ pub data Block {
   door_closing: Pause,
   // The time that one person takes to step in, and again to step out.
   step_time: Pause,
+  // The cars that have limits. One that's beyond the number of cars is kept but ignored.
+  landings: Map<CarNumber, Limited> = Map(),
 }
 
 pub Block is Json
@@ -122,6 +129,29 @@ pub fn Block.set_residents(edit self, floor: Int, residents: Residents?) {
   } else {
     _ = @exceptions.swap_remove(floor)
   }
+}
+
+pub fn Block.landings_of(self, car: CarNumber) -> Landings {
+  claim result == if @landings.has(car) { @landings[car] } else { Landings {} }
+
+  @landings.get(car) else Landings {}
+}
+
+pub fn Block.set_landings(edit self, car: CarNumber, landings: Landings) {
+  claim @landings_of(car) == landings
+  claim every other: CarNumber {
+    other == car or @landings_of(other) == (old self).landings_of(other)
+  }
+
+  if landings.has_limits() { @landings[car] = landings } else { _ = @landings.swap_remove(car) }
+}
+
+// Whether a car has a door on each of these floors.
+pub fn Block.fits(self, car: CarNumber, floors: [Int]) -> Bool {
+  claim result == every floor in floors { @landings_of(car).opens_on(floor) }
+
+  landings = @landings_of(car)
+  floors.all(floor => landings.opens_on(floor))
 }
 
 // The seconds that the doors take at each stop.

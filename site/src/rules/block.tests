@@ -1,3 +1,5 @@
+import json
+
 test "the example has 39 floors of 32 residents" {
   expect example().population() == 1248
   expect not example().occupied_floors().has(25)
@@ -22,4 +24,20 @@ test "a floor above the roof is ignored, and comes back with the roof" {
 
   block.floors = 40
   expect block.residents_on(40) == 5
+}
+
+test "landings are saved with the block, and clearing them leaves no trace" {
+  var block = example()
+  block.set_landings(1, Landings { highest: 20, parity: :odd })
+  expect json.decode<Block>(json.encode(block)) == block
+  expect block.fits(1, [1, 19]) and not block.fits(1, [19, 20]) and block.fits(0, [19, 20])
+
+  block.set_landings(1, Landings {})
+  expect block == example()
+}
+
+test "saved landings can't have the lowest above the highest" {
+  var block = example()
+  block.set_landings(1, Landings { lowest: 10, highest: 20 })
+  expect json.try_decode<Block>(json.encode(block).replace(`"lowest":10`, `"lowest":21`)) is none
 }

@@ -2,7 +2,7 @@
 import unicode
 import ./block {
   Acceleration, Block, Capacity, CarCount, FloorCount, FloorHeight, Minutes, Pause, Percent,
-  Residents, Speed,
+  Residents, Speed, max_cars,
 }
 
 // The limits here are for people to read. Those that count are on the block's types.
@@ -72,5 +72,10 @@ pub fn repeat_entries(edit block: Block, start: Block, now: Block) {
   for floor in start.exceptions.keys() + now.exceptions.keys() {
     residents = now.exceptions.get(floor)
     if residents != start.exceptions.get(floor) { block.set_residents(floor, residents) }
+  }
+
+  for car in 0..max_cars {
+    landings = block.landings_of(car).with_entries(start.landings_of(car), now.landings_of(car))
+    block.set_landings(car, landings)
   }
 }

@@ -92,3 +92,16 @@ test "an entry keeps a copy of damaged text, and doesn't erase what another tab 
   tab.type("Floors above the lobby", "30")
   expect tab.stored(:local, "block.unread") == "damaged" and tab.stored(:local, "closed_car") == "1"
 }
+
+test "a block that was saved before cars had landings loads with no message" {
+  tab = open_tab("/")
+  tab.store(
+    :local,
+    "block",
+    `{"floors":30,"floor_height":2.75,"usual_residents":32,"exceptions":[[25,0]],"peak_percent":35,"peak_minutes":30,"cars":5,"capacity":15,"speed":2.5,"acceleration":0.8,"door_opening":2.5,"door_closing":5,"step_time":1.2}`,
+  )
+  tab.store(:local, "closed_car", "1")
+  tab.reload()
+  expect tab.count(role(:alert)) == 0
+  expect tab.texts(css("#population")) == ["928 residents. Floor 25 is empty."]
+}
