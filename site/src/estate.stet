@@ -25,8 +25,8 @@ live saved = storage.slot(block_key, example())
 pub live block = @saved.value
 pub live is_example = @block == example() and @chosen_divide.value is none
 
-// This is none if nobody lives in the block.
-pub live comparison = compare(@block)
+// This is none if no option can be run.
+pub live comparison = compare(@block, @closed_car)
 
 live picked_car = storage.slot<CarNumber?>(car_key, none)
 

@@ -5,7 +5,7 @@ import ./block { Block }
 import ./comparison { compare }
 import ./morning { calls, run }
 import ./plan { make }
-import ./samples { simple_block }
+import ./samples { car_a, simple_block }
 import ./setting { Setting }
 
 // The entries that an ordinary housing tower might have.
@@ -65,7 +65,11 @@ fn simulated_wait(block: Block, banks: [Bank]) -> F64 {
 
 // Each of the three options, where the zones are divided halfway up.
 fn banks_of(block: Block) -> List<Bank> {
-  plans = [make(block, :all_floors), make(block, :odd_even), make(block, :zones(block.floors / 2))]
+  plans = [
+    make(block, :all_floors, car_a),
+    make(block, :odd_even, car_a),
+    make(block, :zones(block.floors / 2), car_a),
+  ]
   plans.flat_map(plan => plan?.banks else [])
 }
 
@@ -100,7 +104,7 @@ test "on ordinary towers, the advice is within 15% of the simulation's best opti
   var rng = random.new(2027), tried = 0
   while tried < 40 {
     block = drawn_block(edit rng, ordinary_range)
-    found = compare(block) else continue
+    found = compare(block, car_a) else continue
     if found.best.outcome() is :queue(_, _) or found.plans.size == 1 { continue }
 
     advised = simulated_wait(block, found.best.banks)
@@ -164,7 +168,7 @@ test "with slow stops and uneven floors, a wait can be far too long or too short
   }
 
   ratios = [one_floor, crowded_below].map(block => {
-    bank = (make(block, :all_floors) else panic("there's no plan")).banks[0]
+    bank = (make(block, :all_floors, car_a) else panic("there's no plan")).banks[0]
     :wait(estimate) = bank.outcome else panic("there's a queue")
     (estimate.float_seconds() / simulated_wait(block, [bank])).round_to(1)
   })

@@ -69,10 +69,21 @@ pub fn example() -> Block {
   }
 }
 
-pub fn Block.cars_in_service(self) -> Int {
-  claim result == @cars - 1 and result >= 1
+// With none closed, these are the cars from before the work.
+pub fn Block.working_cars(self, closed: CarNumber?) -> List<CarNumber> {
+  claim every car: CarNumber { result.has(car) == (car < @cars and some(car) != closed) }
+  claim every later in 0..result.size {
+    every earlier in 0..later { result[earlier] < result[later] }
+  }
 
-  @cars - 1
+  claim result.size == if closed is some(car) and car < @cars { @cars - 1 } else { @cars }
+
+  var working = List<CarNumber>()
+  for car in 0..@cars {
+    if some(car) != closed { working.push(car) }
+  }
+
+  working
 }
 
 pub fn Block.residents_on(self, floor: Int) -> Residents {

@@ -1,6 +1,6 @@
 // Every way to run the block while a car is out, and the best of them.
 import ./bank { Bank }
-import ./block { Block }
+import ./block { Block, CarNumber }
 import ./plan { Plan, Scheme, is_possible, is_sound, make, rank }
 import ./route { Route }
 
@@ -13,17 +13,17 @@ pub type Comparison {
   pub readonly best_zones: Plan?,
 }
 
-pub fn compare(block: Block) -> Comparison? {
+pub fn compare(block: Block, closed: CarNumber?) -> Comparison? {
   claim terminates
   claim never panics except [route.checked_trip_time, bank.checked_wait]
-  claim (result is none) == block.occupied_floors().is_empty()
+  claim (result is none) == every scheme: Scheme { not is_possible(block, scheme, closed) }
   claim if result is some(found) {
-    is_sound(found.best, block) and found.plans.all(plan => is_sound(plan, block))
+    is_sound(found.best, block, closed) and found.plans.all(plan => is_sound(plan, block, closed))
   }
 
   claim if result is some(found) {
     every scheme: Scheme {
-      if is_possible(block, scheme) {
+      if is_possible(block, scheme, closed) {
         any plan in found.plans { plan.scheme == scheme }
       }
     }
@@ -35,7 +35,7 @@ pub fn compare(block: Block) -> Comparison? {
   }
 
   claim if result is some(found) {
-    every plan in found.plans { identical(make(block, plan.scheme), some(plan)) }
+    every plan in found.plans { identical(make(block, plan.scheme, closed), some(plan)) }
   }
 
   // The advice and the chart never name two different floors as the best.
@@ -52,13 +52,15 @@ pub fn compare(block: Block) -> Comparison? {
   // No scheme does better than the best, and no dividing floor does better than the best zones.
   claim if result is some(found) {
     every scheme: Scheme {
-      if make(block, scheme) is some(other) { rank(found.best.outcome()) <= rank(other.outcome()) }
+      if make(block, scheme, closed) is some(other) {
+        rank(found.best.outcome()) <= rank(other.outcome())
+      }
     }
   }
 
   claim if result is some(found) {
     every divide: Int {
-      if make(block, :zones(divide)) is some(other) {
+      if make(block, :zones(divide), closed) is some(other) {
         found.best_zones is some(zones) and rank(zones.outcome()) <= rank(other.outcome())
       }
     }
@@ -66,27 +68,27 @@ pub fn compare(block: Block) -> Comparison? {
 
   claim if result is some(found) and found.best_zones is some(zones) {
     zones.scheme is :zones(_)
-      and is_sound(zones, block)
-      and identical(make(block, zones.scheme), some(zones))
+      and is_sound(zones, block, closed)
+      and identical(make(block, zones.scheme, closed), some(zones))
   }
 
-  plans = all_plans(block)
+  plans = all_plans(block, closed)
   best = try best_of(plans)
   best_zones = best_zones_of(plans)
   before = Bank(block, Route(block, block.occupied_floors()), block.cars)
   Comparison { before, plans, best, best_zones }
 }
 
-fn all_plans(block: Block) -> List<Plan> {
-  claim result.is_empty() == block.occupied_floors().is_empty()
-  claim every plan in result { is_sound(plan, block) }
-  claim every plan in result { identical(make(block, plan.scheme), some(plan)) }
+fn all_plans(block: Block, closed: CarNumber?) -> List<Plan> {
+  claim every plan in result { is_possible(block, plan.scheme, closed) }
+  claim every plan in result { is_sound(plan, block, closed) }
+  claim every plan in result { identical(make(block, plan.scheme, closed), some(plan)) }
   claim every scheme: Scheme {
-    if is_possible(block, scheme) { make(block, scheme) is not none }
+    if is_possible(block, scheme, closed) { make(block, scheme, closed) is not none }
   }
 
   claim every scheme: Scheme {
-    if make(block, scheme) is some(made) {
+    if make(block, scheme, closed) is some(made) {
       any plan in result { identical(plan, made) }
     }
   }
@@ -95,14 +97,14 @@ fn all_plans(block: Block) -> List<Plan> {
   for divide in 1..block.floors { schemes.push(:zones(divide)) }
   prove every divide in 1..block.floors { schemes.has(:zones(divide)) }
   prove every divide: Int {
-    if is_possible(block, :zones(divide)) { 1 <= divide < block.floors }
+    if is_possible(block, :zones(divide), closed) { 1 <= divide < block.floors }
   }
 
   prove every scheme: Scheme {
-    if is_possible(block, scheme) { schemes.has(scheme) }
+    if is_possible(block, scheme, closed) { schemes.has(scheme) }
   }
 
-  schemes.filter_map(scheme => make(block, scheme))
+  schemes.filter_map(scheme => make(block, scheme, closed))
 }
 
 fn best_zones_of(plans: [Plan]) -> Plan? {

@@ -1,9 +1,9 @@
 import ./block { example }
-import ./samples { simple_block }
+import ./samples { car_a, simple_block }
 
-fn compared(block: Block) -> Comparison { compare(block) else panic("nobody lives there") }
+fn compared(block: Block) -> Comparison { compare(block, car_a) else panic("nobody lives there") }
 
-test "an empty block has nothing to compare" { expect compare(simple_block([0, 0])) is none }
+test "an empty block has nothing to compare" { expect compare(simple_block([0, 0]), car_a) is none }
 
 test "every dividing floor with residents on both sides is tried" {
   schemes = compared(simple_block([0, 5, 0, 5, 5, 0])).plans.map(plan => plan.scheme)
@@ -26,7 +26,7 @@ test "zones win a busy morning, and lose a quiet one" {
 }
 
 test "any block that can be entered can be compared" (block: Block) {
-  found = compare(block) else return
+  found = compare(block, car_a) else return
   for plan in found.plans {
     for bank in plan.banks {
       expect bank.percent_full() >= 1

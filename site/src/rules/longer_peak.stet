@@ -1,6 +1,6 @@
 // The verdict's promise that there'd be no queue if the same departures were spread over longer.
 import ./bank { Bank, carried_in, has_room }
-import ./block { Block, Minutes }
+import ./block { Block, CarNumber, Minutes }
 import ./comparison { compare }
 import ./plan { Plan, is_possible, make }
 import ./route { Route, routes_ignore_the_peak }
@@ -17,22 +17,22 @@ pub fn minutes_needed(block: Block, clearing: Duration) -> Int {
 }
 
 // A manager who enters that many minutes, or more, is shown a wait.
-pub proof fn longer_peak_has_no_queue(block: Block, minutes: Minutes) {
+pub proof fn longer_peak_has_no_queue(block: Block, closed: CarNumber?, minutes: Minutes) {
   spec longer = Block { ..block, peak_minutes: minutes }
 
-  require compare(block) is some(found)
+  require compare(block, closed) is some(found)
     and found.best.outcome() is :queue(_, clearing)
     and minutes >= minutes_needed(block, clearing)
-  require compare(longer) returns _
+  require compare(longer, closed) returns _
 
-  claim compare(longer) is some(later) and later.best.outcome() is :wait(_)
+  claim compare(longer, closed) is some(later) and later.best.outcome() is :wait(_)
 
   // The scheme that was advised keeps up then, and the new advice is no worse than that.
   prove longer.occupied_floors() == block.occupied_floors()
-  if compare(block) is some(found) {
-    prove is_possible(block, found.best.scheme)
-    if make(longer, found.best.scheme) is some(later) {
-      plan_keeps_up(block, found.best, minutes, later)
+  if compare(block, closed) is some(found) {
+    prove is_possible(block, found.best.scheme, closed)
+    if make(longer, found.best.scheme, closed) is some(later) {
+      plan_keeps_up(block, closed, found.best, minutes, later)
     }
   }
 }

@@ -2,7 +2,7 @@ import ./block { Capacity, CarCount, Residents, example }
 import ./comparison { compare }
 import ./plan { Scheme, make }
 import ./route { Route, as_float }
-import ./samples { simple_block }
+import ./samples { car_a, simple_block }
 
 fn bank_of(block: Block, cars: Int) -> Bank {
   Bank(block, Route(block, block.occupied_floors()), cars)
@@ -45,7 +45,7 @@ test "in every plan, everyone is carried once, by cars that keep to their floors
 ) {
   few: List<Residents> = residents[..min(8, residents.size)].map(count => Int(count) % 20)
   block = Block { ..simple_block(few), cars, capacity }
-  found = compare(block) else return
+  found = compare(block, car_a) else return
   called = calls(block, seed)
   for plan in found.plans {
     var carried = 0
@@ -64,7 +64,8 @@ test "in every plan, everyone is carried once, by cars that keep to their floors
 
 test "the estimated wait is within a quarter of the simulated one" {
   block = Block { ..example(), peak_percent: each(5, 15, 25, 32, 36), cars: each(3, 5, 7) }
-  made = make(block, each(Scheme.all_floors, :odd_even, :zones(21))) else panic("there's no plan")
+  made =
+    make(block, each(Scheme.all_floors, :odd_even, :zones(21)), car_a) else panic("there's no plan")
   for bank in made.banks {
     :wait(estimate) = bank.outcome else continue
     var waits = List<F64>()

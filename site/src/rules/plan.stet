@@ -1,26 +1,49 @@
 // A plan divides the floors into banks, and shares the working cars among them.
 import ./bank { Bank, Outcome, has_room }
-import ./block { Block }
+import ./block { Block, CarNumber, max_cars }
+import ./pool { Pool }
 import ./route { People, Route }
 
 // With zones, `divide` is the top floor of the low zone.
 pub type Scheme = all_floors | odd_even | zones(divide: Int)
 
 // If there are two banks, the odd or the low one is first.
-pub type Plan { pub readonly scheme: Scheme, pub readonly banks: List<Bank> }
+pub type Plan {
+  pub readonly scheme: Scheme,
+  pub readonly banks: List<Bank>,
+  // Which cars each bank has, and the working cars that fit neither.
+  pub readonly cars: List<List<CarNumber>>,
+  pub readonly idle: List<CarNumber>,
+}
   claim @banks.size == if @scheme == :all_floors { 1 } else { 2 }
+  claim @cars.size == @banks.size and every at, bank in @banks { @cars[at].size == bank.cars }
 
 // The rule that every plan keeps.
-pub spec fn is_sound(plan: Plan, block: Block) -> Bool {
+pub spec fn is_sound(plan: Plan, block: Block, closed: CarNumber?) -> Bool {
   // Each occupied floor is served by just one bank, and no car stops where nobody lives.
   is_covered = every floor: Int {
     plan.banks.count(bank => bank.floors.has(floor))
       == if block.residents_on(floor) > 0 { 1 } else { 0 }
   }
 
-  // Each bank has whole cars of its own, and together they're the cars that still work.
+  // Each bank has whole cars of its own. With the idle ones, they're the cars that still work.
   has_cars = every bank in plan.banks { bank.cars >= 1 }
-  is_covered and has_cars and plan.banks.sum(bank => bank.cars) == block.cars - 1
+  adds_up = plan.banks.sum(bank => bank.cars) + plan.idle.size == block.working_cars(closed).size
+  are_placed = every car: CarNumber {
+    plan.cars.count(cars => cars.has(car)) + (if plan.idle.has(car) { 1 } else { 0 })
+      == if car < block.cars and some(car) != closed { 1 } else { 0 }
+  }
+
+  // A car has a door wherever it's sent, and only stands idle if it fits no bank.
+  have_doors = every at, bank in plan.banks {
+    every car in plan.cars[at] { block.fits(car, bank.floors) }
+  }
+
+  are_spare = every car in plan.idle {
+    every bank in plan.banks { not block.fits(car, bank.floors) }
+  }
+
+  is_covered and has_cars and adds_up and are_placed and have_doors and are_spare
 }
 
 // Which floors each of a scheme's banks is for. The code has its own is_in_first_bank. Keep the two
@@ -33,17 +56,28 @@ spec fn is_meant_for(scheme: Scheme, position: Int, floor: Int) -> Bool {
   }
 }
 
-// A scheme has a plan unless one of its banks would have no car, or nobody to carry.
-pub spec fn is_possible(block: Block, scheme: Scheme) -> Bool {
-  has_first = any floor in block.occupied_floors() { is_meant_for(scheme, 0, floor) }
-  has_second = any floor in block.occupied_floors() { is_meant_for(scheme, 1, floor) }
-  has_first and (scheme == :all_floors or (has_second and block.cars >= 3))
+spec fn floors_meant_for(block: Block, scheme: Scheme, position: Int) -> [Int] {
+  block.occupied_floors().filter(floor => is_meant_for(scheme, position, floor))
 }
 
-pub fn make(block: Block, scheme: Scheme) -> Plan? {
+// A scheme has a plan unless one of its banks would have nobody to carry, or no car of its own.
+pub spec fn is_possible(block: Block, scheme: Scheme, closed: CarNumber?) -> Bool {
+  (first, second) = (floors_meant_for(block, scheme, 0), floors_meant_for(block, scheme, 1))
+  working = block.working_cars(closed)
+  if first.is_empty() { return false }
+  if scheme == :all_floors {
+    return any car in working { block.fits(car, first) }
+  }
+
+  not second.is_empty() and any one in working {
+    block.fits(one, first) and any other in working { other != one and block.fits(other, second) }
+  }
+}
+
+pub fn make(block: Block, scheme: Scheme, closed: CarNumber?) -> Plan? {
   claim never panics except [route.checked_trip_time, bank.checked_wait]
-  claim (result is not none) == is_possible(block, scheme)
-  claim if result is some(plan) { plan.scheme == scheme and is_sound(plan, block) }
+  claim (result is not none) == is_possible(block, scheme, closed)
+  claim if result is some(plan) { plan.scheme == scheme and is_sound(plan, block, closed) }
   claim if result is some(plan) {
     every bank in plan.banks { bank.is_for(block) }
   }
@@ -68,30 +102,47 @@ pub fn make(block: Block, scheme: Scheme) -> Plan? {
     }
   }
 
+  // Two cars could only swap banks if the earlier letter is in the first.
   claim if result is some(plan) and plan.banks is [low, high] {
-    is_best_share(plan.banks, block, low.floors, high.floors)
+    every one in plan.cars[0] {
+      every other in plan.cars[1] {
+        if block.fits(one, high.floors) and block.fits(other, low.floors) { one < other }
+      }
+    }
+  }
+
+  claim if result is some(plan) and plan.banks is [low, high] {
+    is_best_share(plan.banks, block, closed, low.floors, high.floors)
   }
 
   // A queue is never shown if some way to share the cars would have room for everyone.
   claim if result is some(plan) and plan.banks is [low, high] and plan.outcome() is :queue(_, _) {
-    every share in 1..block.cars - 1 {
-      not (has_room(block, low.floors, share)
-        and has_room(block, high.floors, block.cars - 1 - share))
+    every share in 1..max_cars {
+      spec rest = low.cars + high.cars - share
+      if can_share(block, closed, low.floors, high.floors, share, rest) {
+        not (has_room(block, low.floors, share) and has_room(block, high.floors, rest))
+      }
     }
   }
 
   occupied = block.occupied_floors()
   first = occupied.filter(floor => is_in_first_bank(scheme, floor))
   second = occupied.filter(floor => not is_in_first_bank(scheme, floor))
-  cars = block.cars_in_service()
   if first.is_empty() { return none }
   if scheme == :all_floors {
-    return Plan { scheme, banks: [Bank(block, Route(block, first), cars)] }
+    working = block.working_cars(closed)
+    cars = working.filter(car => block.fits(car, first))
+    if cars.is_empty() { return none }
+
+    idle = working.filter(car => not block.fits(car, first))
+    return Plan { scheme, banks: [Bank(block, Route(block, first), cars.size)], cars: [cars], idle }
   }
 
-  if second.is_empty() or cars < 2 { return none }
+  pool = Pool(block, closed, first, second)
+  if second.is_empty() or pool.least_share() > pool.most_share() { return none }
 
-  Plan { scheme, banks: best_share(block, first, second) }
+  banks = best_share(block, Route(block, first), Route(block, second), pool)
+  Plan { scheme, cars: pool.deal(banks[0].cars), banks, idle: pool.neither }
 }
 
 table is_in_first_bank(scheme: Scheme, floor: Int) -> Bool {
@@ -100,57 +151,72 @@ table is_in_first_bank(scheme: Scheme, floor: Int) -> Bool {
   :zones(divide) | _ => floor <= divide
 }
 
+// Whether the first floors can have `share` cars and the second `rest`, using all that fit either.
+pub spec fn can_share(
+  block: Block,
+  closed: CarNumber?,
+  first: [Int],
+  second: [Int],
+  share: Int,
+  rest: Int,
+) -> Bool {
+  working = block.working_cars(closed)
+  1 <= share <= working.count(car => block.fits(car, first))
+    and 1 <= rest <= working.count(car => block.fits(car, second))
+    and share + rest == working.count(car => block.fits(car, first) or block.fits(car, second))
+}
+
 // No way to share the working cars between the two sets of floors does better than `banks`.
-spec fn is_best_share(banks: [Bank], block: Block, first: [Int], second: [Int]) -> Bool {
+spec fn is_best_share(
+  banks: [Bank],
+  block: Block,
+  closed: CarNumber?,
+  first: [Int],
+  second: [Int],
+) -> Bool {
   if not (block.can_serve(first) and block.can_serve(second)) { return false }
   if not (Route(block, first) returns _ and Route(block, second) returns _) { return false }
   (one, other) = (Route(block, first), Route(block, second))
-  every share in 1..block.cars - 1 {
-    two_banks(block, one, other, share) returns _
-      and rank(overall(banks)) <= rank(overall(two_banks(block, one, other, share)))
+  every share in 1..max_cars {
+    every rest in 1..max_cars {
+      if can_share(block, closed, first, second, share, rest) {
+        two_banks(block, one, other, share, rest) returns _
+          and rank(overall(banks)) <= rank(overall(two_banks(block, one, other, share, rest)))
+      }
+    }
   }
 }
 
-// Tries each way to share the working cars, and returns the two banks of the best.
-fn best_share(block: Block, first: [Int], second: [Int]) -> List<Bank> {
-  proved require block.cars >= 3 and block.can_serve(first) and block.can_serve(second)
+// Tries each way to share the pool's cars, and returns the two banks of the best.
+fn best_share(block: Block, first: Route, second: Route, pool: Pool) -> List<Bank> {
+  proved require pool.least_share() <= pool.most_share()
 
-  claim never panics except [route.checked_trip_time, bank.checked_wait]
-  claim result is [one, other]
-    and one.floors == first
-    and other.floors == second
-    and one.cars + other.cars == block.cars - 1
-  claim every bank in result { bank.is_for(block) }
-  claim is_best_share(result, block, first, second)
-  claim every share in 1..block.cars - 1 {
-    if has_room(block, first, share) and has_room(block, second, block.cars - 1 - share) {
-      overall(result) is :wait(_)
-    }
+  claim never panics except [bank.checked_wait]
+  claim result is [one, _]
+    and pool.least_share() <= one.cars <= pool.most_share()
+    and two_banks(block, first, second, one.cars, pool.running() - one.cars) returns _
+    and identical(result, two_banks(block, first, second, one.cars, pool.running() - one.cars))
+  claim every share in pool.least_share()..=pool.most_share() {
+    two_banks(block, first, second, share, pool.running() - share) returns _
+      and rank(overall(result))
+        <= rank(overall(two_banks(block, first, second, share, pool.running() - share)))
   }
 
-  (one, other) = (Route(block, first), Route(block, second))
-  shares = List.filled_by(block.cars_in_service() - 1, i => two_banks(block, one, other, i + 1))
-  prove every share in 1..block.cars - 1 {
-    two_banks(block, one, other, share) returns _
-      and identical(shares[share - 1], two_banks(block, one, other, share))
-  }
-
-  prove every share in 1..block.cars - 1 {
-    if has_room(block, first, share) and has_room(block, second, block.cars - 1 - share) {
-      overall(shares[share - 1]) is :wait(_)
-    }
-  }
+  (least, running) = (pool.least_share(), pool.running())
+  shares = List.filled_by(pool.most_share() - least + 1, i => {
+    two_banks(block, first, second, least + i, running - (least + i))
+  })
 
   shares.min_by(banks => rank(overall(banks))) else never
 }
 
-fn two_banks(block: Block, first: Route, second: Route, share: Int) -> List<Bank> {
+fn two_banks(block: Block, first: Route, second: Route, share: Int, rest: Int) -> List<Bank> {
   // The claims on the best share go through this, so it mustn't leave any share untried.
   claim result is [one, other]
     and (one.floors, one.cars) == (first.floors, share)
-    and (other.floors, other.cars) == (second.floors, block.cars - 1 - share)
+    and (other.floors, other.cars) == (second.floors, rest)
 
-  [Bank(block, first, share), Bank(block, second, block.cars_in_service() - share)]
+  [Bank(block, first, share), Bank(block, second, rest)]
 }
 
 // What an option comes to, given how its banks do. These are the figures that are ranked.

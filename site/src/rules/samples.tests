@@ -1,6 +1,11 @@
 // Blocks for tests to share.
-import ./block { Block, Residents, example }
+import random { Rng }
+import ./block { Block, CarNumber, Residents, example }
+import ./landings { Landings, Parity }
 import ./setting { Setting }
+
+// Where no car has limits, it makes no difference which is closed.
+pub const car_a: CarNumber = 0
 
 // A block whose sums are easy by hand. A hop of n floors takes 2n + 2 seconds, the doors take 5
 // seconds at each stop, and each person takes a second to step in and another to step out.
@@ -48,4 +53,38 @@ pub fn extreme_blocks() -> List<Block> {
   }
 
   blocks.map(block => Block { ..block, door_closing: block.door_opening })
+}
+
+// A short block with some empty floors, whose cars are low, high, odd, even, unlimited or stranger.
+pub fn limited_block(edit rng: Rng) -> Block {
+  floors = rng.between(2, 8)
+  layout: List<Residents> =
+    List.filled_by(floors, _ => if rng.below(5) == 0 { 0 } else { rng.between(5, 60) })
+  var block = Block { ..simple_block(layout), cars: rng.between(2, 6), capacity: 4 }
+
+  // The last of these is beyond the number of cars.
+  for car in 0..=block.cars {
+    (one, other) = (rng.between(1, floors), rng.between(1, floors))
+    block.set_landings(car, match rng.below(8) {
+      0 | 1 => Landings { highest: one }
+      2 | 3 => Landings { lowest: one }
+      4 => Landings { parity: if rng.below(2) == 0 { :odd } else { :even } }
+      5 => Landings {
+        lowest: min(one, other),
+        highest: max(one, other),
+        parity: Parity.all[rng.below(3)],
+      }
+      else => Landings {}
+    })
+  }
+
+  block
+}
+
+// The tests' own reading of a car's landings. Keep it apart from opens_on, which it checks.
+pub fn has_door(block: Block, car: CarNumber, floor: Int) -> Bool {
+  limits = block.landings.get(car) else return true
+  if limits.lowest is some(lowest) and floor < lowest { return false }
+  if limits.highest is some(highest) and floor > highest { return false }
+  limits.parity != if floor % 2 == 0 { Parity.odd } else { Parity.even }
 }

@@ -74,7 +74,7 @@ view BankLine(name: Str, bank: Bank, ...li) {
 }
 
 fn why_not(choice: Choice) -> Text {
-  if estate.block.cars_in_service() < 2 {
+  if estate.block.cars == 2 {
     return "This takes at least two cars, and only one is running."
   }
 

@@ -3,7 +3,7 @@ import random { Rng }
 import test_tabs { BrowserTab, css, open_tab }
 import ../rules/block { Block, Residents }
 import ../rules/plan { make }
-import ../rules/samples { simple_block }
+import ../rules/samples { car_a, simple_block }
 import ./by_hand { open_small_block, set_residents }
 
 with test_tabs
@@ -123,7 +123,7 @@ fn drawn_block(edit rng: Rng) -> Block {
     peak_percent: 100,
   }
 
-  all_floors = make(block, :all_floors) else panic("nobody lives there")
+  all_floors = make(block, :all_floors, car_a) else panic("nobody lives there")
   share = 100 * rng.between(75, 115) / all_floors.banks[0].percent_full()
   Block { ..block, peak_percent: share.clamp(1, 100) }
 }

@@ -39,11 +39,17 @@ proof fn bank_keeps_up(block: Block, bank: Bank, minutes: Minutes, later: Bank) 
 }
 
 // The old way to share the cars now has room, so the best way has no queue.
-proof fn plan_keeps_up(block: Block, plan: Plan, minutes: Minutes, later: Plan) {
+proof fn plan_keeps_up(
+  block: Block,
+  closed: CarNumber?,
+  plan: Plan,
+  minutes: Minutes,
+  later: Plan,
+) {
   spec longer = Block { ..block, peak_minutes: minutes }
 
-  require identical(make(block, plan.scheme), some(plan))
-  require identical(make(longer, plan.scheme), some(later))
+  require identical(make(block, plan.scheme, closed), some(plan))
+  require identical(make(longer, plan.scheme, closed), some(later))
   require plan.outcome() is :queue(_, clearing) and minutes >= minutes_needed(block, clearing)
 
   claim later.outcome() is :wait(_)
