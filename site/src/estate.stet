@@ -33,7 +33,10 @@ live picked_car = storage.slot<CarNumber?>(car_key, none)
 // The car that's being replaced is the last, unless the manager has picked another of the block's.
 pub live closed_car = min(@picked_car.value else max_cars, @block.cars - 1)
 
-pub fn close_car(car: CarNumber) { @picked_car.set(car) }
+pub fn close_car(car: CarNumber) {
+  accept_defaults()
+  @picked_car.set(car)
+}
 
 // The top floor of the low zone.
 pub type DividingFloor = Int where 1 <= it < max_floors

@@ -1,7 +1,7 @@
 // How the results are put into words.
 import ./bank { Outcome }
-import ./block { Block }
-import ./plan { Plan, Scheme }
+import ./block { Block, CarNumber }
+import ./plan { Plan }
 import ./route { People, as_float }
 
 fn seconds_text(whole: Int) -> Text {
@@ -42,6 +42,40 @@ pub fn outcome_text(outcome: Outcome) -> Text {
 
 pub fn cars_text(cars: Int) -> Text { cars.with_noun("car", "cars") }
 
+pub fn letter(car: CarNumber) -> Text { "ABCDEFGHIJ"[car..car + 1] }
+
+// Such as "A, B and C".
+pub fn listed(items: [Text]) -> Text {
+  if items.size <= 2 { return items.join(" and ") }
+  "{items[..items.size - 1].join(", ")} and {items[items.size - 1]}"
+}
+
+pub fn letters_text(cars: [CarNumber]) -> Text { listed(cars.map(letter)) }
+
+// Such as "car A" or "cars A and B".
+pub fn named_cars(cars: [CarNumber]) -> Text {
+  "{if cars.size == 1 { "car" } else { "cars" }} {letters_text(cars)}"
+}
+
+// The start of a sentence, such as "Car A serves" or "Cars A and B serve".
+pub fn cars_do(cars: [CarNumber], verb: Str) -> Text {
+  if cars is [only] { "Car {letter(only)} {verb}s" } else { "Cars {letters_text(cars)} {verb}" }
+}
+
+pub fn idle_text(plan: Plan) -> Text? {
+  if plan.idle.is_empty() { none } else { "{cars_do(plan.idle, "stand")} idle." }
+}
+
+// A sentence for each bank's cars, and one for any that are idle.
+pub fn duties(plan: Plan) -> List<Text> {
+  var sentences = List.filled_by(plan.banks.size, i => {
+    "{cars_do(plan.cars[i], "serve")} {bank_name(plan, i).lower_ascii()}."
+  })
+
+  if idle_text(plan) is some(idle) { sentences.push(idle) }
+  sentences
+}
+
 // The name of the bank at `position` in a plan.
 pub fn bank_name(plan: Plan, position: Int) -> Text {
   match plan.scheme {
@@ -54,9 +88,10 @@ pub fn bank_name(plan: Plan, position: Int) -> Text {
   }
 }
 
-pub fn advice(scheme: Scheme) -> Text {
-  match scheme {
-    :all_floors => "Let every car serve every floor"
+pub fn advice(plan: Plan) -> Text {
+  match plan.scheme {
+    :all_floors if plan.idle.is_empty() => "Let every car serve every floor"
+    :all_floors => "Let {named_cars(plan.cars[0])} serve every floor"
     :odd_even => "Split the cars between odd and even floors"
     :zones(divide) => "Divide the block above floor {divide}"
   }

@@ -4,6 +4,7 @@ import widgets/dialog
 import ../estate
 import ../rules/block { Block }
 import ../rules/setting { Setting }
+import ./closed_car { ClosedCar }
 
 pub view BlockForm() {
   <aside id="entries" aria-label="Entries">
@@ -14,16 +15,17 @@ pub view BlockForm() {
       <Unreadable>"The saved dividing floor couldn't be read, so the best is shown."</Unreadable>
     }
     if estate.is_closed_car_unreadable {
-      <Unreadable>
-        "The saved closed car couldn't be read. Check it on the lobby notice."
-      </Unreadable>
+      <Unreadable>"The saved closed car couldn't be read, so the last is closed."</Unreadable>
     }
     <div>
       <Group legend="The block" settings={[:floors, :floor_height, :usual_residents]}/>
       <Population/>
     </div>
     <Group legend="The morning peak" settings={[:peak_percent, :peak_minutes]}/>
-    <Group legend="The cars" settings={[:cars, :capacity, :speed, :acceleration]}/>
+    <div>
+      <Group legend="The cars" settings={[:cars, :capacity, :speed, :acceleration]}/>
+      <label class="field closed-car">"Closed car" <ClosedCar/></label>
+    </div>
     <Group legend="At each stop" settings={[:door_opening, :door_closing, :step_time]}/>
     <button class="small" disabled={estate.is_example} on.click={estate.restore_example()}>
       "Restore the example"

@@ -34,7 +34,7 @@ h3 { margin: 0; font-family: var(--font-sans); font-size: 0.95rem }
 ul { display: grid; align-content: start; gap: 0.4rem; margin: 0; padding: 0; font-size: 0.8rem }
 li { display: flex; flex-wrap: wrap; justify-content: space-between; gap: 0.1rem 0.5rem; margin: 0 }
 .name { font-weight: 600 }
-.percent { color: var(--muted-foreground) }
+.percent, .idle { color: var(--muted-foreground) }
 
 .gauge { position: relative; flex: 100%; height: 6px; border-radius: 3px; background: var(--muted) }
 .gauge span { display: block; height: 100%; border-radius: inherit; background: var(--bank); transition: width 0.2s }

@@ -4,7 +4,7 @@ import ../replay
 import ../rules/bank { Bank, Outcome }
 import ../rules/comparison { Comparison }
 import ../rules/wording {
-  bank_name, cars_text, growth_text, people_text, duration_text, whole_minutes,
+  bank_name, growth_text, idle_text, named_cars, people_text, duration_text, whole_minutes,
 }
 import ./notice { NoticeButton }
 import ./player { QueueChart }
@@ -31,8 +31,13 @@ view Card(choice: Choice, found: Comparison) {
       <Headline outcome={plan.outcome()}/>
       <ul>
         for i, bank in plan.banks key i {
-          <BankLine name={bank_name(plan, i)} bank={bank} class.second={i == 1}/>
+          <BankLine
+            name="{bank_name(plan, i)}, {named_cars(plan.cars[i])}"
+            bank={bank}
+            class.second={i == 1}
+          />
         }
+        if idle_text(plan) is some(idle) { <li class="idle">{idle}</li> }
       </ul>
       <div id="morning-{choice.name}" class="morning" class.queue={plan.outcome() is :queue(_, _)}>
         <Tower plan={plan} runs={replay.runs[Int(choice)]}/>
@@ -66,7 +71,7 @@ view BankLine(name: Str, bank: Bank, ...li) {
   live percent = bank.percent_full()
 
   <li class.queue={@percent > 100} ...>
-    <span class="name">"{name}, {cars_text(bank.cars)}"</span>
+    <span class="name">{name}</span>
     <span class="percent">"{@percent}% of capacity"</span>
     // The gauge ends at 125%, and is marked at 100%.
     <span class="gauge"><span style.width="{F64(min(@percent, 125)) / 1.25}%"></span></span>

@@ -1,5 +1,6 @@
 import test_tabs { css, open_tab }
 import ./by_hand { open_small_block, set_residents }
+import ./cases { one_middle_car, open_with, two_low_cars }
 
 with test_tabs
 
@@ -9,11 +10,11 @@ test "each option shows its wait, its cars and how full they are" {
   // All floors: 10.74 seconds for a car, and 1.53 for room in it.
   expect tab.texts(css("#card-all_floors strong")) == ["12 s"]
   expect tab.texts(css("#card-all_floors li span:not(:empty):not(.gauge)"))
-    == ["All floors, 2 cars", "53% of capacity"]
+    == ["All floors, cars A and B", "53% of capacity"]
 
   // Zones: 8.19 + 0.99 seconds on floor 1, and 14.56 + 2.55 on floor 3.
   expect tab.texts(css("#card-zones strong")) == ["13 s"]
-  expect tab.texts(css("#card-zones .name")) == ["Floor 1, 1 car", "Floor 3, 1 car"]
+  expect tab.texts(css("#card-zones .name")) == ["Floor 1, car A", "Floor 3, car B"]
   expect tab.texts(css("#card-zones .percent")) == ["37% of capacity", "50% of capacity"]
 
   // A gauge is full at 125%.
@@ -94,7 +95,7 @@ test "odd and even floors are advised when serving all floors can't keep up" {
   tab.type("Share who leave", "100")
   expect tab.texts(css("#verdict h2")) == ["Split the cars between odd and even floors"]
   expect tab.texts(css(".best h3")) == ["Odd and even"]
-  expect tab.texts(css("#card-odd_even .name")) == ["Odd floors, 1 car", "Even floors, 1 car"]
+  expect tab.texts(css("#card-odd_even .name")) == ["Odd floors, car A", "Even floors, car B"]
   expect tab.texts(css("#card-odd_even .percent")) == ["83% of capacity", "98% of capacity"]
 }
 
@@ -113,5 +114,42 @@ test "one car can only serve all floors" {
     css(".unavailable", text: "This takes at least two cars, and only one is running.")
   ) == 2
   expect tab.texts(css("#verdict .eyebrow")) == ["With 1 car of 2 running"]
-  expect tab.texts(css(".choices .name")) == ["All floors, 1 car"]
+  expect tab.texts(css(".choices .name")) == ["All floors, car A"]
+}
+
+test "the results follow the car that's closed in the form" {
+  tab = open_tab("/")
+  tab.type("Closed car", "B")
+  expect tab.texts(css("#verdict h2")) == ["Divide the block above floor 21"]
+  expect tab.has_text(css("#verdict"), "about 1 min 33 s on average")
+  expect tab.texts(css("#verdict .cars"))
+    == ["Car B is closed. Cars A and C serve floors 1–21. Cars D and E serve floors 22–40."]
+  expect tab.texts(css("#card-zones .name"))
+    == ["Floors 1–21, cars A and C", "Floors 22–40, cars D and E"]
+}
+
+test "cars that can't serve all floors stand idle in that option alone" {
+  tab = open_with(two_low_cars())
+  expect tab.texts(css("#verdict h2"))
+    == ["No option keeps up. Divide the block above floor 15 to clear the queue soonest"]
+  expect tab.has_text(css("#verdict"), "to 53 people.")
+  expect tab.texts(css("#card-all_floors :is(.name, li.idle)"))
+    == ["All floors, cars C and D", "Cars A and B stand idle."]
+  expect tab.has_text(css("#card-all_floors .headline"), "to 231 people")
+  expect tab.count(css("#card-zones li.idle")) == 0
+}
+
+test "a car that fits neither zone stands idle, and isn't counted as running" {
+  tab = open_with(one_middle_car())
+  expect tab.texts(css("#verdict :is(.eyebrow, h2, .cars)")) == [
+    "With 3 cars of 5 running",
+    "Divide the block above floor 15",
+    "Car E is closed. Car B serves floors 1–15. Cars C and D serve floors 16–40. Car A stands idle.",
+  ]
+  expect tab.has_text(css("#verdict"), "about 1 min 37 s on average")
+  expect tab.texts(css("#card-zones :is(.name, li.idle)"))
+    == ["Floors 1–15, car B", "Floors 16–40, cars C and D", "Car A stands idle."]
+
+  tab.type("Share who leave", "2")
+  expect tab.texts(css("#verdict h2")) == ["Let cars B, C and D serve every floor"]
 }

@@ -50,7 +50,8 @@ test "trying another floor changes the zones everywhere, but not the advice" {
   expect tab.is_disabled("Use the best floor")
   expect tab.texts(css(".share")) == ["1 + 3 cars", "2 + 2 cars", "3 + 1 cars"]
   tab.type("Top floor of the low zone", "12")
-  expect tab.texts(css("#card-zones .name")) == ["Floors 1–12, 1 car", "Floors 13–40, 3 cars"]
+  expect tab.texts(css("#card-zones .name"))
+    == ["Floors 1–12, car A", "Floors 13–40, cars B, C and D"]
   expect tab.texts(css("#card-zones .badge")) == ["Your choice"]
   expect tab.has_text(css("#trips"), "Floors 13–40")
   expect tab.texts(css("#verdict h2")) == ["Divide the block above floor 21"]
@@ -59,7 +60,8 @@ test "trying another floor changes the zones everywhere, but not the advice" {
   tab.click(css("#divide-30"))
   expect tab.value("Top floor of the low zone") == "30"
   tab.click("Use the best floor")
-  expect tab.texts(css("#card-zones .name")) == ["Floors 1–21, 2 cars", "Floors 22–40, 2 cars"]
+  expect tab.texts(css("#card-zones .name"))
+    == ["Floors 1–21, cars A and B", "Floors 22–40, cars C and D"]
   expect tab.texts(css("#card-zones .badge")) == ["Best"]
 }
 
@@ -115,7 +117,8 @@ test "a chosen floor is still on the notice after a reload, until the best is us
   tab.click(css("#divide-18"))
   tab.reload()
   expect zones_on_the_notice(tab) == ["Floors 1–18", "Floors 19–40"]
-  expect tab.texts(css("#card-zones .name")) == ["Floors 1–18, 2 cars", "Floors 19–40, 2 cars"]
+  expect tab.texts(css("#card-zones .name"))
+    == ["Floors 1–18, cars A and B", "Floors 19–40, cars C and D"]
   expect tab.texts(css("#card-zones .badge")) == ["Your choice"]
   expect tab.texts(css("#verdict h2")) == ["Divide the block above floor 21"]
   expect tab.has_text(

@@ -3,7 +3,8 @@ import icons { Icon }
 import widgets/dialog
 import ../estate
 import ../rules/plan { Plan }
-import ../rules/wording { bank_name }
+import ../rules/wording { bank_name, idle_text, letter }
+import ./closed_car { ClosedCar }
 
 pub view NoticeButton(plan: Plan, title: Str) {
   var is_open = false
@@ -16,38 +17,24 @@ pub view NoticeButton(plan: Plan, title: Str) {
 }
 
 view Notice(plan: Plan, on.close) {
-  // The towers draw the closed shaft last, but it may be any of the real ones.
-  live closed = estate.closed_car
-
   <dialog.Dialog class="notice" aria-label="Lobby notice" on.close={on.close()}>
     <h2>"Which car do I take?"</h2>
-    <p class="lead">"Car {letter(@closed)} is closed while it's being replaced."</p>
+    <p class="lead">"Car {letter(estate.closed_car)} is closed while it's being replaced."</p>
+    if idle_text(plan) is some(idle) { <p class="lead">{idle}</p> }
     for i, bank in plan.banks key i {
-      first_car = if i == 0 { 0 } else { plan.banks[0].cars }
       <div class="bank" class.second={i == 1}>
         <h3>{bank_name(plan, i)}</h3>
         <ul aria-label="Cars">
-          for car in first_car..first_car + bank.cars {
-            <li>
-              {letter(if car < @closed { car } else { car + 1 })}
-            </li>
-          }
+          for car in plan.cars[i] { <li>{letter(car)}</li> }
         </ul>
         <p>"Stops at G, {bank.floors.map(floor => "{floor}").join(", ")}"</p>
       </div>
     }
     <p>"Please allow extra time in the morning. Thank you for your patience."</p>
     <footer>
-      <label>
-        "Closed car"
-        <select value={@closed} on.change={estate.close_car(value)}>
-          for car in 0..estate.block.cars { <option value="{car}">{letter(car)}</option> }
-        </select>
-      </label>
+      <label>"Closed car" <ClosedCar/></label>
       <button on.click={on.close()}>"Close"</button>
       <button class="primary" on.click={Window.print()}>"Print"</button>
     </footer>
   </dialog.Dialog>
 }
-
-fn letter(car: Int) -> Text { "ABCDEFGHIJ"[car..car + 1] }

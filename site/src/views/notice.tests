@@ -1,6 +1,9 @@
 import test_tabs { css, open_tab }
 import ../estate { Choice }
+import ../rules/block { example }
+import ../rules/landings { Landings }
 import ./by_hand { open_small_block, set_residents }
+import ./cases { limited, odd_and_even, one_middle_car, open_with }
 
 with test_tabs
 
@@ -86,6 +89,23 @@ test "every notice leaves out the car that was picked, in another tab and on ano
   }
 }
 
+test "the notice gives each car the floors that it opens on, whichever is closed" {
+  tab = open_with(odd_and_even())
+  tab.click("Lobby notice for Odd and even")
+  tab.type("Closed car", "A")
+  expect tab.texts(css(".notice :is(h3, li)")) == ["Odd floors", "B", "E", "Even floors", "C", "D"]
+  tab.type("Closed car", "C")
+  expect tab.texts(css(".notice :is(h3, li)")) == ["Odd floors", "A", "B", "Even floors", "D", "E"]
+}
+
+test "the notice sends nobody to a car that stands idle" {
+  tab = open_with(one_middle_car())
+  tab.click("Lobby notice for Low and high zones")
+  expect tab.texts(css(".notice .lead"))
+    == ["Car E is closed while it's being replaced.", "Car A stands idle."]
+  expect tab.texts(css(".notice li")) == ["B", "C", "D"]
+}
+
 // A sheet of A4, inside the browser's usual margins, in pixels.
 const a4 = (718, 1047)
 
@@ -100,7 +120,8 @@ test "the notice prints on one sheet" {
 test "any notice is all that's printed, and fits a sheet either way round" {
   set_time_limit(120s)
 
-  tab = open_tab("/")
+  // In the second block, car A has no doors, and takes another line to say so.
+  tab = open_with(limited(example(), [each(Landings {}, Landings { lowest: 80, parity: :odd })]))
   tab.type("Cars before the work", "10")
   tab.type("Floors above the lobby", each("2", "80"))
   for (width, height) in [a4, (a4.1, a4.0)] {

@@ -13,7 +13,8 @@ pub view Player() {
   fn play_or_pause() {
     replay.play_or_pause()
     if replay.is_playing and Window.matches_media("(width >= 40rem)") {
-      Window.scroll_into_view("morning-all_floors")
+      shown = Choice.all.first_where(choice => estate.plan_for(choice) is not none) else return
+      Window.scroll_into_view("morning-{shown.name}")
     }
   }
 
@@ -49,7 +50,7 @@ pub view Player() {
     </button>
   </section>
   <p class="note">
-    "The towers show one simulated morning, with the same people in each. A dot is someone waiting, and the striped shaft is closed. The figures above the towers are for an average morning."
+    "The towers show one simulated morning, with the same people in each. A dot is someone waiting, the striped shaft is closed, and a gray car stands idle. The figures above the towers are for an average morning."
   </p>
 }
 

@@ -2,6 +2,7 @@ import test_tabs { BrowserTab, css, open_tab, wait }
 import ../rules/block { Block, example }
 import ../rules/morning
 import ./by_hand { open_small_block, set_residents }
+import ./cases { low_and_high, one_middle_car, open_with }
 
 with test_tabs
 
@@ -86,6 +87,29 @@ test "people and landings are drawn at their own floor's label, and the last sha
   expect tab.attribute(css(".landing"), "y") == "242.5"
   expect tab.count(css(".person")) > 0 and tab.count(css(`.person:not([cy="255"])`)) == 0
   expect tab.attribute(css(".closed"), "x1") == "72"
+}
+
+test "each car is in the shaft under its letter, whether it's running, idle or closed" {
+  tab = open_with(one_middle_car())
+  tab.type("Closed car", "C")
+
+  // The shafts' middles are at 40, 56, 72, 88 and 104, and a car starts 5.5 to the left of its own.
+  expect tab.attribute(css("#card-zones .letter", text: "C"), "x") == "72"
+  expect tab.attribute(css("#card-zones .closed"), "x1") == "72"
+  for (group, lefts) in [
+    (".idle", ["34.5"][..]),
+    (".bank:not(.second)", ["50.5"][..]),
+    (".second", ["82.5", "98.5"][..]),
+  ] {
+    expect tab.count(css("#card-zones {group} .car")) == lefts.size
+    for x in lefts {
+      expect tab.count(css("#card-zones {group} .car[transform^='translate({x} ']")) == 1
+    }
+  }
+
+  // Cars D and E have doors in the lobby and on the 24 occupied floors above 15, and A has none.
+  expect ["33", "49", "65", "81", "97"].map(x => tab.count(css("#card-zones .doors[x='{x}']")))
+    == [0, 16, 0, 25, 25]
 }
 
 fn floor_of(tab: BrowserTab, bank: Str, x: Str) -> F64 {
@@ -205,4 +229,14 @@ test "on a phone, Play stays with the tower that's in view" {
   tab.click("Play a morning")
   wait(1s)
   expect before.y.is_near(0.0, 1.0) and tab.bounding_box(css("#card-zones")) == before
+}
+
+test "Play shows the one tower that there is, when serving all floors is withheld" {
+  tab = open_with(low_and_high())
+  tab.resize(1280, 640)
+  tab.set_frame_rate(2)
+  tab.click("Play a morning")
+  wait(1s)
+  tower = tab.bounding_box(css(".morning"))
+  expect tower.y >= 0.0 and tower.y + tower.height <= tab.bounding_box(css(".player")).y
 }

@@ -25,6 +25,7 @@ svg {
 
 text { dominant-baseline: central; text-anchor: end }
 .storey { fill: var(--muted-foreground); font-size: 9px }
+.letter { fill: var(--foreground); font-size: 8px; font-weight: 700; text-anchor: middle }
 .more { fill: var(--foreground); font-weight: 700 }
 
 .landing { fill: var(--bank); opacity: 0.17 }
@@ -33,5 +34,6 @@ text { dominant-baseline: central; text-anchor: end }
 .person { fill: color-mix(in srgb, var(--bank) 55%, var(--foreground)) }
 
 .cab { fill: var(--card); stroke: var(--bank); stroke-width: 1.6 }
+.idle { --bank: #7d786d }
 .load { fill: var(--bank) }
 .open .cab { fill: #ffd37a; filter: drop-shadow(0 0 2.5px #ffab1a) }

@@ -2,9 +2,11 @@
 import ../estate
 import ../replay
 import ../rules/bank { Bank }
+import ../rules/block { CarNumber }
 import ../rules/morning { Run }
 import ../rules/plan { Plan }
 import ../rules/snapshot { CarPosition, cars_at, landings_at }
+import ../rules/wording { letter }
 
 // The drawing's own units. It's 260 wide and 352 high.
 const left = 32.0
@@ -22,6 +24,7 @@ live roof = top_of(F64(estate.block.floors))
 fn top_of(floor: F64) -> F64 { ground - (floor + 1.0) * @row }
 fn middle_of(floor: Int) -> F64 { top_of(F64(floor)) + @row / 2.0 }
 fn shaft_left(shaft: Int) -> F64 { left + F64(shaft) * @shaft_width }
+fn shaft_middle(shaft: Int) -> F64 { shaft_left(shaft) + @shaft_width / 2.0 }
 
 pub view Tower(plan: Plan, runs: [Run]) {
   live waiting = landings_at(estate.block, runs, replay.now)
@@ -30,13 +33,17 @@ pub view Tower(plan: Plan, runs: [Run]) {
     <Shell/>
     for i, bank in plan.banks key i {
       run = runs.get(i) else continue
-      first_shaft = if i == 0 { 0 } else { plan.banks[0].cars }
       <g class="bank" class.second={i == 1}>
-        <Floors bank={bank} first_shaft={first_shaft}/>
+        <Floors bank={bank} shafts={plan.cars[i]}/>
         for floor in bank.floors { <Landing floor={floor} people={@waiting[floor]}/> }
-        for car, position in cars_at(estate.block, run, replay.now) key car {
-          <Car shaft={first_shaft + car} position={position}/>
+        for at, position in cars_at(estate.block, run, replay.now) key at {
+          <Car shaft={plan.cars[i][at]} position={position}/>
         }
+      </g>
+    }
+    for car in plan.idle {
+      <g class="idle">
+        <Car shaft={car} position={CarPosition { height: 0.0, aboard: 0, is_open: false }}/>
       </g>
     }
   </svg>
@@ -44,9 +51,12 @@ pub view Tower(plan: Plan, runs: [Run]) {
 
 view Shell() {
   live floors = estate.block.floors
-  live closed_shaft = shaft_left(estate.block.cars - 1) + @shaft_width / 2.0
+  live closed_shaft = shaft_middle(estate.closed_car)
 
   <rect class="plant" x={left} y={@roof - 9.0} width={@landing_left - left} height="10" rx="2"/>
+  for car in 0..estate.block.cars {
+    <text class="letter" x={shaft_middle(car)} y={@roof - 4.5}>{letter(car)}</text>
+  }
   <rect class="plant" x={flats_left + 4.0} y={@roof - 6.0} width="28" height="7" rx="1.5"/>
   <rect class="wall" x={left} y={@roof} width={right - left} height={ground - @roof}/>
   <rect class="flats" x={flats_left} y={@roof} width={right - flats_left} height={ground - @roof}/>
@@ -72,16 +82,18 @@ view Shell() {
 }
 
 // A bank's landings, and its shafts with a door at each of them.
-view Floors(bank: Bank, first_shaft: Int) {
+view Floors(bank: Bank, shafts: [CarNumber]) {
   for floor in [0] + bank.floors {
     y = top_of(F64(floor)) + 0.5
-    <rect
-      class="doors"
-      x={shaft_left(first_shaft) + 1.0}
-      y={y}
-      width={F64(bank.cars) * @shaft_width - 1.0}
-      height={@row - 1.0}
-    />
+    for shaft in shafts {
+      <rect
+        class="doors"
+        x={shaft_left(shaft) + 1.0}
+        y={y}
+        width={@shaft_width - 1.0}
+        height={@row - 1.0}
+      />
+    }
     if floor > 0 {
       <rect
         class="landing"
@@ -92,8 +104,8 @@ view Floors(bank: Bank, first_shaft: Int) {
       />
     }
   }
-  for shaft in first_shaft..first_shaft + bank.cars {
-    x = shaft_left(shaft) + @shaft_width / 2.0
+  for shaft in shafts {
+    x = shaft_middle(shaft)
     <line class="cable" x1={x} x2={x} y1={@roof} y2={ground}/>
   }
 }

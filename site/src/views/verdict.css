@@ -5,3 +5,4 @@ p { margin: 0 }
 .eyebrow { color: #ffcf87; font-size: 0.72rem; font-weight: 700; letter-spacing: 0.08em; text-transform: uppercase }
 .caution { display: flex; align-items: baseline; gap: 0.4rem; margin-top: 0.35rem; color: #ffcf87; font-weight: 600 }
 .caution :global(svg) { flex: none; translate: 0 0.15em }
+.cars { margin-top: 0.35rem }

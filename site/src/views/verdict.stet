@@ -5,17 +5,19 @@ import ../rules/caveats { about_as_good, nearly_full_bank }
 import ../rules/comparison { Comparison }
 import ../rules/longer_peak { minutes_needed }
 import ../rules/plan { Plan }
-import ../rules/wording { advice, bank_name, cars_text, growth_text, people_text, duration_text }
+import ../rules/wording {
+  advice, bank_name, cars_text, duties, growth_text, letter, people_text, duration_text,
+}
 
 pub view Verdict(found: Comparison) {
   live outcome = found.best.outcome()
-  live cars = estate.block.cars
+  live running = found.best.banks.sum(bank => bank.cars)
 
   <section id="verdict" class.overloaded={@outcome is :queue(_, _)} aria-live="polite">
-    <p class="eyebrow">"With {cars_text(@cars - 1)} of {@cars} running"</p>
+    <p class="eyebrow">"With {cars_text(@running)} of {estate.block.cars} running"</p>
     match @outcome {
       :wait(time) => {
-        <h2>{advice(found.best.scheme)}</h2>
+        <h2>{advice(found.best)}</h2>
         <p class="reason">
           "Residents will wait about {duration_text(time)} on average. "
           if found.best.banks.size == 2 {
@@ -34,7 +36,7 @@ pub view Verdict(found: Comparison) {
         }
       }
       :queue(people, clearing) => {
-        <h2>"No option keeps up. {advice(found.best.scheme)} to clear the queue soonest"</h2>
+        <h2>"No option keeps up. {advice(found.best)} to clear the queue soonest"</h2>
         <p class="reason">
           "The queue grows by {growth_text(people, estate.block)}, to {people_text(people)}. "
           "There'd be none if departures were spread over at least {minutes_needed(estate.block, clearing)} minutes. "
@@ -42,6 +44,7 @@ pub view Verdict(found: Comparison) {
         </p>
       }
     }
+    <p class="cars">"Car {letter(estate.closed_car)} is closed. {duties(found.best).join(" ")}"</p>
   </section>
 }
 

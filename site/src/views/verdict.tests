@@ -175,9 +175,9 @@ fn sentences_due(tab: BrowserTab) -> List<Text> {
   due
 }
 
-// This leaves out what's said of a queue, and of the time before the work.
+// This leaves out what's said of a queue, of each car, and of the time before the work.
 fn sentences_shown(tab: BrowserTab) -> List<Text> {
-  text = tab.texts(css("#verdict p:not(.eyebrow)")).join(" ").replace(". ", ".\n")
+  text = tab.texts(css("#verdict p:not(.eyebrow, .cars)")).join(" ").replace(". ", ".\n")
   text.lines().map(line => "{line}").filter(sentence => {
     not ["The queue", "There'd be none", "With all"].any(start => sentence.starts_with(start))
   })

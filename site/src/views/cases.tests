@@ -1,0 +1,34 @@
+// Blocks whose cars have limits, for the page tests to share. Each starts from the example.
+import json
+import test_tabs { BrowserTab, open_blank_tab }
+import ../rules/block { Block, example }
+import ../rules/landings { Landings }
+
+// The landings are for cars A, B and so on.
+pub fn limited(take block: Block, landings: [Landings]) -> Block {
+  for car, limits in landings { block.set_landings(car, limits) }
+  block
+}
+
+pub fn low_and_high() -> Block {
+  (low, high) = (Landings { highest: 20 }, Landings { lowest: 21 })
+  limited(example(), [low, low, high, high, high])
+}
+
+pub fn two_low_cars() -> Block { limited(example(), List.filled(2, Landings { highest: 15 })) }
+
+pub fn odd_and_even() -> Block {
+  (odd, even) = (Landings { parity: :odd }, Landings { parity: :even })
+  limited(Block { ..example(), peak_percent: 30 }, [odd, odd, even, even])
+}
+
+pub fn one_middle_car() -> Block {
+  limited(Block { ..example(), peak_percent: 25 }, [Landings { lowest: 10, highest: 30 }])
+}
+
+pub fn open_with(block: Block) -> BrowserTab {
+  tab = open_blank_tab()
+  tab.store(:local, "block", json.encode(block))
+  tab.visit("/")
+  tab
+}
