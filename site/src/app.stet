@@ -23,17 +23,19 @@ view Page() {
     </header>
     <BlockForm/>
     <main>
-      if estate.comparison is some(found) {
-        <Verdict found={found}/>
+      if estate.block.population() > 0 {
+        <Verdict/>
         <div>
-          <Choices found={found}/>
-          <Player/>
+          <Choices/>
+          if estate.comparison is not none { <Player/> }
         </div>
-        if found.best_zones is some(best) and estate.plan_for(:zones) is some(shown) {
-          <Dividing plans={found.zonings()} best={best} shown={shown}/>
+        if estate.comparison is some(found) {
+          if found.best_zones is some(best) and estate.plan_for(:zones) is some(shown) {
+            <Dividing plans={found.zonings()} best={best} shown={shown}/>
+          }
+          <RoundTrips banks={estate.banks}/>
+          <FigureTable before={estate.before} banks={estate.banks}/>
         }
-        <RoundTrips banks={estate.banks}/>
-        <FigureTable before={found.before} banks={estate.banks}/>
         <Method/>
       } else {
         <p class="empty">

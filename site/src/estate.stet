@@ -4,7 +4,8 @@ import storage
 import widgets/toasts
 import ./rules/bank { Bank }
 import ./rules/block { Block, CarNumber, Residents, example, max_cars, max_floors }
-import ./rules/comparison { compare }
+import ./rules/closure { assess, before_work }
+import ./rules/comparison { Comparison }
 import ./rules/plan { Plan }
 import ./rules/setting { Setting, repeat_entries }
 import ./rules/wording { bank_name }
@@ -25,8 +26,9 @@ live saved = storage.slot(block_key, example())
 pub live block = @saved.value
 pub live is_example = @block == example() and @chosen_divide.value is none
 
-// This is none if no option can be run.
-pub live comparison = compare(@block, @closed_car)
+pub live closure = assess(@block, @closed_car)
+pub live comparison: Comparison? = if @closure is :advised(found) { found } else { none }
+pub live before = before_work(@block)
 
 live picked_car = storage.slot<CarNumber?>(car_key, none)
 

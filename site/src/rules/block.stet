@@ -165,6 +165,14 @@ pub fn Block.fits(self, car: CarNumber, floors: [Int]) -> Bool {
   floors.all(floor => landings.opens_on(floor))
 }
 
+// Whether every car opens on every occupied floor, so that any limits make no difference.
+pub fn Block.are_cars_alike(self) -> Bool {
+  claim result == every car in 0..@cars { @fits(car, @occupied_floors()) }
+
+  occupied = @occupied_floors()
+  @working_cars(none).all(car => @fits(car, occupied))
+}
+
 // The seconds that the doors take at each stop.
 pub fn Block.door_time(self) -> F64 { @door_opening + @door_closing }
 

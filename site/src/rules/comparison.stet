@@ -1,12 +1,8 @@
 // Every way to run the block while a car is out, and the best of them.
-import ./bank { Bank }
 import ./block { Block, CarNumber }
 import ./plan { Plan, Scheme, is_possible, is_sound, make, rank }
-import ./route { Route }
 
 pub type Comparison {
-  // All of the cars serving every floor, before one is taken out.
-  pub readonly before: Bank,
   // There's one for each scheme that has a plan. The simpler schemes are first.
   pub readonly plans: List<Plan>,
   pub readonly best: Plan,
@@ -43,12 +39,6 @@ pub fn compare(block: Block, closed: CarNumber?) -> Comparison? {
     identical(found.best_zones, some(found.best))
   }
 
-  claim if result is some(found) {
-    found.before.cars == block.cars
-      and found.before.floors == block.occupied_floors()
-      and found.before.is_for(block)
-  }
-
   // No scheme does better than the best, and no dividing floor does better than the best zones.
   claim if result is some(found) {
     every scheme: Scheme {
@@ -75,8 +65,7 @@ pub fn compare(block: Block, closed: CarNumber?) -> Comparison? {
   plans = all_plans(block, closed)
   best = try best_of(plans)
   best_zones = best_zones_of(plans)
-  before = Bank(block, Route(block, block.occupied_floors()), block.cars)
-  Comparison { before, plans, best, best_zones }
+  Comparison { plans, best, best_zones }
 }
 
 fn all_plans(block: Block, closed: CarNumber?) -> List<Plan> {

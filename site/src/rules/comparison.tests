@@ -1,4 +1,5 @@
 import ./block { example }
+import ./closure { before_work }
 import ./samples { car_a, simple_block }
 
 fn compared(block: Block) -> Comparison { compare(block, car_a) else panic("nobody lives there") }
@@ -17,7 +18,7 @@ test "of two dividing floors that differ by an empty floor, the lower is chosen"
 test "with one car left, serving all floors is the only plan" {
   found = compared(Block { ..example(), cars: 2 })
   expect found.plans.size == 1 and found.best.scheme == :all_floors and found.best_zones is none
-  expect found.before.cars == 2
+  expect before_work(Block { ..example(), cars: 2 })?.banks.map(bank => bank.cars) == some([2])
 }
 
 test "zones win a busy morning, and lose a quiet one" {

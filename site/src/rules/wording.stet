@@ -1,6 +1,7 @@
 // How the results are put into words.
 import ./bank { Outcome }
 import ./block { Block, CarNumber }
+import ./closure { Closure }
 import ./plan { Plan }
 import ./route { People, as_float }
 
@@ -95,4 +96,40 @@ pub fn advice(plan: Plan) -> Text {
     :odd_even => "Split the cars between odd and even floors"
     :zones(divide) => "Divide the block above floor {divide}"
   }
+}
+
+// What closing a car comes to, in a line.
+pub fn headline(closure: Closure) -> Text {
+  match closure {
+    :advised(found) if found.best.outcome() is :wait(_) => advice(found.best)
+    :advised(found) => "No option keeps up. {advice(found.best)} to clear the queue soonest"
+    :no_fit => "The landings fit none of the three options"
+    :cut_off(floors, residents) => {
+      subject = if floors is [only] {
+        "Floor {only} is"
+      } else {
+        "Floors {floors_text(floors)} are"
+      }
+
+      "{subject} cut off, with {residents.with_noun("resident", "residents")}"
+    }
+  }
+}
+
+// Three or more floors in a row are given as a range, as in "2, 3 and 7–12".
+fn floors_text(floors: [Int]) -> Text {
+  var parts = List<Text>(), start = 0
+  while start < floors.size {
+    var end = start + 1
+    while end < floors.size and floors[end] == floors[end - 1] + 1 { end += 1 }
+    if end - start >= 3 {
+      parts.push("{floors[start]}–{floors[end - 1]}")
+    } else {
+      parts.append(floors[start..end].map(floor => "{floor}"))
+    }
+
+    start = end
+  }
+
+  listed(parts)
 }

@@ -22,6 +22,13 @@ pub fn odd_and_even() -> Block {
   limited(Block { ..example(), peak_percent: 30 }, [odd, odd, even, even])
 }
 
+pub fn one_tall_car() -> Block { limited(example(), List.filled(4, Landings { highest: 38 })) }
+
+pub fn three_zones() -> Block {
+  zones = [(1, 13), (14, 27), (28, 40)].map(((lowest, highest)) => Landings { lowest, highest })
+  limited(Block { ..example(), cars: 6 }, zones.flat_map(zone => [zone, zone]))
+}
+
 pub fn one_middle_car() -> Block {
   limited(Block { ..example(), peak_percent: 25 }, [Landings { lowest: 10, highest: 30 }])
 }

@@ -2,24 +2,23 @@
 import ../estate { Choice }
 import ../replay
 import ../rules/bank { Bank, Outcome }
-import ../rules/comparison { Comparison }
 import ../rules/wording {
-  bank_name, growth_text, idle_text, named_cars, people_text, duration_text, whole_minutes,
+  bank_name, growth_text, idle_text, letter, named_cars, people_text, duration_text, whole_minutes,
 }
 import ./notice { NoticeButton }
 import ./player { QueueChart }
 import ./tower { Tower }
 
-pub view Choices(found: Comparison) {
+pub view Choices() {
   <section class="choices" aria-label="The options">
-    for choice in Choice.all { <Card choice={choice} found={found}/> }
+    for choice in Choice.all { <Card choice={choice}/> }
   </section>
 }
 
-view Card(choice: Choice, found: Comparison) {
+view Card(choice: Choice) {
   live plan = estate.plan_for(choice)
-  live is_best = @plan?.scheme == some(found.best.scheme)
-  live is_tried = choice == :zones and @plan?.scheme != found.best_zones?.scheme
+  live is_best = @plan is not none and @plan?.scheme == estate.comparison?.best.scheme
+  live is_tried = choice == :zones and @plan?.scheme != estate.comparison?.best_zones?.scheme
 
   <article id="card-{choice.name}" class.best={@is_best}>
     <header>
@@ -79,13 +78,33 @@ view BankLine(name: Str, bank: Bank, ...li) {
 }
 
 fn why_not(choice: Choice) -> Text {
+  if choice == :all_floors { return "No working car opens on every occupied floor." }
   if estate.block.cars == 2 {
     return "This takes at least two cars, and only one is running."
   }
 
+  occupied = estate.block.occupied_floors()
   if choice == :zones {
-    return "Only one floor is occupied, so there's nothing to divide."
+    if occupied.size == 1 {
+      return "Only one floor is occupied, so there's nothing to divide."
+    }
+
+    return "No dividing floor gives each zone a working car that opens on all of its floors."
   }
 
-  "This takes residents on both odd and even floors."
+  (odd, even) = (occupied.filter(it => it % 2 == 1), occupied.filter(it => it % 2 == 0))
+  if odd.is_empty() or even.is_empty() {
+    return "This takes residents on both odd and even floors."
+  }
+
+  working = estate.block.working_cars(estate.closed_car)
+  for_odd = working.first_where(car => estate.block.fits(car, odd))
+  for_even = working.first_where(car => estate.block.fits(car, even))
+  match (for_odd, for_even) {
+    (none, none) => "No working car opens on all of the odd floors, or on all of the even floors."
+    (none, some(_)) => "No working car opens on all of the odd floors."
+    (some(_), none) => "No working car opens on all of the even floors."
+    (some(car), some(_)) =>
+      "Only car {letter(car)} fits the odd or the even floors, and each needs a car of its own."
+  }
 }

@@ -3,8 +3,9 @@ import fields
 import extra/data_table { column }
 import ../estate { NamedBank }
 import ../rules/bank { Bank }
+import ../rules/plan { Plan }
 import ../rules/route { as_float }
-import ../rules/wording { outcome_text, time_text }
+import ../rules/wording { bank_name, outcome_text, time_text }
 
 data Figures {
   name: Text,
@@ -21,9 +22,8 @@ data Figures {
 
 Figures is fields.Fields
 
-pub view FigureTable(before: Bank, banks: [NamedBank]) {
-  live rows =
-    [figures_of("Before the work", before)] + banks.map(it => figures_of(it.name, it.bank))
+pub view FigureTable(before: Plan?, banks: [NamedBank]) {
+  live rows = figures_before(before) + banks.map(it => figures_of(it.name, it.bank))
   live columns = [
     column("name", "Serving", sortable: false),
     column("cars", "Cars"),
@@ -66,6 +66,14 @@ pub view FigureTable(before: Bank, banks: [NamedBank]) {
       }
     </data_table.Table>
   </section>
+}
+
+fn figures_before(before: Plan?) -> List<Figures> {
+  plan = before else return []
+  if estate.block.are_cars_alike() { return [figures_of("Before the work", plan.banks[0])] }
+  List.filled_by(plan.banks.size, i => {
+    figures_of("Before the work, {bank_name(plan, i).lower_ascii()}", plan.banks[i])
+  })
 }
 
 fn figures_of(name: Str, bank: Bank) -> Figures {

@@ -6,46 +6,60 @@ import ../rules/comparison { Comparison }
 import ../rules/longer_peak { minutes_needed }
 import ../rules/plan { Plan }
 import ../rules/wording {
-  advice, bank_name, cars_text, duties, growth_text, letter, people_text, duration_text,
+  advice, bank_name, cars_text, duties, growth_text, headline, letter, people_text, duration_text,
 }
 
-pub view Verdict(found: Comparison) {
-  live outcome = found.best.outcome()
-  live running = found.best.banks.sum(bank => bank.cars)
+pub view Verdict() {
+  live keeps_up = estate.comparison?.best.outcome() is some(:wait(_))
 
-  <section id="verdict" class.overloaded={@outcome is :queue(_, _)} aria-live="polite">
-    <p class="eyebrow">"With {cars_text(@running)} of {estate.block.cars} running"</p>
-    match @outcome {
-      :wait(time) => {
-        <h2>{advice(found.best)}</h2>
-        <p class="reason">
-          "Residents will wait about {duration_text(time)} on average. "
-          if found.best.banks.size == 2 {
-            "Those on {bank_wait_text(found.best, 0)}, and those on {bank_wait_text(found.best, 1)}. "
-          }
-          if about_as_good(found) is some(other) {
-            "Serving all floors is about as good, at {duration_text(other)}. "
-          }
-          {before_text(found)}
-        </p>
-        if nearly_full_bank(found.best) is some(position) {
-          <p class="caution">
-            <Icon name={icons.triangle_alert}/>
-            {caution_text(found.best, position)}
-          </p>
-        }
+  <section id="verdict" class.overloaded={not @keeps_up} aria-live="polite">
+    <p class="eyebrow">
+      if estate.comparison is some(found) {
+        running = found.best.banks.sum(bank => bank.cars)
+        "With {cars_text(running)} of {estate.block.cars} running"
+      } else {
+        "With car {letter(estate.closed_car)} closed"
       }
-      :queue(people, clearing) => {
-        <h2>"No option keeps up. {advice(found.best)} to clear the queue soonest"</h2>
-        <p class="reason">
-          "The queue grows by {growth_text(people, estate.block)}, to {people_text(people)}. "
-          "There'd be none if departures were spread over at least {minutes_needed(estate.block, clearing)} minutes. "
-          {before_text(found)}
+    </p>
+    <h2>{headline(estate.closure)}</h2>
+    match estate.closure {
+      :advised(found) => <Reasons found={found}/>
+      :cut_off(_, _) => <p class="reason">"No working car opens there. {before_text()}"</p>
+      :no_fit => <p class="reason">
+        "Every occupied floor has a working car, but this page doesn't plan for three or more zones. "
+        {before_text()}
+      </p>
+    }
+  </section>
+}
+
+view Reasons(found: Comparison) {
+  match found.best.outcome() {
+    :wait(time) => {
+      <p class="reason">
+        "Residents will wait about {duration_text(time)} on average. "
+        if found.best.banks.size == 2 {
+          "Those on {bank_wait_text(found.best, 0)}, and those on {bank_wait_text(found.best, 1)}. "
+        }
+        if about_as_good(found) is some(other) {
+          "Serving all floors is about as good, at {duration_text(other)}. "
+        }
+        {before_text()}
+      </p>
+      if nearly_full_bank(found.best) is some(position) {
+        <p class="caution">
+          <Icon name={icons.triangle_alert}/>
+          {caution_text(found.best, position)}
         </p>
       }
     }
-    <p class="cars">"Car {letter(estate.closed_car)} is closed. {duties(found.best).join(" ")}"</p>
-  </section>
+    :queue(people, clearing) => <p class="reason">
+      "The queue grows by {growth_text(people, estate.block)}, to {people_text(people)}. "
+      "There'd be none if departures were spread over at least {minutes_needed(estate.block, clearing)} minutes. "
+      {before_text()}
+    </p>
+  }
+  <p class="cars">"Car {letter(estate.closed_car)} is closed. {duties(found.best).join(" ")}"</p>
 }
 
 fn bank_wait_text(plan: Plan, position: Int) -> Text {
@@ -59,10 +73,17 @@ fn caution_text(plan: Plan, position: Int) -> Text {
   "Demand from {floors} is at {percent}% of capacity, so a slightly busier morning could bring a growing queue."
 }
 
-fn before_text(found: Comparison) -> Text {
-  start = "With all {found.before.cars} cars serving every floor"
-  match found.before.outcome {
-    :wait(time) => "{start}, the wait is {duration_text(time)}."
-    :queue(people, _) => "{start}, a queue already grows to {people_text(people)}."
+fn before_text() -> Text {
+  plan = estate.before else return ""
+  option = advice(plan)
+  start = if estate.block.are_cars_alike() {
+    "With all {estate.block.cars} cars serving every floor,"
+  } else {
+    "Before the work, the best option is to {option[..1].lower_ascii()}{option[1..]}, and"
+  }
+
+  match plan.outcome() {
+    :wait(time) => "{start} the wait is {duration_text(time)}."
+    :queue(people, _) => "{start} a queue already grows to {people_text(people)}."
   }
 }
