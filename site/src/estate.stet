@@ -6,6 +6,7 @@ import ./rules/bank { Bank }
 import ./rules/block { Block, CarNumber, Residents, example, max_cars, max_floors }
 import ./rules/closure { assess, before_work }
 import ./rules/comparison { Comparison }
+import ./rules/landings { Landings }
 import ./rules/plan { Plan }
 import ./rules/setting { Setting, repeat_entries }
 import ./rules/wording { bank_name }
@@ -111,6 +112,12 @@ pub fn enter(setting: Setting, typed: Str) {
 pub fn set_residents(floor: Int, residents: Residents?) {
   accept_defaults()
   @saved.change(it => it.set_residents(floor, residents))
+}
+
+// Only what differs from this tab's landings is entered, since another's may be newer.
+pub fn enter_landings(car: CarNumber, landings: Landings) {
+  shown = @block.landings_of(car)
+  @saved.change(it => it.set_landings(car, it.landings_of(car).with_entries(shown, landings)))
 }
 
 // The form starts its fields afresh whenever this changes.

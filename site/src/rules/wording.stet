@@ -2,6 +2,7 @@
 import ./bank { Outcome }
 import ./block { Block, CarNumber }
 import ./closure { Closure }
+import ./landings { Landings }
 import ./plan { Plan }
 import ./route { People, as_float }
 
@@ -61,6 +62,30 @@ pub fn named_cars(cars: [CarNumber]) -> Text {
 // The start of a sentence, such as "Car A serves" or "Cars A and B serve".
 pub fn cars_do(cars: [CarNumber], verb: Str) -> Text {
   if cars is [only] { "Car {letter(only)} {verb}s" } else { "Cars {letters_text(cars)} {verb}" }
+}
+
+pub fn landings_text(landings: Landings) -> Text {
+  floors = landings.parity.label.lower_ascii()
+  kind = if landings.parity == :every_floor { "floors" } else { floors }
+  match (landings.lowest, landings.highest) {
+    (none, none) => floors
+    (some(lowest), none) => "{kind} from {lowest} up"
+    (none, some(highest)) => "{kind} up to {highest}"
+    (some(lowest), some(highest)) if lowest == highest and landings.opens_on(lowest) =>
+      "floor {lowest}"
+    (some(lowest), some(highest)) => "{kind} {lowest}–{highest}"
+  }
+}
+
+// A sentence for each set of cars that have the same limits.
+pub fn limits_text(block: Block) -> Text {
+  var alike = Map<Landings, List<CarNumber>>()
+  for car in 0..block.cars {
+    if block.landings.get(car) is some(landings) { alike.get_or_insert(landings, []).push(car) }
+  }
+
+  if alike.is_empty() { return "Every car opens on every floor." }
+  alike.map((landings, cars) => "{cars_do(cars, "open")} on {landings_text(landings)}.").join(" ")
 }
 
 pub fn idle_text(plan: Plan) -> Text? {

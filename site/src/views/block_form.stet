@@ -5,6 +5,7 @@ import ../estate
 import ../rules/block { Block }
 import ../rules/setting { Setting }
 import ./closed_car { ClosedCar }
+import ./landings_form { LandingsForm }
 
 pub view BlockForm() {
   <aside id="entries" aria-label="Entries">
@@ -25,6 +26,7 @@ pub view BlockForm() {
     <div>
       <Group legend="The cars" settings={[:cars, :capacity, :speed, :acceleration]}/>
       <label class="field closed-car">"Closed car" <ClosedCar/></label>
+      <LandingsForm/>
     </div>
     <Group legend="At each stop" settings={[:door_opening, :door_closing, :step_time]}/>
     <button class="small" disabled={estate.is_example} on.click={estate.restore_example()}>
