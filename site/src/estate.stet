@@ -44,9 +44,11 @@ pub fn close_car(car: CarNumber) {
 // The top floor of the low zone.
 pub type DividingFloor = Int where 1 <= it < max_floors
 
-// The floor that the manager has chosen in place of the best. It's kept while it can't divide the
-// block, so that a slip in typing the floors loses nothing.
+// The floor that the manager has chosen in place of the best. It's kept while it can't be run,
+// so that a slip in typing the floors loses nothing.
 live chosen_divide = storage.slot<DividingFloor?>(divide_key, none)
+
+pub live chosen_floor = @chosen_divide.value
 
 pub fn divide_at(floor: DividingFloor) {
   is_best = @comparison?.best_zones?.scheme == some(:zones(floor))

@@ -5,6 +5,7 @@ import ../rules/bank { Bank, Outcome }
 import ../rules/wording {
   bank_name, growth_text, idle_text, letter, named_cars, people_text, duration_text, whole_minutes,
 }
+import ./dividing { UseTheBest }
 import ./notice { NoticeButton }
 import ./player { QueueChart }
 import ./tower { Tower }
@@ -45,6 +46,7 @@ view Card(choice: Choice) {
       <footer><NoticeButton plan={plan} title={choice.title}/></footer>
     } else {
       <p class="unavailable">{why_not(choice)}</p>
+      if choice == :zones and estate.chosen_floor is not none { <UseTheBest/> }
     }
   </article>
 }

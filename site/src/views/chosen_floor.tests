@@ -71,6 +71,7 @@ fn expect_to_match(tab: BrowserTab, model: Model) {
   floor = if model.chosen is some(chosen) and chosen < model.floors { chosen } else { best }
   expect tab.value("Top floor of the low zone") == "{floor}"
   expect tab.has_text(css("#card-zones"), "Your choice") == (floor != best)
+  expect tab.is_enabled("Use the best floor") == (model.chosen is not none)
 
   tab.click("Lobby notice for Low and high zones")
   expect tab.texts(css(".notice .bank:not(.second) p"))

@@ -10,16 +10,16 @@
 .scale { position: absolute; right: calc(100% + 0.4rem); color: var(--muted-foreground); white-space: nowrap; translate: 0 -50% }
 .scale.bottom { top: calc(var(--above) + var(--below)) }
 
-.column {
+.column, .gap {
   position: relative;
   display: grid;
   flex: 1;
   grid-template: var(--above) var(--below) 1.3rem / minmax(0, 1fr);
   min-width: 0;
   border-radius: 4px;
-  cursor: pointer;
 }
 
+.column { cursor: pointer }
 .column:hover, .column.shown { background: var(--muted) }
 .column .wait, .column .queue { justify-self: center; width: min(78%, 3rem); min-height: 2px; background: var(--part); opacity: 0.55 }
 .column .wait { grid-row: 1; align-self: end; border-radius: 3px 3px 0 0 }
@@ -40,3 +40,5 @@ input { display: block; width: calc(100% - 100% / var(--columns) + 16px); margin
 .tried h3 { margin: 0; font-size: 0.95rem }
 .tried p { display: flex; flex-wrap: wrap; gap: 0.2rem 1rem; margin: 0.3rem 0 0 }
 .tried span { padding-left: 0.5rem; border-left: 4px solid var(--bank) }
+.use-best { display: flex; flex-wrap: wrap; align-items: center; gap: 0.3rem 0.6rem }
+.use-best small { color: var(--muted-foreground) }

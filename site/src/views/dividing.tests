@@ -1,5 +1,8 @@
 import test_tabs { BrowserTab, css, open_tab }
+import ../rules/block { Block, example }
+import ../rules/landings { Landings }
 import ./by_hand { open_small_block, set_residents }
+import ./cases { limited, low_and_high, open_with }
 
 with test_tabs
 
@@ -160,4 +163,88 @@ test "Undo keeps a floor that was chosen after the example was restored" {
   other.click(css("#divide-12"))
   tab.click("Undo")
   expect zones_on_the_notice(tab) == ["Floors 1–12", "Floors 13–40"]
+}
+
+test "only the one floor that low and high cars allow is offered" {
+  tab = open_with(low_and_high())
+  expect tab.count(css(".column")) == 1 and tab.count(css("#divide-20.best")) == 1
+  expect ["min", "max"].all(end => tab.attribute("Top floor of the low zone", end) == "20")
+}
+
+// Car C can go anywhere, so it can take the high zone from A, or the low zone from B.
+fn open_with_a_gap() -> BrowserTab {
+  landings = [Landings { highest: 10 }, Landings { lowest: 31 }]
+  open_with(limited(Block { ..example(), cars: 4 }, landings))
+}
+
+test "floors that can't be run leave a gap in the chart, which the slider's keys step across" {
+  tab = open_with_a_gap()
+  expect tab.count(css(".column")) == 20 and tab.count(css(".plot .gap")) == 19
+  expect tab.texts(css(".share")) == ["1 + 1 cars", "Can't run", "1 + 1 cars"]
+
+  tab.click(css("#divide-10"))
+  tab.press_in("Top floor of the low zone", "right")
+  expect tab.value("Top floor of the low zone") == "30"
+  expect tab.texts(css("#card-zones .name")) == ["Floors 1–30, car C", "Floors 31–40, car B"]
+  tab.press_in("Top floor of the low zone", "left")
+  expect tab.texts(css("#card-zones .name")) == ["Floors 1–10, car A", "Floors 11–40, car C"]
+}
+
+test "a thumb that's dragged into the gap stays at its nearer side" {
+  tab = open_with_a_gap()
+  tab.resize(1280, 800)
+  tab.click(css("#divide-5"))
+  slider = css("#dividing input")
+  width = tab.bounding_box(slider).width
+  var seen = List<Text>()
+  for floor in [5.0, 13.0, 15.0, 26.0, 24.0, 17.0] {
+    tab.point_at(slider, 8.0 + (width - 16.0) * (floor - 1.0) / 38.0, 8.0)
+    if floor == 5.0 { tab.pointer_down() }
+    seen.push(tab.value(slider))
+  }
+
+  expect seen == ["5", "10", "10", "30", "30", "10"]
+}
+
+// Cars A and B get the highest landing, and the rest get the lowest.
+fn enter_landings(tab: BrowserTab, highest: Str, lowest: Str) {
+  tab.click("Edit the landings")
+  for car in ["A", "B"] { tab.type("Highest landing of car {car}", highest) }
+  for car in ["C", "D", "E"] { tab.type("Lowest landing of car {car}", lowest) }
+  tab.click("Done")
+}
+
+test "a chosen floor is kept while the landings don't allow it" {
+  set_time_limit(120s)
+
+  tab = open_tab("/")
+  tab.click(css("#divide-18"))
+  enter_landings(tab, "20", "21")
+  tab.reload()
+  expect zones_on_the_notice(tab) == ["Floors 1–20", "Floors 21–40"]
+  expect tab.is_enabled("Use the best floor")
+  expect tab.is_visible("The chosen floor, 18, is kept but can't be run.")
+
+  tab.click("Restore the example")
+  expect tab.texts(css("#limits")) == ["Every car opens on every floor."]
+  tab.click("Undo")
+  expect tab.texts(css("#limits"))
+    == ["Cars A and B open on floors up to 20. Cars C, D and E open on floors from 21 up."]
+
+  enter_landings(tab, "", "")
+  expect zones_on_the_notice(tab) == ["Floors 1–18", "Floors 19–40"]
+  expect not tab.has_text(css("#dividing"), "is kept")
+}
+
+test "a saved choice can be dropped when it's become the best, can't be run, or zones can't" {
+  (label, number) =
+    each(("Share who leave", "25"), ("Floors above the lobby", "8"), ("Cars before the work", "2"))
+
+  tab = open_tab("/")
+  tab.click(css("#divide-11"))
+  before = tab.value(label)
+  tab.type(label, number)
+  tab.click("Use the best floor")
+  tab.type(label, before)
+  expect tab.value("Top floor of the low zone") == "21" and tab.is_disabled("Use the best floor")
 }
