@@ -9,6 +9,7 @@ import ./views/method { Method }
 import ./views/player { Player }
 import ./views/round_trips { RoundTrips }
 import ./views/verdict { Verdict }
+import ./views/whole_job { WholeJob }
 
 view Page() {
   <div class="page">
@@ -25,6 +26,7 @@ view Page() {
     <main>
       if estate.block.population() > 0 {
         <Verdict/>
+        <WholeJob/>
         <div>
           <Choices/>
           if estate.comparison is not none { <Player/> }

@@ -42,6 +42,12 @@ pub fn outcome_text(outcome: Outcome) -> Text {
   }
 }
 
+pub fn result_text(plan: Plan) -> Text {
+  outcome = plan.outcome()
+  :queue(_, clearing) = outcome else return outcome_text(outcome)
+  "{outcome_text(outcome)}, and takes {duration_text(clearing)} to clear"
+}
+
 pub fn cars_text(cars: Int) -> Text { cars.with_noun("car", "cars") }
 
 pub fn letter(car: CarNumber) -> Text { "ABCDEFGHIJ"[car..car + 1] }

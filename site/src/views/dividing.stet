@@ -2,7 +2,7 @@
 import ../estate
 import ../rules/bank { Outcome }
 import ../rules/plan { Plan }
-import ../rules/wording { bank_name, cars_text, duration_text, outcome_text, time_text }
+import ../rules/wording { bank_name, cars_text, outcome_text, result_text, time_text }
 
 // `plans` has one for each dividing floor that can be run, from the lowest up. There may be gaps.
 pub view Dividing(plans: [Plan], best: Plan, shown: Plan) {
@@ -173,12 +173,6 @@ fn seconds_waited(outcome: Outcome) -> F64 {
 
 fn seconds_to_clear(outcome: Outcome) -> F64 {
   if outcome is :queue(_, clearing) { F64(clearing.ms()) / 1000.0 } else { 0.0 }
-}
-
-fn result_text(plan: Plan) -> Text {
-  outcome = plan.outcome()
-  :queue(_, clearing) = outcome else return outcome_text(outcome)
-  "{outcome_text(outcome)}, and takes {duration_text(clearing)} to clear"
 }
 
 fn percent(part: F64, whole: F64) -> F64 { (100.0 * part / whole).round_to(1) }
