@@ -1,8 +1,10 @@
 import json
 import random
 import test_tabs { css, open_tab, role }
-import ./rules/block { Block }
+import ./rules/block { Block, example }
+import ./rules/landings { Landings }
 import ./rules/samples { extreme_blocks }
+import ./views/cases { limited, open_with }
 
 with test_tabs
 
@@ -21,6 +23,18 @@ test "the largest block is worked out, and fits a phone" {
   expect tab.count(css(".column")) == 79 and tab.count(css(".car")) == 27
   expect tab.count(css(".headline.queue")) == 3
   expect not tab.overflows_horizontally(css("html"))
+}
+
+test "the whole job is worked out for 80 floors and ten different cars" {
+  set_time_limit(120s)
+
+  landings = List.filled_by(10, car => {
+    if car < 5 { Landings { highest: 80 - car } } else { Landings { lowest: car - 3 } }
+  })
+
+  tab = open_with(limited(Block { ..example(), floors: 80, cars: 10, capacity: 30 }, landings))
+  tab.type("Full speed", "3")
+  expect tab.count(css("#job .duties")) == 10 and tab.count(css(".column")) == 79
 }
 
 test "the smallest block is worked out" {

@@ -9,6 +9,7 @@ import ./rules/comparison { Comparison }
 import ./rules/landings { Landings }
 import ./rules/plan { Plan }
 import ./rules/setting { Setting, repeat_entries }
+import ./rules/survey { Survey }
 import ./rules/wording { bank_name }
 
 // The three kinds of scheme that are shown side by side.
@@ -27,9 +28,10 @@ live saved = storage.slot(block_key, example())
 pub live block = @saved.value
 pub live is_example = @block == example() and @chosen_divide.value is none
 
-pub live closure = assess(@block, @closed_car)
+pub live survey = Survey(@block)
+pub live closure = assess(@survey, @closed_car)
 pub live comparison: Comparison? = if @closure is :advised(found) { found } else { none }
-pub live before = before_work(@block)
+pub live before = before_work(@survey)
 
 live picked_car = storage.slot<CarNumber?>(car_key, none)
 

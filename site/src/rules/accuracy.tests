@@ -7,6 +7,7 @@ import ./morning { calls, run }
 import ./plan { make }
 import ./samples { car_a, simple_block }
 import ./setting { Setting }
+import ./survey { Survey }
 
 // The entries that an ordinary housing tower might have.
 table ordinary_range(setting: Setting) -> (F64, F64) {
@@ -104,7 +105,7 @@ test "on ordinary towers, the advice is within 15% of the simulation's best opti
   var rng = random.new(2027), tried = 0
   while tried < 40 {
     block = drawn_block(edit rng, ordinary_range)
-    found = compare(block, car_a) else continue
+    found = compare(Survey(block), car_a) else continue
     if found.best.outcome() is :queue(_, _) or found.plans.size == 1 { continue }
 
     advised = simulated_wait(block, found.best.banks)

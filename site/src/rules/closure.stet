@@ -2,6 +2,7 @@
 import ./block { Block, CarNumber }
 import ./comparison { Comparison, compare }
 import ./plan { Plan, Scheme, is_possible, is_sound, make, rank }
+import ./survey { Survey }
 
 // A floor is cut off if someone lives there, and no working car opens on it.
 pub type Closure = advised(Comparison) | no_fit | cut_off(floors: List<Int>, residents: Int)
@@ -11,9 +12,11 @@ spec fn is_cut_off(block: Block, closed: CarNumber, floor: Int) -> Bool {
     and every car in 0..block.cars { car == closed or not block.landings_of(car).opens_on(floor) }
 }
 
-pub fn assess(block: Block, closed: CarNumber) -> Closure {
+pub fn assess(survey: Survey, closed: CarNumber) -> Closure {
+  spec block = survey.block
+
   claim terminates
-  claim never panics except [route.checked_trip_time, bank.checked_wait]
+  claim never panics except [bank.checked_wait]
   claim (result is :cut_off(_, _)) == any floor: Int { is_cut_off(block, closed, floor) }
   claim if result is :cut_off(floors, residents) {
     residents == floors.sum(floor => Int(block.residents_on(floor)))
@@ -21,23 +24,25 @@ pub fn assess(block: Block, closed: CarNumber) -> Closure {
       and every floor: Int { floors.has(floor) == is_cut_off(block, closed, floor) }
   }
 
-  claim if result is :advised(found) { identical(compare(block, closed), some(found)) }
+  claim if result is :advised(found) { identical(compare(survey, closed), some(found)) }
 
   // Advice is never kept back if some option could be run.
   claim if result is not :advised(_) {
     every scheme: Scheme { not is_possible(block, scheme, closed) }
   }
 
-  working = block.working_cars(closed)
-  floors = block.occupied_floors().filter(floor => {
-    not working.any(car => block.landings_of(car).opens_on(floor))
+  working = survey.block.working_cars(closed)
+  floors = survey.block.occupied_floors().filter(floor => {
+    not working.any(car => survey.block.landings_of(car).opens_on(floor))
   })
 
-  if not floors.is_empty() { return :cut_off(floors, block.residents_of(floors)) }
-  :advised(compare(block, closed) else return :no_fit)
+  if not floors.is_empty() { return :cut_off(floors, survey.block.residents_of(floors)) }
+  :advised(compare(survey, closed) else return :no_fit)
 }
 
-pub fn before_work(block: Block) -> Plan? {
+pub fn before_work(survey: Survey) -> Plan? {
+  spec block = survey.block
+
   claim terminates
   claim never panics except [route.checked_trip_time, bank.checked_wait]
   claim (result is none) == every scheme: Scheme { not is_possible(block, scheme, none) }
@@ -55,5 +60,6 @@ pub fn before_work(block: Block) -> Plan? {
     }
   }
 
-  if block.are_cars_alike() { make(block, :all_floors, none) } else { compare(block, none)?.best }
+  if survey.block.are_cars_alike() { return make(survey.block, :all_floors, none) }
+  compare(survey, none)?.best
 }

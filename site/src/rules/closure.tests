@@ -6,8 +6,8 @@ test "a floor is cut off only if someone lives there, and no car that works open
   var block = simple_block([5, 6, 0, 7, 8])
   block.set_landings(0, Landings { highest: 1 })
   block.set_landings(1, Landings { lowest: 4, parity: :odd })
-  expect assess(block, 2) is :cut_off(floors, 13) and floors == [2, 4]
-  expect assess(block, 0) is :advised(_)
+  expect assess(Survey(block), 2) is :cut_off(floors, 13) and floors == [2, 4]
+  expect assess(Survey(block), 0) is :advised(_)
 }
 
 test "a car beyond the number of cars is no help, and no hindrance" {
@@ -16,13 +16,13 @@ test "a car beyond the number of cars is no help, and no hindrance" {
   expect block.are_cars_alike()
 
   for car in 0..4 { block.set_landings(car, Landings { highest: 38 }) }
-  expect assess(block, 4) is :cut_off(_, 64)
+  expect assess(Survey(block), 4) is :cut_off(_, 64)
 }
 
 test "before the work, cars that are alike serve all floors, though zones would be quicker" {
   var block = Block { ..example(), peak_percent: 45 }
-  expect before_work(block)?.scheme == some(:all_floors)
+  expect before_work(Survey(block))?.scheme == some(:all_floors)
 
   block.set_landings(0, Landings { highest: 39 })
-  expect before_work(block)?.scheme is some(:zones(_))
+  expect before_work(Survey(block))?.scheme is some(:zones(_))
 }

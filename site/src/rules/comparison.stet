@@ -1,6 +1,7 @@
 // Every way to run the block while a car is out, and the best of them.
-import ./block { Block, CarNumber }
+import ./block { CarNumber }
 import ./plan { Plan, Scheme, is_possible, is_sound, make, rank }
+import ./survey { Survey }
 
 pub type Comparison {
   // There's one for each scheme that has a plan. The simpler schemes are first.
@@ -9,9 +10,11 @@ pub type Comparison {
   pub readonly best_zones: Plan?,
 }
 
-pub fn compare(block: Block, closed: CarNumber?) -> Comparison? {
+pub fn compare(survey: Survey, closed: CarNumber?) -> Comparison? {
+  spec block = survey.block
+
   claim terminates
-  claim never panics except [route.checked_trip_time, bank.checked_wait]
+  claim never panics except [bank.checked_wait]
   claim (result is none) == every scheme: Scheme { not is_possible(block, scheme, closed) }
   claim if result is some(found) {
     is_sound(found.best, block, closed) and found.plans.all(plan => is_sound(plan, block, closed))
@@ -62,38 +65,10 @@ pub fn compare(block: Block, closed: CarNumber?) -> Comparison? {
       and identical(make(block, zones.scheme, closed), some(zones))
   }
 
-  plans = all_plans(block, closed)
+  plans = survey.plans(closed)
   best = try best_of(plans)
   best_zones = best_zones_of(plans)
   Comparison { plans, best, best_zones }
-}
-
-fn all_plans(block: Block, closed: CarNumber?) -> List<Plan> {
-  claim every plan in result { is_possible(block, plan.scheme, closed) }
-  claim every plan in result { is_sound(plan, block, closed) }
-  claim every plan in result { identical(make(block, plan.scheme, closed), some(plan)) }
-  claim every scheme: Scheme {
-    if is_possible(block, scheme, closed) { make(block, scheme, closed) is not none }
-  }
-
-  claim every scheme: Scheme {
-    if make(block, scheme, closed) is some(made) {
-      any plan in result { identical(plan, made) }
-    }
-  }
-
-  var schemes: List<Scheme> = [:all_floors, :odd_even]
-  for divide in 1..block.floors { schemes.push(:zones(divide)) }
-  prove every divide in 1..block.floors { schemes.has(:zones(divide)) }
-  prove every divide: Int {
-    if is_possible(block, :zones(divide), closed) { 1 <= divide < block.floors }
-  }
-
-  prove every scheme: Scheme {
-    if is_possible(block, scheme, closed) { schemes.has(scheme) }
-  }
-
-  schemes.filter_map(scheme => make(block, scheme, closed))
 }
 
 fn best_zones_of(plans: [Plan]) -> Plan? {

@@ -1,10 +1,14 @@
-import ./block { example }
+import ./block { Block, example }
 import ./closure { before_work }
 import ./samples { car_a, simple_block }
 
-fn compared(block: Block) -> Comparison { compare(block, car_a) else panic("nobody lives there") }
+fn compared(block: Block) -> Comparison {
+  compare(Survey(block), car_a) else panic("nobody lives there")
+}
 
-test "an empty block has nothing to compare" { expect compare(simple_block([0, 0]), car_a) is none }
+test "an empty block has nothing to compare" {
+  expect compare(Survey(simple_block([0, 0])), car_a) is none
+}
 
 test "every dividing floor with residents on both sides is tried" {
   schemes = compared(simple_block([0, 5, 0, 5, 5, 0])).plans.map(plan => plan.scheme)
@@ -18,7 +22,8 @@ test "of two dividing floors that differ by an empty floor, the lower is chosen"
 test "with one car left, serving all floors is the only plan" {
   found = compared(Block { ..example(), cars: 2 })
   expect found.plans.size == 1 and found.best.scheme == :all_floors and found.best_zones is none
-  expect before_work(Block { ..example(), cars: 2 })?.banks.map(bank => bank.cars) == some([2])
+  expect before_work(Survey(Block { ..example(), cars: 2 }))?.banks.map(bank => bank.cars)
+    == some([2])
 }
 
 test "zones win a busy morning, and lose a quiet one" {
@@ -27,7 +32,7 @@ test "zones win a busy morning, and lose a quiet one" {
 }
 
 test "any block that can be entered can be compared" (block: Block) {
-  found = compare(block, car_a) else return
+  found = compare(Survey(block), car_a) else return
   for plan in found.plans {
     for bank in plan.banks {
       expect bank.percent_full() >= 1

@@ -1,16 +1,16 @@
 // The whole job closes each car in turn. This file says which closure will be worst.
-import ./block { Block }
 import ./closure { Closure, assess }
 import ./plan { rank }
+import ./survey { Survey }
 
 // What closing each car comes to, starting with car A.
-pub fn whole_job(block: Block) -> List<Closure> {
+pub fn whole_job(survey: Survey) -> List<Closure> {
   claim terminates
-  claim never panics except [route.checked_trip_time, bank.checked_wait]
-  claim result.size == block.cars
-  claim every car, closure in result { identical(closure, assess(block, car)) }
+  claim never panics except [bank.checked_wait]
+  claim result.size == survey.block.cars
+  claim every car, closure in result { identical(closure, assess(survey, car)) }
 
-  List.filled_by(block.cars, car => assess(block, car))
+  List.filled_by(survey.block.cars, car => assess(survey, car))
 }
 
 // The rule for the worst row. The code has its own `harm`. Keep the two apart, so that a slip in

@@ -1,6 +1,8 @@
-import ./block { Percent, example }
+import ./block { Block, Percent, example }
 
-fn advised(peak_percent: Percent) -> Closure { assess(Block { ..example(), peak_percent }, 0) }
+fn advised(peak_percent: Percent) -> Closure {
+  assess(Survey(Block { ..example(), peak_percent }), 0)
+}
 
 test "cut-off floors are worst, by their residents, then no option fitting, then queues and waits" {
   from_best = [

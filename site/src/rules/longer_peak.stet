@@ -4,6 +4,7 @@ import ./block { Block, CarNumber, Minutes }
 import ./comparison { compare }
 import ./plan { Plan, is_possible, make }
 import ./route { Route, routes_ignore_the_peak }
+import ./survey { Survey }
 import ./wording { whole_minutes }
 
 part proofs/longer_peak
@@ -17,19 +18,26 @@ pub fn minutes_needed(block: Block, clearing: Duration) -> Int {
 }
 
 // A manager who enters that many minutes, or more, is shown a wait.
-pub proof fn longer_peak_has_no_queue(block: Block, closed: CarNumber?, minutes: Minutes) {
+pub proof fn longer_peak_has_no_queue(
+  survey: Survey,
+  again: Survey,
+  closed: CarNumber?,
+  minutes: Minutes,
+) {
+  spec block = survey.block
   spec longer = Block { ..block, peak_minutes: minutes }
 
-  require compare(block, closed) is some(found)
+  require identical(again.block, longer)
+  require compare(survey, closed) is some(found)
     and found.best.outcome() is :queue(_, clearing)
     and minutes >= minutes_needed(block, clearing)
-  require compare(longer, closed) returns _
+  require compare(again, closed) returns _
 
-  claim compare(longer, closed) is some(later) and later.best.outcome() is :wait(_)
+  claim compare(again, closed) is some(later) and later.best.outcome() is :wait(_)
 
   // The scheme that was advised keeps up then, and the new advice is no worse than that.
   prove longer.occupied_floors() == block.occupied_floors()
-  if compare(block, closed) is some(found) {
+  if compare(survey, closed) is some(found) {
     prove is_possible(block, found.best.scheme, closed)
     if make(longer, found.best.scheme, closed) is some(later) {
       plan_keeps_up(block, closed, found.best, minutes, later)

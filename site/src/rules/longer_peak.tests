@@ -2,12 +2,12 @@ import ./block { Residents, example }
 import ./samples { car_a, simple_block }
 
 fn promised(block: Block) -> Int? {
-  :queue(_, clearing) = (try compare(block, car_a)).best.outcome() else return none
+  :queue(_, clearing) = (try compare(Survey(block), car_a)).best.outcome() else return none
   minutes_needed(block, clearing)
 }
 
 fn keeps_up_in(minutes: Int, block: Block) -> Bool {
-  compare(Block { ..block, peak_minutes: minutes }, car_a)?.best.outcome() is some(:wait(_))
+  compare(Survey(Block { ..block, peak_minutes: minutes }), car_a)?.best.outcome() is some(:wait(_))
 }
 
 test "the promised peak has no queue, and one that's a minute shorter has" {

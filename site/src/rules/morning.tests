@@ -3,6 +3,7 @@ import ./comparison { compare }
 import ./plan { Scheme, make }
 import ./route { Route, as_float }
 import ./samples { car_a, simple_block }
+import ./survey { Survey }
 
 fn bank_of(block: Block, cars: Int) -> Bank {
   Bank(block, Route(block, block.occupied_floors()), cars)
@@ -45,7 +46,7 @@ test "in every plan, everyone is carried once, by cars that keep to their floors
 ) {
   few: List<Residents> = residents[..min(8, residents.size)].map(count => Int(count) % 20)
   block = Block { ..simple_block(few), cars, capacity }
-  found = compare(block, car_a) else return
+  found = compare(Survey(block), car_a) else return
   called = calls(block, seed)
   for plan in found.plans {
     var carried = 0

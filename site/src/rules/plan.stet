@@ -125,23 +125,43 @@ pub fn make(block: Block, scheme: Scheme, closed: CarNumber?) -> Plan? {
     }
   }
 
+  give_cars(block, try division_of(block, scheme), closed)
+}
+
+// A scheme's routes, one for each bank. They're the slow part of a plan, and are the same whichever
+// car is closed.
+pub type Division { pub readonly scheme: Scheme, routes: List<Route> }
+  claim @routes.size == if @scheme == :all_floors { 1 } else { 2 }
+
+// This is none if a bank would have nobody to carry.
+pub fn division_of(block: Block, scheme: Scheme) -> Division? {
   occupied = block.occupied_floors()
   first = occupied.filter(floor => is_in_first_bank(scheme, floor))
   second = occupied.filter(floor => not is_in_first_bank(scheme, floor))
   if first.is_empty() { return none }
+  if scheme == :all_floors { return Division { scheme, routes: [Route(block, first)] } }
+  if second.is_empty() { return none }
+
+  Division { scheme, routes: [Route(block, first), Route(block, second)] }
+}
+
+// This is none if the banks can't each have a car.
+pub fn give_cars(block: Block, division: Division, closed: CarNumber?) -> Plan? {
+  (scheme, first) = (division.scheme, division.routes[0])
   if scheme == :all_floors {
     working = block.working_cars(closed)
-    cars = working.filter(car => block.fits(car, first))
+    cars = working.filter(car => block.fits(car, first.floors))
     if cars.is_empty() { return none }
 
-    idle = working.filter(car => not block.fits(car, first))
-    return Plan { scheme, banks: [Bank(block, Route(block, first), cars.size)], cars: [cars], idle }
+    idle = working.filter(car => not block.fits(car, first.floors))
+    return Plan { scheme, banks: [Bank(block, first, cars.size)], cars: [cars], idle }
   }
 
-  pool = Pool(block, closed, first, second)
-  if second.is_empty() or pool.least_share() > pool.most_share() { return none }
+  second = division.routes[1]
+  pool = Pool(block, closed, first.floors, second.floors)
+  if pool.least_share() > pool.most_share() { return none }
 
-  banks = best_share(block, Route(block, first), Route(block, second), pool)
+  banks = best_share(block, first, second, pool)
   Plan { scheme, cars: pool.deal(banks[0].cars), banks, idle: pool.neither }
 }
 

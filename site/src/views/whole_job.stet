@@ -29,7 +29,7 @@ pub view WholeJob() {
 }
 
 view Closures() {
-  live rows = rows_of(whole_job(estate.block))
+  live rows = rows_of(whole_job(estate.survey))
   live columns = [
     column("car", "Closed car", sortable: false),
     column("advice", "Advice", sortable: false, cell_class: "wrap"),
