@@ -1,6 +1,8 @@
 // The advice for closing each car in turn. Picking a row closes that car.
 import fields
+import icons { Icon }
 import extra/data_table { column }
+import widgets/dialog
 import ../estate
 import ../rules/block { CarNumber }
 import ../rules/closure { Closure }
@@ -9,6 +11,7 @@ import ../rules/wording { duties, headline, letter, result_text }
 
 data Row {
   car: CarNumber,
+  name: Text,
   advice: Text,
   duties: Text,
   result: Text,
@@ -30,30 +33,61 @@ pub view WholeJob() {
 
 view Closures() {
   live rows = rows_of(whole_job(estate.survey))
-  live columns = [
-    column("car", "Closed car", sortable: false),
-    column("advice", "Advice", sortable: false, cell_class: "wrap"),
-    column("result", "Result", sortable: false, cell_class: "wrap"),
-  ]
-  live table = data_table.table(@rows, row => letter(row.car), @columns)
+  var is_sheet_open = false
 
   <section id="job" class="panel">
     <header>
-      <h2>"The whole job"</h2>
-      <p>"Each car is closed in turn. Pick a row to see that closure on the rest of the page."</p>
+      <div>
+        <h2>"The whole job"</h2>
+        <p>"Each car is closed in turn. Pick a row to see that closure on the rest of the page."</p>
+      </div>
+      <button class="ghost small" on.click={@is_sheet_open = true}>
+        <Icon name={icons.printer}/>
+        "Print the table"
+      </button>
     </header>
+    <Table rows={@rows} can_pick={true}/>
+  </section>
+  if @is_sheet_open { <Sheet rows={@rows} on.close={@is_sheet_open = false}/> }
+}
+
+// An open dialog is all that's printed.
+view Sheet(rows: [Row], on.close) {
+  <dialog.Dialog class="job-sheet" aria-label="The whole job, to print" on.close={on.close()}>
+    <h2>"The whole job"</h2>
+    <Table rows={rows} can_pick={false}/>
+    <footer>
+      <button on.click={on.close()}>"Close"</button>
+      <button class="primary" on.click={Window.print()}>"Print"</button>
+    </footer>
+  </dialog.Dialog>
+}
+
+view Table(rows: [Row], can_pick: Bool) {
+  live columns = [
+    column("name", "Closed", sortable: false, cell_class: "wrap"),
+    column("advice", "Advice", sortable: false, cell_class: "wrap"),
+    column("result", "Average wait or queue", sortable: false, cell_class: "wrap"),
+  ]
+  live table = data_table.table(rows, row => row.name, @columns)
+
+  <div class="closures">
     <data_table.Table table={@table} label="The advice for closing each car">
       view cell(row, field) {
         match field {
-          "car" => {
-            <button
-              class="row-link plain"
-              aria-label="Close car {letter(row.car)}"
-              aria-current={row.car == estate.closed_car}
-              on.click={estate.close_car(row.car)}
-            >
-              "Car {letter(row.car)}"
-            </button>
+          "name" => {
+            if can_pick {
+              <button
+                class="row-link plain"
+                aria-label="Close car {letter(row.car)}"
+                aria-current={row.car == estate.closed_car}
+                on.click={estate.close_car(row.car)}
+              >
+                {row.name}
+              </button>
+            } else {
+              <b>{row.name}</b>
+            }
             if row.is_worst { <span class="badge danger">"Worst"</span> }
           }
           "advice" => {
@@ -64,7 +98,7 @@ view Closures() {
         }
       }
     </data_table.Table>
-  </section>
+  </div>
 }
 
 fn rows_of(closures: [Closure]) -> List<Row> {
@@ -78,6 +112,7 @@ fn rows_of(closures: [Closure]) -> List<Row> {
 
     Row {
       car,
+      name: "Car {letter(car)}",
       advice: headline(closures[car]),
       duties: duties_text,
       result,

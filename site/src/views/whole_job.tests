@@ -1,7 +1,10 @@
 import test_tabs { BrowserTab, css, open_tab }
+import ../rules/block { Block, example }
+import ../rules/landings { Landings }
 import ./by_hand { set_residents }
 import ./cases {
-  low_and_high, odd_and_even, one_middle_car, one_tall_car, open_with, three_zones, two_low_cars,
+  limited, low_and_high, odd_and_even, one_middle_car, one_tall_car, open_with, three_zones,
+  two_low_cars,
 }
 
 with test_tabs
@@ -82,4 +85,59 @@ test "a row names an idle car, and ignores a chosen floor" {
     "1 min 37 s wait",
   ]
   expect worst(tab) == ["Car B"]
+}
+
+// Ten cars and 80 floors, with the longest rows of advice, or else the longest lists of floors.
+fn wordy_blocks() -> List<Block> {
+  (odd, even, low) =
+    (Landings { parity: :odd }, Landings { parity: :even }, Landings { highest: 1 })
+  block = Block { ..example(), floors: 80, cars: 10, usual_residents: 200, peak_percent: 100 }
+  [
+    limited(block, [odd, odd, even, even] + List.filled(6, low)),
+    limited(block, List.filled(10, odd)),
+  ]
+}
+
+test "the table is all that's printed, and fits a sheet of A4 either way round" {
+  set_time_limit(120s)
+
+  tab = open_with(wordy_blocks()[each(0, 1)])
+  rows = tab.texts(css("#job tbody tr"))
+  tab.click("Print the table")
+  tab.set_printing(true)
+  for (width, height) in [(718, 1047), (1047, 718)] {
+    tab.resize(width, height)
+    expect tab.texts(css("h1, h2, p, button")) == ["The whole job"]
+    expect rows.size == 10 and tab.texts(css("tbody tr")) == rows
+    for box in tab.bounding_boxes(css("body, .job-sheet, .job-sheet td")) {
+      expect box.x >= 0.0 and box.x + box.width <= F64(width)
+      expect box.y >= 0.0 and box.y + box.height <= F64(height)
+    }
+  }
+}
+
+test "no part of a row is cut off at any width, and a phone has them one above another" {
+  set_time_limit(120s)
+
+  tab = open_with(each(two_low_cars(), wordy_blocks()[1]))
+  for width in [320, 390, 768, 769, 1000, 1400] {
+    tab.resize(width, 800)
+    expect not tab.overflows_horizontally(css("html"))
+    cells = ["1", "2", "3"].map(at => css("#job tbody tr:nth-child(3) td:nth-child({at})"))
+    expect not cells.any(cell => tab.overflows_horizontally(cell))
+
+    (advice, result) = (tab.bounding_box(cells[1]), tab.bounding_box(cells[2]))
+    expect result.x + result.width <= F64(width)
+    if width <= 390 { expect result.y >= advice.y + advice.height }
+  }
+}
+
+test "a click anywhere on a row picks it" {
+  tab = open_with(two_low_cars())
+  tab.resize(each(390, 1280), 2400)
+  box = tab.bounding_box(css("#job tbody tr:nth-child(2)"))
+  tab.point_at(css("#job tbody tr:nth-child(2)"), box.width - 20.0, box.height - 10.0)
+  tab.pointer_down()
+  tab.pointer_up()
+  expect tab.has_text(css("#verdict"), "Car B is closed.")
 }
