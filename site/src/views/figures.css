@@ -3,6 +3,7 @@ section :global(th), section :global(th button), section :global(th span) { whit
 section :global(td), section :global(th) { padding-inline: 0.45rem; font-size: 0.85rem }
 section :global(th) { height: 3rem }
 section :global(th button) { height: auto; line-height: 1.2; text-align: inherit }
+section :global(td:first-child) { min-width: 7.5rem; white-space: normal }
 section { --background: var(--card) }
 
 .card-label { display: none; color: var(--muted-foreground) }

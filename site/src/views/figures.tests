@@ -1,5 +1,6 @@
 import test_tabs { BrowserTab, css }
 import ./by_hand { open_small_block }
+import ./cases { open_with, two_low_cars }
 
 with test_tabs
 
@@ -58,4 +59,14 @@ test "at any width, a figure has either a heading or a label" {
     expect above + beside == headings
     expect not tab.overflows_horizontally(css("html"))
   }
+}
+
+test "two groups from before the work have a row each, and the table still fits a laptop" {
+  tab = open_with(two_low_cars())
+  expect row(tab, "Before the work, floors 1–15").starts_with("2 | 168.0 | ")
+  expect row(tab, "Before the work, floors 16–40").starts_with("3 | 268.8 | ")
+
+  tab.resize(1280, 800)
+  (table, panel) = (tab.bounding_box(css("#figures table")), tab.bounding_box(css("#figures")))
+  expect table.x + table.width <= panel.x + panel.width
 }
