@@ -31,13 +31,49 @@ pub fn assess(survey: Survey, closed: CarNumber) -> Closure {
     every scheme: Scheme { not is_possible(block, scheme, closed) }
   }
 
-  working = survey.block.working_cars(closed)
-  floors = survey.block.occupied_floors().filter(floor => {
-    not working.any(car => survey.block.landings_of(car).opens_on(floor))
-  })
+  if compare(survey, closed) is some(found) {
+    proof nobody_is_cut_off(found.best, block, closed)
+    return :advised(found)
+  }
 
-  if not floors.is_empty() { return :cut_off(floors, survey.block.residents_of(floors)) }
-  :advised(compare(survey, closed) else return :no_fit)
+  floors = cut_off_floors(survey.block, closed)
+  prove floors.is_empty() or is_cut_off(block, closed, floors[0])
+  if floors.is_empty() { :no_fit } else { :cut_off(floors, survey.block.residents_of(floors)) }
+}
+
+fn cut_off_floors(block: Block, closed: CarNumber) -> List<Int> {
+  claim never panics
+  claim every floor: Int { result.has(floor) == is_cut_off(block, closed, floor) }
+  claim result.is_empty() or block.can_serve(result)
+
+  block.occupied_floors().filter(floor => not is_reached(block, closed, floor))
+}
+
+fn is_reached(block: Block, closed: CarNumber, floor: Int) -> Bool {
+  claim result
+    == any car in 0..block.cars { car != closed and block.landings_of(car).opens_on(floor) }
+
+  for car in 0..block.cars {
+    if car != closed and block.landings_of(car).opens_on(floor) { return true }
+  }
+
+  false
+}
+
+// A floor's bank has a first car, which works and opens there.
+proof fn nobody_is_cut_off(plan: Plan, block: Block, closed: CarNumber) {
+  require is_sound(plan, block, closed)
+
+  claim every floor: Int { not is_cut_off(block, closed, floor) }
+
+  prove every at, bank in plan.banks {
+    spec car = plan.cars[at][0]
+    car < block.cars and car != closed and block.fits(car, bank.floors)
+  }
+
+  prove every bank in plan.banks {
+    every floor in bank.floors { not is_cut_off(block, closed, floor) }
+  }
 }
 
 pub fn before_work(survey: Survey) -> Plan? {
@@ -60,6 +96,14 @@ pub fn before_work(survey: Survey) -> Plan? {
     }
   }
 
-  if survey.block.are_cars_alike() { return make(survey.block, :all_floors, none) }
+  if survey.block.are_cars_alike() {
+    proof count_same(
+      block.working_cars(none),
+      car => block.fits(car, block.occupied_floors()),
+      _ => true,
+    )
+    return make(survey.block, :all_floors, none)
+  }
+
   compare(survey, none)?.best
 }

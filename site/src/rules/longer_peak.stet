@@ -2,7 +2,8 @@
 import ./bank { Bank, carried_in, has_room }
 import ./block { Block, CarNumber, Minutes }
 import ./comparison { compare }
-import ./plan { Plan, is_possible, make }
+import ./plan { Plan, Scheme, floors_meant_for, is_possible, make }
+import ./pool { can_share }
 import ./route { Route, routes_ignore_the_peak }
 import ./survey { Survey }
 import ./wording { whole_minutes }
@@ -38,7 +39,7 @@ pub proof fn longer_peak_has_no_queue(
   // The scheme that was advised keeps up then, and the new advice is no worse than that.
   prove longer.occupied_floors() == block.occupied_floors()
   if compare(survey, closed) is some(found) {
-    prove is_possible(block, found.best.scheme, closed)
+    still_possible(block, found.best.scheme, closed, minutes)
     if make(longer, found.best.scheme, closed) is some(later) {
       plan_keeps_up(block, closed, found.best, minutes, later)
     }

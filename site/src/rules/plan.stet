@@ -1,7 +1,7 @@
 // A plan divides the floors into banks, and shares the working cars among them.
 import ./bank { Bank, Outcome, has_room }
 import ./block { Block, CarNumber, max_cars }
-import ./pool { Pool }
+import ./pool { Pool, can_share, have_a_car_each }
 import ./route { People, Route }
 
 // With zones, `divide` is the top floor of the low zone.
@@ -56,7 +56,7 @@ spec fn is_meant_for(scheme: Scheme, position: Int, floor: Int) -> Bool {
   }
 }
 
-spec fn floors_meant_for(block: Block, scheme: Scheme, position: Int) -> [Int] {
+pub spec fn floors_meant_for(block: Block, scheme: Scheme, position: Int) -> [Int] {
   block.occupied_floors().filter(floor => is_meant_for(scheme, position, floor))
 }
 
@@ -74,8 +74,64 @@ pub spec fn is_possible(block: Block, scheme: Scheme, closed: CarNumber?) -> Boo
   }
 }
 
+// The plan for a scheme, worked out from scratch.
 pub fn make(block: Block, scheme: Scheme, closed: CarNumber?) -> Plan? {
   claim never panics except [route.checked_trip_time, bank.checked_wait]
+  claim (result is not none) == is_possible(block, scheme, closed)
+  claim if result is some(plan) { plan.scheme == scheme and is_sound(plan, block, closed) }
+  claim if result is some(plan) and plan.banks is [only] {
+    only.floors == block.occupied_floors()
+      and only.cars == block.working_cars(closed).count(car => block.fits(car, only.floors))
+  }
+
+  give_cars(block, try division_of(block, scheme), closed)
+}
+
+// A scheme's routes, one for each bank. They're the slow part of a plan, and are the same whichever
+// car is closed.
+pub type Division { pub readonly scheme: Scheme, routes: List<Route> }
+  claim @routes.size == if @scheme == :all_floors { 1 } else { 2 }
+
+pub spec fn Division.is_for(self, block: Block) -> Bool {
+  every position, route in @routes {
+    route.floors == floors_meant_for(block, @scheme, position) and is_route_in(block, route)
+  }
+}
+
+spec fn is_route_in(block: Block, route: Route) -> Bool {
+  block.can_serve(route.floors)
+    and Route(block, route.floors) returns _
+    and identical(route, Route(block, route.floors))
+}
+
+// Whether each of a scheme's banks would have someone to carry.
+pub spec fn has_residents(block: Block, scheme: Scheme) -> Bool {
+  not floors_meant_for(block, scheme, 0).is_empty()
+    and (scheme == :all_floors or not floors_meant_for(block, scheme, 1).is_empty())
+}
+
+pub fn division_of(block: Block, scheme: Scheme) -> Division? {
+  claim never panics except [route.checked_trip_time]
+  claim (result is not none) == has_residents(block, scheme)
+  claim if result is some(division) { division.scheme == scheme and division.is_for(block) }
+
+  occupied = block.occupied_floors()
+  first = occupied.filter(floor => is_in_first_bank(scheme, floor))
+  second = occupied.filter(floor => not is_in_first_bank(scheme, floor))
+  if first.is_empty() { return none }
+  if scheme == :all_floors { return Division { scheme, routes: [Route(block, first)] } }
+  if second.is_empty() { return none }
+
+  Division { scheme, routes: [Route(block, first), Route(block, second)] }
+}
+
+// This is none if the banks can't each have a car.
+pub fn give_cars(block: Block, division: Division, closed: CarNumber?) -> Plan? {
+  proved require division.is_for(block)
+
+  spec scheme = division.scheme
+
+  claim never panics except [bank.checked_wait]
   claim (result is not none) == is_possible(block, scheme, closed)
   claim if result is some(plan) { plan.scheme == scheme and is_sound(plan, block, closed) }
   claim if result is some(plan) {
@@ -102,6 +158,10 @@ pub fn make(block: Block, scheme: Scheme, closed: CarNumber?) -> Plan? {
     }
   }
 
+  claim if result is some(plan) and plan.banks is [only] {
+    only.cars == block.working_cars(closed).count(car => block.fits(car, only.floors))
+  }
+
   // Two cars could only swap banks if the earlier letter is in the first.
   claim if result is some(plan) and plan.banks is [low, high] {
     every one in plan.cars[0] {
@@ -112,7 +172,8 @@ pub fn make(block: Block, scheme: Scheme, closed: CarNumber?) -> Plan? {
   }
 
   claim if result is some(plan) and plan.banks is [low, high] {
-    is_best_share(plan.banks, block, closed, low.floors, high.floors)
+    can_share(block, closed, low.floors, high.floors, low.cars, high.cars)
+      and is_best_share(plan.banks, block, closed, low.floors, high.floors)
   }
 
   // A queue is never shown if some way to share the cars would have room for everyone.
@@ -125,36 +186,14 @@ pub fn make(block: Block, scheme: Scheme, closed: CarNumber?) -> Plan? {
     }
   }
 
-  give_cars(block, try division_of(block, scheme), closed)
-}
-
-// A scheme's routes, one for each bank. They're the slow part of a plan, and are the same whichever
-// car is closed.
-pub type Division { pub readonly scheme: Scheme, routes: List<Route> }
-  claim @routes.size == if @scheme == :all_floors { 1 } else { 2 }
-
-// This is none if a bank would have nobody to carry.
-pub fn division_of(block: Block, scheme: Scheme) -> Division? {
-  occupied = block.occupied_floors()
-  first = occupied.filter(floor => is_in_first_bank(scheme, floor))
-  second = occupied.filter(floor => not is_in_first_bank(scheme, floor))
-  if first.is_empty() { return none }
-  if scheme == :all_floors { return Division { scheme, routes: [Route(block, first)] } }
-  if second.is_empty() { return none }
-
-  Division { scheme, routes: [Route(block, first), Route(block, second)] }
-}
-
-// This is none if the banks can't each have a car.
-pub fn give_cars(block: Block, division: Division, closed: CarNumber?) -> Plan? {
-  (scheme, first) = (division.scheme, division.routes[0])
-  if scheme == :all_floors {
+  first = division.routes[0]
+  if division.scheme == :all_floors {
     working = block.working_cars(closed)
     cars = working.filter(car => block.fits(car, first.floors))
     if cars.is_empty() { return none }
 
     idle = working.filter(car => not block.fits(car, first.floors))
-    return Plan { scheme, banks: [Bank(block, first, cars.size)], cars: [cars], idle }
+    return Plan { scheme: :all_floors, banks: [Bank(block, first, cars.size)], cars: [cars], idle }
   }
 
   second = division.routes[1]
@@ -162,28 +201,29 @@ pub fn give_cars(block: Block, division: Division, closed: CarNumber?) -> Plan? 
   if pool.least_share() > pool.most_share() { return none }
 
   banks = best_share(block, first, second, pool)
-  Plan { scheme, cars: pool.deal(banks[0].cars), banks, idle: pool.neither }
+  cars = pool.deal(banks[0].cars)
+  prove banks[0].floors == first.floors and banks[1].floors == second.floors
+  prove every car in cars[0] { block.fits(car, first.floors) }
+  prove every car in cars[1] { block.fits(car, second.floors) }
+  prove every floor in first.floors { is_meant_for(scheme, 0, floor) }
+  prove every floor in second.floors { is_meant_for(scheme, 1, floor) }
+  prove every floor: Int {
+    first.floors.has(floor) == (block.residents_on(floor) > 0 and is_meant_for(scheme, 0, floor))
+      and second.floors.has(floor)
+        == (block.residents_on(floor) > 0 and not is_meant_for(scheme, 0, floor))
+  }
+
+  prove every floor: Int {
+    banks.count(bank => bank.floors.has(floor)) == if block.residents_on(floor) > 0 { 1 } else { 0 }
+  }
+
+  Plan { scheme: division.scheme, banks, cars, idle: pool.neither }
 }
 
 table is_in_first_bank(scheme: Scheme, floor: Int) -> Bool {
   :all_floors    | _ => true
   :odd_even      | _ => floor % 2 == 1
   :zones(divide) | _ => floor <= divide
-}
-
-// Whether the first floors can have `share` cars and the second `rest`, using all that fit either.
-pub spec fn can_share(
-  block: Block,
-  closed: CarNumber?,
-  first: [Int],
-  second: [Int],
-  share: Int,
-  rest: Int,
-) -> Bool {
-  working = block.working_cars(closed)
-  1 <= share <= working.count(car => block.fits(car, first))
-    and 1 <= rest <= working.count(car => block.fits(car, second))
-    and share + rest == working.count(car => block.fits(car, first) or block.fits(car, second))
 }
 
 // No way to share the working cars between the two sets of floors does better than `banks`.
@@ -210,6 +250,7 @@ spec fn is_best_share(
 // Tries each way to share the pool's cars, and returns the two banks of the best.
 fn best_share(block: Block, first: Route, second: Route, pool: Pool) -> List<Bank> {
   proved require pool.least_share() <= pool.most_share()
+  proved require is_route_in(block, first) and is_route_in(block, second)
 
   claim never panics except [bank.checked_wait]
   claim result is [one, _]
@@ -222,10 +263,29 @@ fn best_share(block: Block, first: Route, second: Route, pool: Pool) -> List<Ban
         <= rank(overall(two_banks(block, first, second, share, pool.running() - share)))
   }
 
+  claim every bank in result { bank.is_for(block) }
+  claim every share in pool.least_share()..=pool.most_share() {
+    if has_room(block, first.floors, share)
+        and has_room(block, second.floors, pool.running() - share) {
+      overall(result) is :wait(_)
+    }
+  }
+
   (least, running) = (pool.least_share(), pool.running())
   shares = List.filled_by(pool.most_share() - least + 1, i => {
     two_banks(block, first, second, least + i, running - (least + i))
   })
+
+  prove every share in least..=pool.most_share() {
+    two_banks(block, first, second, share, running - share) returns _
+      and identical(shares[share - least], two_banks(block, first, second, share, running - share))
+  }
+
+  prove every share in least..=pool.most_share() {
+    if has_room(block, first.floors, share) and has_room(block, second.floors, running - share) {
+      overall(shares[share - least]) is :wait(_)
+    }
+  }
 
   shares.min_by(banks => rank(overall(banks))) else never
 }

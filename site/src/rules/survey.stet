@@ -1,14 +1,18 @@
 // A block with the routes of all its schemes, so that each closure needn't work them out again.
 import ./block { Block, CarNumber }
-import ./plan { Division, Plan, Scheme, division_of, give_cars, is_possible, is_sound, make }
+import ./plan {
+  Division, Plan, Scheme, division_of, give_cars, has_residents, is_possible, is_sound, make,
+}
 
 // The simpler schemes are first.
 pub type Survey { pub readonly block: Block, divisions: List<Division> }
   claim every division in @divisions {
-    identical(division_of(@block, division.scheme), some(division))
+    division.is_for(@block) and identical(division_of(@block, division.scheme), some(division))
   }
   claim every scheme: Scheme {
-    division_of(@block, scheme) is none or any division in @divisions { division.scheme == scheme }
+    if has_residents(@block, scheme) {
+      any division in @divisions { division.scheme == scheme }
+    }
   }
 
 pub fn Survey.new(block: Block) -> Survey {
@@ -19,6 +23,13 @@ pub fn Survey.new(block: Block) -> Survey {
   var schemes: List<Scheme> = [:all_floors, :odd_even]
   for divide in 1..block.floors { schemes.push(:zones(divide)) }
   prove every divide in 1..block.floors { schemes.has(:zones(divide)) }
+  prove every divide: Int {
+    if has_residents(block, :zones(divide)) { 1 <= divide < block.floors }
+  }
+
+  prove every scheme: Scheme {
+    if has_residents(block, scheme) { schemes.has(scheme) }
+  }
 
   Survey { block, divisions: schemes.filter_map(scheme => division_of(block, scheme)) }
 }
@@ -38,5 +49,16 @@ pub fn Survey.plans(self, closed: CarNumber?) -> List<Plan> {
     }
   }
 
-  @divisions.filter_map(division => give_cars(@block, division, closed))
+  plans = @divisions.filter_map(division => give_cars(@block, division, closed))
+  prove every division in @divisions {
+    identical(make(@block, division.scheme, closed), give_cars(@block, division, closed))
+  }
+
+  prove every division in @divisions {
+    if make(@block, division.scheme, closed) is some(made) {
+      any plan in plans { identical(plan, made) }
+    }
+  }
+
+  plans
 }

@@ -38,6 +38,54 @@ proof fn bank_keeps_up(block: Block, bank: Bank, minutes: Minutes, later: Bank) 
   routes_ignore_the_peak(block, minutes, bank.floors)
 }
 
+// The same cars work, and fit the same floors, however long the peak is.
+proof fn cars_ignore_the_peak(
+  block: Block,
+  closed: CarNumber?,
+  minutes: Minutes,
+  first: [Int],
+  second: [Int],
+) {
+  spec longer = Block { ..block, peak_minutes: minutes }
+  spec working = block.working_cars(closed)
+
+  claim longer.working_cars(closed) == working
+  claim every car: CarNumber {
+    longer.fits(car, first) == block.fits(car, first)
+      and longer.fits(car, second) == block.fits(car, second)
+  }
+
+  claim working.count(car => longer.fits(car, first))
+    == working.count(car => block.fits(car, first))
+  claim working.count(car => longer.fits(car, second))
+    == working.count(car => block.fits(car, second))
+  claim working.count(car => longer.fits(car, first) or longer.fits(car, second))
+    == working.count(car => block.fits(car, first) or block.fits(car, second))
+
+  count_same(working, car => longer.fits(car, first), car => block.fits(car, first))
+  count_same(working, car => longer.fits(car, second), car => block.fits(car, second))
+  count_same(
+    working,
+    car => longer.fits(car, first) or longer.fits(car, second),
+    car => block.fits(car, first) or block.fits(car, second),
+  )
+}
+
+proof fn still_possible(block: Block, scheme: Scheme, closed: CarNumber?, minutes: Minutes) {
+  spec longer = Block { ..block, peak_minutes: minutes }
+
+  require is_possible(block, scheme, closed)
+
+  claim is_possible(longer, scheme, closed)
+
+  prove longer.occupied_floors() == block.occupied_floors()
+  spec first = floors_meant_for(block, scheme, 0)
+  spec second = floors_meant_for(block, scheme, 1)
+  prove floors_meant_for(longer, scheme, 0) == first
+    and floors_meant_for(longer, scheme, 1) == second
+  cars_ignore_the_peak(block, closed, minutes, first, second)
+}
+
 // The old way to share the cars now has room, so the best way has no queue.
 proof fn plan_keeps_up(
   block: Block,
@@ -56,6 +104,31 @@ proof fn plan_keeps_up(
 
   prove later.banks.size == plan.banks.size
   prove every i in 0..plan.banks.size { later.banks[i].floors == plan.banks[i].floors }
+  prove every bank in plan.banks { bank.is_for(block) }
+  prove every bank in later.banks { bank.is_for(longer) }
   bank_keeps_up(block, plan.banks[0], minutes, later.banks[0])
   if plan.banks.size == 2 { bank_keeps_up(block, plan.banks[1], minutes, later.banks[1]) }
+
+  spec first = plan.banks[0]
+  spec second = plan.banks[plan.banks.size - 1]
+  cars_ignore_the_peak(block, closed, minutes, first.floors, second.floors)
+  if plan.banks.size == 1 {
+    prove later.banks[0].floors == first.floors
+    prove first.cars == block.working_cars(closed).count(car => block.fits(car, first.floors))
+    prove later.banks[0].cars
+      == longer.working_cars(closed).count(car => longer.fits(car, first.floors))
+    prove later.banks[0].cars == first.cars
+  } else {
+    prove can_share(block, closed, first.floors, second.floors, first.cars, second.cars)
+    prove can_share(longer, closed, first.floors, second.floors, first.cars, second.cars)
+    prove can_share(
+      longer,
+      closed,
+      first.floors,
+      second.floors,
+      later.banks[0].cars,
+      later.banks[1].cars,
+    )
+    prove later.banks[0].cars + later.banks[1].cars == first.cars + second.cars
+  }
 }
