@@ -76,6 +76,37 @@ proof fn nobody_is_cut_off(plan: Plan, block: Block, closed: CarNumber) {
   }
 }
 
+// Where the landings make no difference, there's always advice, and it uses every other car.
+pub proof fn alike_cars_all_run(survey: Survey, closed: CarNumber) {
+  spec block = survey.block
+
+  require block.are_cars_alike() and closed < block.cars and not block.occupied_floors().is_empty()
+  require assess(survey, closed) returns _
+
+  claim assess(survey, closed) is :advised(found) and every plan in found.plans {
+    plan.idle.is_empty() and plan.banks.sum(bank => bank.cars) == block.cars - 1
+  }
+
+  spec car = block.working_cars(closed)[0]
+  prove block.fits(car, block.occupied_floors())
+  prove is_possible(block, :all_floors, closed)
+  if assess(survey, closed) is :advised(found) {
+    prove every plan in found.plans { plan.idle.is_empty() } by {
+      none_is_idle(plan, block, closed)
+    }
+  }
+}
+
+proof fn none_is_idle(plan: Plan, block: Block, closed: CarNumber) {
+  require is_sound(plan, block, closed) and block.are_cars_alike()
+
+  claim plan.idle.is_empty()
+
+  prove every floor in plan.banks[0].floors { block.occupied_floors().has(floor) }
+  prove every car in 0..block.cars { block.fits(car, plan.banks[0].floors) }
+  prove plan.idle.is_empty() or plan.idle[0] < block.cars
+}
+
 pub fn before_work(survey: Survey) -> Plan? {
   spec block = survey.block
 

@@ -1,6 +1,8 @@
+import random
+import ./bank { Bank }
 import ./block { example }
 import ./landings { Landings }
-import ./samples { simple_block }
+import ./samples { limited_block, simple_block }
 
 test "a floor is cut off only if someone lives there, and no car that works opens on it" {
   var block = simple_block([5, 6, 0, 7, 8])
@@ -25,4 +27,23 @@ test "before the work, cars that are alike serve all floors, though zones would 
 
   block.set_landings(0, Landings { highest: 39 })
   expect before_work(Survey(block))?.scheme is some(:zones(_))
+}
+
+fn figures(closure: Closure) -> List<(Scheme, List<Bank>)> {
+  :advised(found) = closure else return []
+  found.plans.map(plan => (plan.scheme, plan.banks))
+}
+
+test "if every car opens on every occupied floor, each closure has the figures of no limits" {
+  var rng = random.new(2027)
+  for _ in 0..50 {
+    plain = Block { ..limited_block(edit rng), landings: Map() }
+    var block = copy plain
+    occupied = block.occupied_floors()
+    block.set_landings(0, Landings { lowest: occupied.first(), highest: occupied.last() })
+    expect block.are_cars_alike()
+    for closed in 0..block.cars {
+      expect figures(assess(Survey(block), closed)) == figures(assess(Survey(plain), 0))
+    }
+  }
 }
