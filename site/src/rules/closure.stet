@@ -4,6 +4,8 @@ import ./comparison { Comparison, compare }
 import ./plan { Plan, Scheme, is_possible, is_sound, make, rank }
 import ./survey { Survey }
 
+part proofs/closure
+
 // A floor is cut off if someone lives there, and no working car opens on it.
 pub type Closure = advised(Comparison) | no_fit | cut_off(floors: List<Int>, residents: Int)
 
@@ -37,7 +39,6 @@ pub fn assess(survey: Survey, closed: CarNumber) -> Closure {
   }
 
   floors = cut_off_floors(survey.block, closed)
-  prove floors.is_empty() or is_cut_off(block, closed, floors[0])
   if floors.is_empty() { :no_fit } else { :cut_off(floors, survey.block.residents_of(floors)) }
 }
 
@@ -60,22 +61,6 @@ fn is_reached(block: Block, closed: CarNumber, floor: Int) -> Bool {
   false
 }
 
-// A floor's bank has a first car, which works and opens there.
-proof fn nobody_is_cut_off(plan: Plan, block: Block, closed: CarNumber) {
-  require is_sound(plan, block, closed)
-
-  claim every floor: Int { not is_cut_off(block, closed, floor) }
-
-  prove every at, bank in plan.banks {
-    spec car = plan.cars[at][0]
-    car < block.cars and car != closed and block.fits(car, bank.floors)
-  }
-
-  prove every bank in plan.banks {
-    every floor in bank.floors { not is_cut_off(block, closed, floor) }
-  }
-}
-
 // Where the landings make no difference, there's always advice, and it uses every other car.
 pub proof fn alike_cars_all_run(survey: Survey, closed: CarNumber) {
   spec block = survey.block
@@ -95,16 +80,6 @@ pub proof fn alike_cars_all_run(survey: Survey, closed: CarNumber) {
       none_is_idle(plan, block, closed)
     }
   }
-}
-
-proof fn none_is_idle(plan: Plan, block: Block, closed: CarNumber) {
-  require is_sound(plan, block, closed) and block.are_cars_alike()
-
-  claim plan.idle.is_empty()
-
-  prove every floor in plan.banks[0].floors { block.occupied_floors().has(floor) }
-  prove every car in 0..block.cars { block.fits(car, plan.banks[0].floors) }
-  prove plan.idle.is_empty() or plan.idle[0] < block.cars
 }
 
 pub fn before_work(survey: Survey) -> Plan? {

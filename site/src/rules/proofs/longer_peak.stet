@@ -61,14 +61,6 @@ proof fn cars_ignore_the_peak(
     == working.count(car => block.fits(car, second))
   claim working.count(car => longer.fits(car, first) or longer.fits(car, second))
     == working.count(car => block.fits(car, first) or block.fits(car, second))
-
-  count_same(working, car => longer.fits(car, first), car => block.fits(car, first))
-  count_same(working, car => longer.fits(car, second), car => block.fits(car, second))
-  count_same(
-    working,
-    car => longer.fits(car, first) or longer.fits(car, second),
-    car => block.fits(car, first) or block.fits(car, second),
-  )
 }
 
 proof fn still_possible(block: Block, scheme: Scheme, closed: CarNumber?, minutes: Minutes) {
@@ -78,7 +70,6 @@ proof fn still_possible(block: Block, scheme: Scheme, closed: CarNumber?, minute
 
   claim is_possible(longer, scheme, closed)
 
-  prove longer.occupied_floors() == block.occupied_floors()
   spec first = floors_meant_for(block, scheme, 0)
   spec second = floors_meant_for(block, scheme, 1)
   prove floors_meant_for(longer, scheme, 0) == first
@@ -113,11 +104,8 @@ proof fn plan_keeps_up(
   spec second = plan.banks[plan.banks.size - 1]
   cars_ignore_the_peak(block, closed, minutes, first.floors, second.floors)
   if plan.banks.size == 1 {
-    prove later.banks[0].floors == first.floors
-    prove first.cars == block.working_cars(closed).count(car => block.fits(car, first.floors))
     prove later.banks[0].cars
       == longer.working_cars(closed).count(car => longer.fits(car, first.floors))
-    prove later.banks[0].cars == first.cars
   } else {
     prove can_share(block, closed, first.floors, second.floors, first.cars, second.cars)
     prove can_share(longer, closed, first.floors, second.floors, first.cars, second.cars)
