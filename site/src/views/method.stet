@@ -18,6 +18,9 @@ pub view Method() {
       <Point title="The best option">
         "Any option whose cars all keep up beats one with a growing queue. Then the shorter wait wins, or the queue that clears soonest on the worst-served floors. Each group of floors gets at least one car of its own."
       </Point>
+      <Point title="Landings">
+        "A car is only given a group of floors if it opens on all of the occupied ones, and stands idle if it fits no group. Three or more zones aren't tried. The worst closure is one that cuts off the most residents, then one that fits no option, then the slowest."
+      </Point>
       <Point title="What's left out">
         "Nobody rides up, holds the doors or takes the stairs. Calls are answered oldest first. Real cars that fill near the top and pass the lower floors carry more than this, and make those floors wait longer."
       </Point>
