@@ -93,7 +93,10 @@ pub fn before_work(survey: Survey) -> Plan? {
   }
 
   claim if result is some(plan) and block.are_cars_alike() {
-    plan.scheme == :all_floors and plan.banks[0].cars == block.cars
+    plan.scheme == :all_floors
+      and plan.banks[0].cars == block.cars
+      and plan.banks[0].floors == block.occupied_floors()
+      and plan.banks[0].is_for(block)
   }
 
   claim if result is some(plan) and not block.are_cars_alike() {

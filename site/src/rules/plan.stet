@@ -63,22 +63,20 @@ pub spec fn floors_meant_for(block: Block, scheme: Scheme, position: Int) -> [In
 // A scheme has a plan unless one of its banks would have nobody to carry, or no car of its own.
 pub spec fn is_possible(block: Block, scheme: Scheme, closed: CarNumber?) -> Bool {
   (first, second) = (floors_meant_for(block, scheme, 0), floors_meant_for(block, scheme, 1))
-  working = block.working_cars(closed)
-  if first.is_empty() { return false }
-  if scheme == :all_floors {
-    return any car in working { block.fits(car, first) }
-  }
-
-  not second.is_empty() and any one in working {
-    block.fits(one, first) and any other in working { other != one and block.fits(other, second) }
-  }
+  if not has_residents(block, scheme) { return false }
+  if scheme != :all_floors { return have_a_car_each(block, closed, first, second) }
+  any car in block.working_cars(closed) { block.fits(car, first) }
 }
 
-// The plan for a scheme, worked out from scratch.
+// The plan for a scheme, worked out from scratch. The rest of its claims are on give_cars.
 pub fn make(block: Block, scheme: Scheme, closed: CarNumber?) -> Plan? {
   claim never panics except [route.checked_trip_time, bank.checked_wait]
   claim (result is not none) == is_possible(block, scheme, closed)
   claim if result is some(plan) { plan.scheme == scheme and is_sound(plan, block, closed) }
+  claim if result is some(plan) {
+    every bank in plan.banks { bank.is_for(block) }
+  }
+
   claim if result is some(plan) and plan.banks is [only] {
     only.floors == block.occupied_floors()
       and only.cars == block.working_cars(closed).count(car => block.fits(car, only.floors))
