@@ -23,6 +23,7 @@ table ordinary_range(setting: Setting) -> (F64, F64) {
   :door_opening    => (1.5, 4.0)
   :door_closing    => (2.5, 7.0)
   :step_time       => (0.8, 2.0)
+  :common_floor    => any_range(setting)
 }
 
 fn any_range(setting: Setting) -> (F64, F64) { (setting.least, setting.most) }
@@ -31,6 +32,8 @@ fn any_range(setting: Setting) -> (F64, F64) { (setting.least, setting.most) }
 fn drawn_block(edit rng: Rng, range_of: fn(Setting) -> (F64, F64)) -> Block {
   var block = simple_block([])
   for setting in Setting.all {
+    // No estimate has it, and drawing it would change the samples that README.md reports on.
+    if setting == :common_floor { continue }
     (least, most) = range_of(setting)
     number = least + (most - least) * rng.float()
     text = number.to_fixed(if setting.is_whole { 0 } else { 2 })

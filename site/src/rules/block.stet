@@ -8,6 +8,7 @@ pub const max_population = max_floors * max_residents
 pub const max_cars = 10
 
 pub type FloorCount = Int where 1 <= it <= max_floors
+pub type CommonFloor = Int where 1 <= it <= max_floors
 pub type Residents = Int where 0 <= it <= max_residents
 pub type Percent = Int where 1 <= it <= 100
 pub type Minutes = Int where 5 <= it <= 120
@@ -43,6 +44,8 @@ pub data Block {
   step_time: Pause,
   // The cars that have limits. One that's beyond the number of cars is kept but ignored.
   landings: Map<CarNumber, Limited> = Map(),
+  // Nobody lives there, but everyone goes. Only the lobby notices have it, and no estimate does.
+  common_floor: CommonFloor? = none,
 }
 
 pub Block is Json

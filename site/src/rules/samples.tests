@@ -32,6 +32,7 @@ pub fn simple_block(residents: [Residents]) -> Block {
 
 // Every way to put a block's entries at the ends of their ranges, with its residents spread evenly,
 // or as unevenly as they can be. The two door times go together, and the caller picks the cars.
+// There's no common floor, since no estimate has one.
 pub fn extreme_blocks() -> List<Block> {
   layouts: List<List<Residents>> = [
     [1],
@@ -44,7 +45,7 @@ pub fn extreme_blocks() -> List<Block> {
 
   var blocks = layouts.map(layout => simple_block(layout))
   for setting in Setting.all {
-    if setting is :floors | :usual_residents | :cars | :door_closing { continue }
+    if setting is :floors | :usual_residents | :cars | :door_closing | :common_floor { continue }
     blocks = blocks.flat_map(block => {
       [setting.least, setting.most].map(end => {
         setting.entered(block, "{end}") else panic("it was refused")

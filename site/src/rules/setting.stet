@@ -1,8 +1,8 @@
 // The numbers in a block that have a field of their own, and how their text is read.
 import unicode
 import ./block {
-  Acceleration, Block, Capacity, CarCount, FloorCount, FloorHeight, Minutes, Pause, Percent,
-  Residents, Speed, max_cars,
+  Acceleration, Block, Capacity, CarCount, CommonFloor, FloorCount, FloorHeight, Minutes, Pause,
+  Percent, Residents, Speed, max_cars,
 }
 
 // The limits here are for people to read. Those that count are on the block's types.
@@ -19,6 +19,7 @@ pub table Setting | label: Str                | unit: Str | least: F64 | most: F
   door_opening    | "Doors opening"           | "s"       | 0.5        | 15.0      | false
   door_closing    | "Doors held and closing"  | "s"       | 0.5        | 15.0      | false
   step_time       | "One person in or out"    | "s"       | 0.5        | 15.0      | false
+  common_floor    | "Common floor"            | ""        | 1.0        | 80.0      | true
 }
 
 pub fn Setting.text_in(self, block: Block) -> Text {
@@ -35,10 +36,12 @@ pub fn Setting.text_in(self, block: Block) -> Text {
     :door_opening => "{block.door_opening}"
     :door_closing => "{block.door_closing}"
     :step_time => "{block.step_time}"
+    :common_floor => block.common_floor.map(floor => "{floor}") else ""
   }
 }
 
-// The block with this setting changed, or none if the text isn't a number that it can have.
+// The block with this setting changed, or none if the text isn't a number that it can have. Only
+// the common floor may be blank.
 pub fn Setting.entered(self, take block: Block, typed: Str) -> Block? {
   // Some phones' keypads have only a comma for the decimal mark.
   text = unicode.trim(typed).replace(",", ".")
@@ -55,6 +58,8 @@ pub fn Setting.entered(self, take block: Block, typed: Str) -> Block? {
     :door_opening => block.door_opening = try Pause.of(try text.to_float())
     :door_closing => block.door_closing = try Pause.of(try text.to_float())
     :step_time => block.step_time = try Pause.of(try text.to_float())
+    :common_floor if text == "" => block.common_floor = none
+    :common_floor => block.common_floor = try CommonFloor.of(try text.to_int())
   }
 
   block

@@ -38,7 +38,8 @@ legend {
 .field { display: flex; justify-content: space-between; align-items: center; gap: 0.5rem; font-weight: 400 }
 .field .input { flex: 0 0 6rem; width: 6rem; min-height: 1.9rem; padding-block: 0; gap: 0.3rem }
 .field input { min-height: 0; padding-block: 0.2rem; text-align: right; font-variant-numeric: tabular-nums }
-.closed-car { margin-top: 0.3rem }
+.common-floor { display: grid; gap: 0.3rem }
+.common-floor, .closed-car { margin-top: 0.3rem }
 .closed-car :global(select) { flex: 0 0 6rem; width: 6rem; min-height: 1.9rem; padding-block: 0 }
 .unit { flex: 0 0 1.7rem; align-self: center; color: var(--muted-foreground); font-size: 0.75rem }
 .input:has([aria-invalid="true"]), .floors input:invalid { border-color: var(--queue); outline-color: var(--queue) }

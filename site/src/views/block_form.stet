@@ -21,6 +21,7 @@ pub view BlockForm() {
     <div>
       <Group legend="The block" settings={[:floors, :floor_height, :usual_residents]}/>
       <Population/>
+      <CommonFloor/>
     </div>
     <Group legend="The morning peak" settings={[:peak_percent, :peak_minutes]}/>
     <div>
@@ -88,10 +89,18 @@ view Field(setting: Setting) {
   </label>
   if @is_refused {
     kind = if setting.is_whole { "whole number" } else { "number" }
+    or_blank = if setting == :common_floor { ", or leave it blank" } else { "" }
+    kept = if @in_use == "" { "no common floor" } else { @in_use }
     <p class="problem" id="problem-{setting.name}" role="alert">
-      "Enter a {kind} from {setting.least} to {setting.most}. The results are for {@in_use}."
+      "Enter a {kind} from {setting.least} to {setting.most}{or_blank}. The results are for {kept}."
     </p>
   }
+}
+
+view CommonFloor() {
+  <div class="common-floor">
+    <Field key={estate.times_restored} setting={:common_floor}/>
+  </div>
 }
 
 view Population() {

@@ -39,7 +39,7 @@ fn take_step(tab: BrowserTab, edit model: Model, step: Step) {
       text = text_for(setting, typing)
       tab.type(setting.label, text)
       tab.press("tab")
-      if typing is :least | :more {
+      if typing is :least | :more or (setting, typing) == (:common_floor, :blank) {
         model.numbers[setting] = text
         _ = model.refused.swap_remove(setting)
       } else {

@@ -105,3 +105,16 @@ test "a block that was saved before cars had landings loads with no message" {
   expect tab.count(role(:alert)) == 0
   expect tab.texts(css("#population")) == ["928 residents. Floor 25 is empty."]
 }
+
+test "a block that was saved before there was a common floor loads with no message, and has none" {
+  tab = open_tab("/")
+  tab.store(
+    :local,
+    "block",
+    `{"floors":30,"floor_height":2.75,"usual_residents":32,"exceptions":[[25,0]],"peak_percent":35,"peak_minutes":30,"cars":5,"capacity":15,"speed":2.5,"acceleration":0.8,"door_opening":2.5,"door_closing":5,"step_time":1.2,"landings":[[0,{"lowest":10,"highest":30,"parity":"every_floor"}]]}`,
+  )
+  tab.reload()
+  expect tab.count(role(:alert)) == 0 and tab.value("Common floor") == ""
+  expect tab.texts(css("#population, #limits"))
+    == ["928 residents. Floor 25 is empty.", "Car A opens on floors 10–30."]
+}
