@@ -53,9 +53,9 @@ pub fn cars_text(cars: Int) -> Text { cars.with_noun("car", "cars") }
 pub fn letter(car: CarNumber) -> Text { "ABCDEFGHIJ"[car..car + 1] }
 
 // Such as "A, B and C".
-pub fn listed(items: [Text]) -> Text {
-  if items.size <= 2 { return items.join(" and ") }
-  "{items[..items.size - 1].join(", ")} and {items[items.size - 1]}"
+pub fn listed(items: [Text], last_word: Str = "and") -> Text {
+  if items.size <= 2 { return items.join(" {last_word} ") }
+  "{items[..items.size - 1].join(", ")} {last_word} {items[items.size - 1]}"
 }
 
 pub fn letters_text(cars: [CarNumber]) -> Text { listed(cars.map(letter)) }
@@ -96,6 +96,12 @@ pub fn limits_text(block: Block) -> Text {
 
 pub fn idle_text(plan: Plan) -> Text? {
   if plan.idle.is_empty() { none } else { "{cars_do(plan.idle, "stand")} idle." }
+}
+
+// Which cars to take to the common floor.
+pub fn directions(floor: Int, cars: [CarNumber]) -> Text {
+  if cars.is_empty() { return "No running car stops at floor {floor}." }
+  "For floor {floor}, take car {listed(cars.map(letter), last_word: "or")}."
 }
 
 // A sentence for each bank's cars, and one for any that are idle.

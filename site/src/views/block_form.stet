@@ -3,6 +3,7 @@
 import widgets/dialog
 import ../estate
 import ../rules/block { Block }
+import ../rules/common_floor { floor_in_use }
 import ../rules/setting { Setting }
 import ./closed_car { ClosedCar }
 import ./landings_form { LandingsForm }
@@ -100,6 +101,10 @@ view Field(setting: Setting) {
 view CommonFloor() {
   <div class="common-floor">
     <Field key={estate.times_restored} setting={:common_floor}/>
+    if estate.block.common_floor is some(floor) and floor_in_use(estate.block) is none {
+      why = if floor > estate.block.floors { "it's above the top floor" } else { "people live there" }
+      <p id="ignored" class="note" role="status">"Floor {floor} is ignored, because {why}."</p>
+    }
   </div>
 }
 

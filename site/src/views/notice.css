@@ -1,6 +1,7 @@
 .notice { width: min(38rem, 94vw); max-width: none; text-align: center }
 h2 { margin: 0.5rem 0 0; font: 700 2.2rem/1.1 var(--font-heading) }
 .lead { margin-top: 0; font-size: 1.1rem }
+.directions { font-size: 1.1rem; font-weight: 700 }
 
 .bank { padding: 1rem; border: 3px solid var(--bank); border-radius: var(--panel-radius) }
 .bank h3 { margin: 0; font-size: 1.7rem }

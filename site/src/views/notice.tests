@@ -1,6 +1,6 @@
 import test_tabs { css, open_tab }
 import ../estate { Choice }
-import ../rules/block { example }
+import ../rules/block { Block, example }
 import ../rules/landings { Landings }
 import ./by_hand { open_small_block, set_residents }
 import ./cases { limited, odd_and_even, one_middle_car, open_with }
@@ -120,8 +120,10 @@ test "the notice prints on one sheet" {
 test "any notice is all that's printed, and fits a sheet either way round" {
   set_time_limit(120s)
 
-  // In the second block, car A has no doors, and takes another line to say so.
-  tab = open_with(limited(example(), [each(Landings {}, Landings { lowest: 80, parity: :odd })]))
+  // In the second block, car A has no doors, and takes another line to say so. With 80 floors, the
+  // common floor takes one too.
+  landings = each(Landings {}, Landings { lowest: 80, parity: :odd })
+  tab = open_with(limited(Block { ..example(), common_floor: 25 }, [landings]))
   tab.type("Cars before the work", "10")
   tab.type("Floors above the lobby", each("2", "80"))
   for (width, height) in [a4, (a4.1, a4.0)] {
