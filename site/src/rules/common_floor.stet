@@ -1,9 +1,17 @@
 // What the lobby notices say of the common floor. A plan is made without it, and only read here.
 import ./block { Block, CarNumber, CommonFloor }
-import ./plan { Plan }
+import ./plan { Plan, is_sound }
 
 // The common floor, unless there's none or it's ignored.
 pub fn floor_in_use(block: Block) -> CommonFloor? {
+  claim never panics
+  claim every floor: CommonFloor {
+    (result == some(floor))
+      == (block.common_floor == some(floor)
+        and floor <= block.floors
+        and not block.occupied_floors().has(floor))
+  }
+
   floor = try block.common_floor
   if floor > block.floors or block.residents_on(floor) > 0 { none } else { floor }
 }
@@ -11,6 +19,25 @@ pub fn floor_in_use(block: Block) -> CommonFloor? {
 // The floors above the lobby that a notice lists for the bank at `position`. A resident may board
 // any of its cars, so it only has the common floor if they all open there.
 pub fn stops(block: Block, plan: Plan, position: Int) -> List<Int> {
+  require 0 <= position < plan.banks.size
+
+  spec own = plan.banks[position].floors
+
+  claim never panics
+  claim if floor_in_use(block) is none { result == own }
+  claim every floor: Int {
+    spec is_added = floor_in_use(block) is some(common)
+      and floor == common
+      and every car in plan.cars[position] { block.landings_of(car).opens_on(floor) }
+    result.has(floor) == (own.has(floor) or is_added)
+  }
+
+  claim if block.can_serve(own) {
+    every high in 0..result.size {
+      every low in 0..high { result[low] < result[high] }
+    }
+  }
+
   floors = plan.banks[position].floors
   common = floor_in_use(block) else return floors
   if not plan.cars[position].all(car => block.landings_of(car).opens_on(common)) { return floors }
@@ -20,7 +47,28 @@ pub fn stops(block: Block, plan: Plan, position: Int) -> List<Int> {
 
 // The running cars that open on a floor, in order of letter.
 pub fn cars_to(block: Block, plan: Plan, floor: CommonFloor) -> List<CarNumber> {
+  claim never panics
+  claim every closed: CarNumber {
+    if is_sound(plan, block, closed) {
+      every car: CarNumber {
+        spec is_running = car < block.cars and car != closed and not plan.idle.has(car)
+        result.has(car) == (is_running and block.landings_of(car).opens_on(floor))
+      }
+    }
+  }
+
+  claim every later in 0..result.size {
+    every earlier in 0..later { result[earlier] < result[later] }
+  }
+
   block.working_cars(none).filter(car => {
     plan.cars.any(cars => cars.has(car)) and block.landings_of(car).opens_on(floor)
   })
+}
+
+// Whichever of a group's cars a resident boards, it has a door at each stop that's listed.
+pub proof fn every_stop_has_a_door(block: Block, closed: CarNumber, plan: Plan, position: Int) {
+  require is_sound(plan, block, closed) and 0 <= position < plan.banks.size
+
+  claim every car in plan.cars[position] { block.fits(car, stops(block, plan, position)) }
 }

@@ -178,6 +178,15 @@ test "the notices keep the common floor while its text is refused, and lose it w
   expect tab.count(role(:alert)) == 0 and notices(tab) == without
 }
 
+test "the verdict, cards, towers and tables leave out the common floor" {
+  set_time_limit(120s)
+
+  tab = open_with(each(example(), one_middle_car()))
+  (words, drawn) = (tab.texts(css("main")), tab.count(css("main *")))
+  enter(tab, "25")
+  expect tab.texts(css("main")) == words and tab.count(css("main *")) == drawn
+}
+
 test "the common floor is saved, restored and undone with the block" {
   set_time_limit(120s)
 
