@@ -102,7 +102,11 @@ view CommonFloor() {
   <div class="common-floor">
     <Field key={estate.times_restored} setting={:common_floor}/>
     if estate.block.common_floor is some(floor) and floor_in_use(estate.block) is none {
-      why = if floor > estate.block.floors { "it's above the top floor" } else { "people live there" }
+      why = if floor > estate.block.floors {
+        "it's above the top floor"
+      } else {
+        "people live there"
+      }
       <p id="ignored" class="note" role="status">"Floor {floor} is ignored, because {why}."</p>
     }
   </div>
