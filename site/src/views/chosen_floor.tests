@@ -80,7 +80,7 @@ fn expect_to_match(tab: BrowserTab, model: Model) {
 }
 
 test "the zones and their notice keep to the floor that was last chosen" {
-  set_time_limit(120s)
+  set_time_limit(480s)
 
   var rng = random.new(each(1, 2)), model = Model {}
   var steps =

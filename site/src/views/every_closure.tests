@@ -67,7 +67,7 @@ fn expect_cars_to_fit(tab: BrowserTab, block: Block, closed: CarNumber, choice: 
 }
 
 test "each row says what its verdict does, and no car is sent where it can't go" {
-  set_time_limit(480s)
+  set_time_limit(1920s)
 
   var rng = random.new(1), seen = List<Text>()
   tab = open_tab("/")

@@ -37,6 +37,8 @@ test "the form sums up the limits, which are still there after a reload" {
 }
 
 test "a lowest landing above the highest is refused, until either is mended" {
+  set_time_limit(120s)
+
   tab = open_landings()
   tab.type("Lowest landing of car A", "30")
   tab.type("Highest landing of car A", "20")
@@ -50,6 +52,8 @@ test "a lowest landing above the highest is refused, until either is mended" {
 }
 
 test "no part of a refused landing is kept, and the other end can still be entered" {
+  set_time_limit(120s)
+
   tab = open_landings()
   tab.type("Lowest landing of car A", "5")
   tab.type("Highest landing of car A", "20")

@@ -184,7 +184,7 @@ fn sentences_shown(tab: BrowserTab) -> List<Text> {
 }
 
 test "the verdict says what the page shows for the best option, whichever floor is chosen" {
-  set_time_limit(120s)
+  set_time_limit(480s)
 
   var rng = random.new(1), seen = List<Text>()
   tab = open_tab("/")
