@@ -33,6 +33,17 @@ pub fn one_middle_car() -> Block {
   limited(Block { ..example(), peak_percent: 25 }, [Landings { lowest: 10, highest: 30 }])
 }
 
+// Ten cars and 80 floors, with the longest rows of advice, or else the longest lists of floors.
+pub fn wordy_blocks() -> List<Block> {
+  (odd, even, low) =
+    (Landings { parity: :odd }, Landings { parity: :even }, Landings { highest: 1 })
+  block = Block { ..example(), floors: 80, cars: 10, usual_residents: 200, peak_percent: 100 }
+  [
+    limited(block, [odd, odd, even, even] + List.filled(6, low)),
+    limited(block, List.filled(10, odd)),
+  ]
+}
+
 pub fn open_with(block: Block) -> BrowserTab {
   tab = open_blank_tab()
   tab.store(:local, "block", json.encode(block))

@@ -1,10 +1,8 @@
 import test_tabs { BrowserTab, css, open_tab }
-import ../rules/block { Block, example }
-import ../rules/landings { Landings }
 import ./by_hand { set_residents }
 import ./cases {
-  limited, low_and_high, odd_and_even, one_middle_car, one_tall_car, open_with, three_zones,
-  two_low_cars,
+  low_and_high, odd_and_even, one_middle_car, one_tall_car, open_with, three_zones, two_low_cars,
+  wordy_blocks,
 }
 
 with test_tabs
@@ -85,17 +83,6 @@ test "a row names an idle car, and ignores a chosen floor" {
     "1 min 37 s wait",
   ]
   expect worst(tab) == ["Car B"]
-}
-
-// Ten cars and 80 floors, with the longest rows of advice, or else the longest lists of floors.
-fn wordy_blocks() -> List<Block> {
-  (odd, even, low) =
-    (Landings { parity: :odd }, Landings { parity: :even }, Landings { highest: 1 })
-  block = Block { ..example(), floors: 80, cars: 10, usual_residents: 200, peak_percent: 100 }
-  [
-    limited(block, [odd, odd, even, even] + List.filled(6, low)),
-    limited(block, List.filled(10, odd)),
-  ]
 }
 
 test "the table is all that's printed, and fits a sheet of A4 either way round" {
