@@ -88,7 +88,7 @@ main { display: grid; grid-template-columns: minmax(0, 1fr); gap: 1.1rem }
 }
 
 /* In one column, the answer comes first, with the entries that change it just below. */
-@media (width < 60rem) {
+@media screen and (width < 60rem) {
   .page { grid-template-columns: minmax(0, 1fr); padding-inline: 0.75rem }
   main { display: contents }
   .masthead, #verdict, main > .empty { order: -1 }
@@ -96,7 +96,18 @@ main { display: grid; grid-template-columns: minmax(0, 1fr); gap: 1.1rem }
   .panel { padding-inline: 0.9rem }
 }
 
-/* The look covers the page to print a dialog, but what's covered would still take up blank sheets. */
 @media print {
+  /* The charts are drawn with backgrounds, which a browser would leave out. */
+  :root, body { background: none; print-color-adjust: exact }
+
+  /* Each part goes whole below the last. A grid that's split between sheets prints over itself. */
+  .page, main, .panel { display: block }
+  .page { padding: 0 2px }
+  .panel { padding: 0.8rem }
+  .page :is(aside, main > *, .panel > * + *) { margin-top: 0.9rem }
+  aside, section, tr { break-inside: avoid }
+  .panel > header { break-after: avoid }
+
+  /* The look covers the page to print a dialog, but what's covered would still take up blank sheets. */
   .page:has(dialog) :not(:has(dialog), dialog, dialog *) { display: none }
 }

@@ -8,11 +8,11 @@ aside {
   font-size: 0.875rem;
 }
 
-@media (width >= 60rem) {
+@media screen and (width >= 60rem) {
   aside { position: sticky; top: 1rem; max-height: calc(100dvh - 2rem); overflow-y: auto }
 }
 
-@media (40rem <= width < 60rem) {
+@media print, (40rem <= width < 60rem) {
   aside { grid-template-columns: 1fr 1fr; align-items: start; column-gap: 2rem }
 }
 
@@ -49,3 +49,10 @@ legend {
 .floors label { gap: 0.1rem; color: var(--muted-foreground); font-size: 0.75rem; text-align: center }
 .floors input { width: 100%; padding-inline: 0.2rem; text-align: center }
 .floors input:not(:placeholder-shown) { background: var(--accent); font-weight: 700 }
+
+/* A field can't be scrolled on paper, so it grows to fit its text. */
+@media print {
+  button { display: none }
+  .field .input { flex: 0 1 auto; flex-wrap: nowrap; width: auto; min-width: 6rem }
+  .field input { flex: auto; field-sizing: content }
+}

@@ -40,3 +40,10 @@ li { display: flex; flex-wrap: wrap; justify-content: space-between; gap: 0.1rem
 .gauge span { display: block; height: 100%; border-radius: inherit; background: var(--bank); transition: width 0.2s }
 .gauge::after { content: ""; position: absolute; inset: -2px auto -2px 80%; border-left: 2px solid var(--foreground) }
 .queue .gauge { background: linear-gradient(to right, var(--muted) 80%, color-mix(in srgb, var(--queue) 25%, var(--card)) 80%) }
+
+@media print {
+  footer > :global(button) { display: none }
+
+  /* At the top of a sheet, the shadow's edge would be left on the one before. */
+  article.best { box-shadow: inset 0 0 0 1px var(--bank) }
+}

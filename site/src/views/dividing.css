@@ -42,3 +42,7 @@ input { display: block; width: calc(100% - 100% / var(--columns) + 16px); margin
 .tried span { padding-left: 0.5rem; border-left: 4px solid var(--bank) }
 .use-best { display: flex; flex-wrap: wrap; align-items: center; gap: 0.3rem 0.6rem }
 .use-best small { color: var(--muted-foreground) }
+
+@media print {
+  input, button { display: none }
+}

@@ -9,3 +9,7 @@
 input, select { width: 100%; min-width: 0 }
 input { padding-inline: 0.2rem; text-align: center }
 .problem { grid-column: 2 / -1; color: var(--queue); font-size: 0.8rem }
+
+@media print {
+  button { display: none }
+}

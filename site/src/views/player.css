@@ -26,3 +26,10 @@
 .queue-chart svg { width: 100%; height: 2.6rem; overflow: visible }
 polygon { fill: var(--queue-chart, var(--bank)); opacity: 0.45 }
 line { stroke: var(--foreground); stroke-width: 1.5; vector-effect: non-scaling-stroke }
+
+/* The clock stays, since it says which moment the towers show. */
+@media print {
+  .player { position: static; background: none }
+  .player > :not(#clock) { display: none }
+  #clock { text-align: left }
+}

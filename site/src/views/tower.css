@@ -37,3 +37,8 @@ text { dominant-baseline: central; text-anchor: end }
 .idle { --bank: #7d786d }
 .load { fill: var(--bank) }
 .open .cab { fill: #ffd37a; filter: drop-shadow(0 0 2.5px #ffab1a) }
+
+/* A card fits a sheet that's sideways. */
+@media print {
+  svg { max-height: 20rem }
+}

@@ -16,3 +16,8 @@ polyline { fill: none; stroke: var(--part); stroke-width: 3; vector-effect: non-
 
 .ribbon { position: absolute; inset: calc(100% + 0.35rem) 0 auto; display: flex; height: 0.85rem }
 .ribbon span { background: var(--part) }
+
+/* The ribbon and the times hang below the chart, and what follows has to stay clear of them. */
+@media print {
+  .trip-chart { height: 10rem; margin-bottom: 3.2rem }
+}

@@ -6,3 +6,9 @@ p { margin: 0 }
 .caution { display: flex; align-items: baseline; gap: 0.4rem; margin-top: 0.35rem; color: #ffcf87; font-weight: 600 }
 .caution :global(svg) { flex: none; translate: 0 0.15em }
 .cars { margin-top: 0.35rem }
+
+@media print {
+  section, section.overloaded { border: 3px solid var(--bank); background: none; color: var(--foreground) }
+  section.overloaded { border-color: var(--queue) }
+  .eyebrow, .caution { color: inherit }
+}
