@@ -30,6 +30,33 @@ test "closing the list of floors with Escape keeps the last entry too" {
   expect tab.texts(css("#population")) == ["1,298 residents. Floor 25 has 50."]
 }
 
+test "a floor's corrected number loses its mark, and is kept" {
+  set_time_limit(120s)
+
+  tab = open_tab("/")
+  tab.click("Edit floor by floor")
+  tab.type("Residents on floor 25", "250")
+  tab.press("enter")
+  expect tab.count(css(".floors input:invalid")) == 1
+  tab.type("Residents on floor 25", "20")
+  expect tab.count(css(".floors input:invalid")) == 0
+  if each(true, false) { tab.press("escape") } else { tab.click("Done") }
+  expect tab.texts(css("#population")) == ["1,268 residents. Floor 25 has 20."]
+  expect tab.count(role(:alert)) == 0
+  expect tab.texts(css("#verdict h2")) == ["Divide the block above floor 21"]
+  expect tab.has_text(css("#verdict"), "about 1 min 37 s on average")
+}
+
+test "Escape abandons a floor's number that wasn't corrected, and says so" {
+  tab = open_tab("/")
+  tab.click("Edit floor by floor")
+  tab.type("Residents on floor 25", "250")
+  tab.press("enter")
+  tab.press("escape")
+  expect tab.texts(css("#population")) == ["1,248 residents. Floor 25 is empty."]
+  expect tab.has_text(role(:alert), "Residents on floor 25: This isn't valid.")
+}
+
 test "an entry that's out of range isn't used, and the page says why" {
   tab = open_tab("/")
   tab.type("Cars before the work", "1")
