@@ -57,6 +57,17 @@ test "Escape abandons a floor's number that wasn't corrected, and says so" {
   expect tab.has_text(role(:alert), "Residents on floor 25: This isn't valid.")
 }
 
+test "the list of floors takes any script's digits, with spaces or a sign" {
+  tab = open_tab("/")
+  tab.type("Floors above the lobby", "1")
+  tab.click("Edit floor by floor")
+  for i, text in ["１０", "\u{661}\u{661}", "\u{3000}12 ", "+13", "\u{200e}014"] {
+    tab.type("Residents on floor 1", text)
+    tab.press("enter")
+    expect tab.texts(css("#population")) == ["{10 + i} residents. Floor 1 has {10 + i}."]
+  }
+}
+
 test "an entry that's out of range isn't used, and the page says why" {
   tab = open_tab("/")
   tab.type("Cars before the work", "1")

@@ -72,13 +72,13 @@ fn close_the_list(tab: BrowserTab, closing: Closing) {
     :done => tab.click("Done")
     :escape => tab.press("escape")
     :click_outside => {
-      tab.point_at(css(".floor-list"), -20.0, 20.0)
+      tab.point_at(css("dialog"), -20.0, 20.0)
       tab.pointer_down()
       tab.pointer_up()
     }
   }
 
-  expect tab.count(css(".floor-list")) == 0
+  expect tab.count(css("dialog")) == 0
 }
 
 fn expect_to_match(tab: BrowserTab, model: Model) {
@@ -131,6 +131,44 @@ test "a floor's entry is kept if it's valid, however the list is closed" {
   closing = each(Closing.all)
   texts = ["50", "500", "", "few", "0", "-1", "200"]
   play(texts.flat_map(text => [1, 3].map(floor => Step.enter_floor(floor, text, closing))))
+}
+
+// A field in each list. They take the same texts here, and "250" begins as one that they'd take.
+table Listed | opener: Str           | label: Str {
+  floor      | "Edit floor by floor" | "Residents on floor 1"
+  landing    | "Edit the landings"   | "Highest landing of car A"
+}
+
+const valid_texts: List<Text> = ["20", "7", ""]
+const invalid_texts: List<Text> = ["250", "few"]
+const marked = "dialog input:is(:invalid, [aria-invalid=true])"
+
+test "however a list's field is corrected, valid text has no mark, and is kept" {
+  set_time_limit(480s)
+
+  (field, closing) = (each(Listed.all), each(Closing.all))
+  (tab, _) = open_with_model()
+  var rng = random.new(Int(closing)), kept = if field == :floor { "5" } else { "" }
+  for _ in 0..12 {
+    tab.click(field.opener)
+    expect tab.value(field.label) == kept
+
+    for edits_left in reverse 0..3 {
+      is_valid = rng.below(2) == 0
+      texts = if is_valid { valid_texts } else { invalid_texts }
+      text = texts[rng.below(texts.size)]
+      tab.type(field.label, text)
+      if is_valid { expect tab.count(css(marked)) == 0 }
+
+      key = ["enter", "tab", ""][rng.below(3)]
+      if key != "" { tab.press(key) }
+      if key == "enter" and not is_valid { expect tab.count(css(marked)) == 1 }
+      if is_valid and (key != "" or edits_left == 0) { kept = copy text }
+    }
+
+    close_the_list(tab, closing)
+    tab.reload()
+  }
 }
 
 test "after Undo, the block is as if the example had never been restored" {
