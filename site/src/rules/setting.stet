@@ -65,6 +65,28 @@ pub fn Setting.entered(self, take block: Block, typed: Str) -> Block? {
   block
 }
 
+// A floor's own number of residents, or a blank for the usual number. It's a type of its own, since
+// a field that's tied to an optional can't tell a blank from text that's invalid.
+pub data FloorEntry { residents: Residents? }
+
+pub FloorEntry is Shown {
+  fn text(self) -> Text { @residents.map(count => "{count}") else "" }
+}
+
+pub FloorEntry is FromText {
+  // The digits may be any script's, such as the full-width ones of a Chinese keyboard.
+  fn read(text: Str) -> FloorEntry? {
+    var plain = ""
+    for c in unicode.trim(text).chars {
+      if unicode.is_default_ignorable(c) { continue }
+      if unicode.digit_value(c) is some(digit) { plain.add("{digit}") } else { plain.push_char(c) }
+    }
+
+    if plain == "" { return FloorEntry { residents: none } }
+    FloorEntry { residents: try Residents.of(try plain.to_int()) }
+  }
+}
+
 // Makes the same entries in `block` as turned `start` into `now`.
 pub fn repeat_entries(edit block: Block, start: Block, now: Block) {
   for setting in Setting.all {

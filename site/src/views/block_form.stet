@@ -4,7 +4,7 @@ import widgets/dialog
 import ../estate
 import ../rules/block { Block }
 import ../rules/common_floor { floor_in_use }
-import ../rules/setting { Setting }
+import ../rules/setting { FloorEntry, Setting }
 import ./closed_car { ClosedCar }
 import ./landings_form { LandingsForm }
 
@@ -139,21 +139,36 @@ view FloorList(on.close) {
       "A blank floor has the usual {estate.block.usual_residents}. Enter up to 200, or 0 for a refuge floor or any other where nobody lives."
     </p>
     <div class="floors">
-      for floor in 1..=estate.block.floors {
-        <label>
-          "{floor}/F"
-          <input
-            aria-label="Residents on floor {floor}"
-            inputmode="numeric"
-            placeholder="{estate.block.usual_residents}"
-            value={estate.block.exceptions.get(floor)}
-            on.change={estate.set_residents(floor, value)}
-          />
-        </label>
-      }
+      for floor in 1..=estate.block.floors { <FloorField floor={floor}/> }
     </div>
     <footer><button id="floors-done" class="primary" on.click={close()}>"Done"</button></footer>
   </dialog.Dialog>
+}
+
+// Tying the field to a var has its text checked at each key. While that's invalid, the var has the
+// entry from before this edit.
+view FloorField(floor: Int) {
+  live in_use = FloorEntry { residents: estate.block.exceptions.get(floor) }
+  var typed = @in_use
+
+  task follow_entry {
+    restart on @in_use
+
+    @typed = @in_use
+  }
+
+  <label>
+    "{floor}/F"
+    <input
+      aria-label="Residents on floor {floor}"
+      inputmode="numeric"
+      placeholder="{estate.block.usual_residents}"
+      value={edit @typed}
+      on.change={
+        if FloorEntry.read(value) is some(it) { estate.set_residents(floor, it.residents) }
+      }
+    />
+  </label>
 }
 
 fn exceptions_text(block: Block) -> Text {

@@ -54,8 +54,7 @@ fn take_step(tab: BrowserTab, edit model: Model, step: Step) {
         _ = model.floors.swap_remove(floor)
       } else if text.to_int() is some(number) and Residents.of(number) is some(residents) {
         model.floors[floor] = residents
-      } else if closing != :escape {
-        // Escape just abandons text that's marked as invalid. Any other way out has a notice.
+      } else {
         expect tab.texts(role(:alert)).any(it => it.starts_with("Residents on floor {floor}"))
         tab.click("Dismiss")
       }
