@@ -1,5 +1,10 @@
 // Undo takes back the restoring of the example, and nothing else.
-import test_tabs { css, open_tab }
+import json
+import random { Rng }
+import test_tabs { BrowserTab, css, open_tab, wait }
+import ../rules/block { Block, Percent, Residents, example }
+import ../rules/landings { Landing, Landings }
+import ./by_hand { set_residents }
 
 with test_tabs
 
@@ -29,4 +34,134 @@ test "it keeps a share that was entered between them too" {
   tab.click("Restore the example")
   tab.click("Undo")
   expect [tab.value(floors), tab.value(share)] == ["33", "25"]
+}
+
+data Entries { block: Block = example(), chosen: Int? = none }
+
+// `unrestored` has had each entry, and none of the restores that Undo is offered for.
+type Model { shown: Entries, unrestored: Entries, time_left: Duration = 0s }
+
+type Entry = peak(Percent) | residents(Residents?) | highest(Landing?) | divide(Int?)
+type Step = enter | refuse | restore | pause | undo
+
+fn Entries.enter(edit self, entry: Entry) {
+  match entry {
+    :peak(percent) => @block.peak_percent = percent
+    :residents(count) => @block.set_residents(3, count)
+    :highest(highest) => @block.set_landings(0, Landings { highest })
+    :divide(floor) => @chosen = floor
+  }
+}
+
+fn text_of(number: Int?) -> Text { number.map(it => "{it}") else "" }
+
+// Each kind of entry may be the example's own.
+fn enter(tab: BrowserTab, edit model: Model, edit rng: Rng) {
+  pick = rng.below(3)
+  entry: Entry = match rng.below(4) {
+    0 => :peak([35, 20, 25][pick])
+    1 => :residents(if pick == 0 { none } else { 10 * pick })
+    2 => :highest(if pick == 0 { none } else { 50 + pick })
+    else => :divide(if pick == 0 { none } else { pick })
+  }
+
+  before = copy model.shown
+  model.shown.enter(entry)
+  if model.shown == before { return }
+  model.unrestored.enter(entry)
+  match entry {
+    :peak(percent) => {
+      tab.type(share, "{percent}")
+      tab.press("tab")
+    }
+    :residents(count) => set_residents(tab, 3, text_of(count))
+    :highest(highest) => {
+      tab.click("Edit the landings")
+      tab.type("Highest landing of car A", text_of(highest))
+      tab.click("Done")
+    }
+    :divide(some(floor)) => tab.click(css("#divide-{floor}"))
+    :divide(none) => tab.click("Use the best floor")
+  }
+}
+
+fn take_step(tab: BrowserTab, edit model: Model, step: Step, edit rng: Rng) {
+  match step {
+    :enter => enter(tab, edit model, edit rng)
+    :refuse => {
+      tab.type(share, "200")
+      tab.press("tab")
+    }
+    :restore => if model.shown != Entries {} {
+      tab.click("Restore the example")
+      (model.shown, model.time_left) = (Entries {}, 10s)
+    }
+    :pause => {
+      wait(6s)
+      model.time_left -= 6s
+      if model.time_left <= 0s { model.unrestored = model.shown }
+    }
+    :undo => if model.time_left > 0s {
+      tab.click("Undo")
+      (model.shown, model.time_left) = (model.unrestored, 0s)
+    }
+  }
+}
+
+test "after any run of entries and restores, Undo gives the block as if it had never been restored" {
+  set_time_limit(480s)
+
+  var rng = random.new(each(1, 2)), model = Model { shown: Entries {}, unrestored: Entries {} }
+  var steps = List.filled(40, Step.enter) + List.filled(12, Step.restore)
+  for _ in 0..5 { steps.extend([:refuse, :pause, :undo]) }
+  rng.shuffle(edit steps)
+
+  tab = open_tab("/")
+  for step in steps + [:undo] {
+    take_step(tab, edit model, step, edit rng)
+    expect tab.count("Undo") == if model.time_left > 0s { 1 } else { 0 }
+    expect json.decode<Block>(tab.stored(:local, "block") else json.encode(example()))
+      == model.shown.block
+    expect json.decode<Int?>(tab.stored(:local, "dividing_floor") else "null") == model.shown.chosen
+  }
+}
+
+test "Undo is offered for ten seconds from the latest restore, and a later one starts afresh" {
+  set_time_limit(120s)
+
+  tab = open_tab("/")
+  for (label, text, pause) in [(floors, "33", 11s), (share, "25", 9s), ("Full speed", "3", 9s)] {
+    tab.type(label, text)
+    tab.click("Restore the example")
+    wait(pause)
+  }
+
+  tab.click("Undo")
+  expect [tab.value(floors), tab.value(share), tab.value("Full speed")] == ["40", "25", "3"]
+}
+
+test "an entry that's put back to the example's number is kept, and a refused one isn't" {
+  set_time_limit(120s)
+
+  tab = open_tab("/")
+  tab.type(floors, "33")
+  tab.type(share, "25")
+  tab.click("Restore the example")
+  for (label, text) in [(floors, "45"), (share, "200"), (floors, "40")] { tab.type(label, text) }
+  tab.click("Undo")
+  expect [tab.value(floors), tab.value(share)] == ["40", "25"]
+}
+
+test "another tab's entries between two restores are kept, and its own restore has its own Undo" {
+  set_time_limit(120s)
+
+  (tab, other) = (open_tab("/"), open_tab("/"))
+  tab.type(floors, "33")
+  tab.click("Restore the example")
+  other.type(share, "25")
+  tab.click("Restore the example")
+  other.type("Full speed", "3")
+  other.click("Restore the example")
+  for either in each([tab, other], [other, tab]) { either.click("Undo") }
+  expect [tab.value(floors), tab.value(share), tab.value("Full speed")] == ["33", "25", "3"]
 }
