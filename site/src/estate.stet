@@ -54,10 +54,13 @@ pub live chosen_floor = @chosen_divide.value
 
 pub fn divide_at(floor: DividingFloor) {
   is_best = @comparison?.best_zones?.scheme == some(:zones(floor))
-  @chosen_divide.set(if is_best { none } else { floor })
+  if is_best { divide_at_best() } else { @chosen_divide.set(floor) }
 }
 
-pub fn divide_at_best() { @chosen_divide.set(none) }
+pub fn divide_at_best() {
+  @chosen_divide.set(none)
+  if edit @undo is some(offered) { offered.chosen = none }
+}
 
 pub fn plan_for(choice: Choice) -> Plan? {
   found = try @comparison
@@ -127,21 +130,45 @@ pub fn enter_landings(car: CarNumber, landings: Landings) {
 // The form starts its fields afresh whenever this changes.
 pub var times_restored = 0
 
+// What Undo brings back, and the blocks that the form has held since it was last restored.
+data Undo { block: Block, chosen: DividingFloor?, since: List<Block> = [example()] }
+
+// This is none unless Undo is offered.
+var undo: Undo? = none
+
+// A field that's changed and then put back to the example's number has been entered too, which the
+// last block alone wouldn't show.
+pub fn finish_entry() {
+  if edit @undo is some(offered) { offered.since.push(@block) }
+}
+
+// Whatever has been entered or chosen meanwhile, in any tab, is kept.
+fn Undo.block_after(self, now: Block) -> Block {
+  var kept = copy @block
+  for earlier in @since { repeat_entries(edit kept, earlier, now) }
+  kept
+}
+
+fn Undo.chosen_after(self, now: DividingFloor?) -> DividingFloor? {
+  if now is none { @chosen } else { now }
+}
+
 pub action restore_example() {
   restart if running
 
   @times_restored += 1
   entered = @saved.change(it => replace(edit it, example()))
   chosen = @chosen_divide.change(it => it.take())
-  if await toasts.show_with_button("The example block is back.", "Undo") {
-    // Whatever has been entered or chosen meanwhile, in any tab, is kept.
-    @saved.change(it => {
-      now = replace(edit it, entered)
-      repeat_entries(edit it, example(), now)
-    })
 
-    @chosen_divide.change(it => {
-      if it is none { it = chosen }
-    })
+  // An Undo that's still offered goes on to cover this restore too.
+  @undo = match @undo {
+    some(last) => Undo { block: last.block_after(entered), chosen: last.chosen_after(chosen) }
+    none => Undo { block: entered, chosen }
+  }
+
+  is_pressed = await toasts.show_with_button("The example block is back.", "Undo")
+  if @undo.take() is some(offered) and is_pressed {
+    @saved.change(it => it = offered.block_after(it))
+    @chosen_divide.change(it => it = offered.chosen_after(it))
   }
 }

@@ -9,7 +9,7 @@ import ./closed_car { ClosedCar }
 import ./landings_form { LandingsForm }
 
 pub view BlockForm() {
-  <aside id="entries" aria-label="Entries">
+  <aside id="entries" aria-label="Entries" on.change={estate.finish_entry()}>
     if estate.is_block_unreadable {
       <Unreadable>"The saved entries couldn't be read, so this is the example."</Unreadable>
     }

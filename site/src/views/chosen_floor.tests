@@ -1,6 +1,6 @@
 // Whatever the manager does, and in whichever tab, the zones are those that were last chosen.
 import random { Rng }
-import test_tabs { BrowserTab, css, open_tab }
+import test_tabs { BrowserTab, css, open_tab, wait }
 
 with test_tabs
 
@@ -57,7 +57,11 @@ fn take_step(tab: BrowserTab, edit model: Model, step: Step, edit rng: Rng) {
       tab.type("Floors above the lobby", "{model.floors}")
     }
     :change_share => tab.type("Share who leave", "{rng.between(5, 99)}")
-    :restore => model = Model {}
+    :restore => {
+      // A later Undo would take this back too, if it were still offered.
+      wait(11s)
+      model = Model {}
+    }
     :restore_and_undo => tab.click("Undo")
     :choose_before_undo => {
       choose(tab, edit model, 40, edit rng)
