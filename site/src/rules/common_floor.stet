@@ -1,5 +1,6 @@
-// What the lobby notices say of the common floor. A plan is made without it, and only read here.
+// What the page says of the common floor. A plan is made without it, and only read here.
 import ./block { Block, CarNumber, CommonFloor }
+import ./closure { Closure }
 import ./plan { Plan, is_sound }
 
 // The common floor, unless there's none or it's ignored.
@@ -64,6 +65,19 @@ pub fn cars_to(block: Block, plan: Plan, floor: CommonFloor) -> List<CarNumber> 
   block.working_cars(none).filter(car => {
     plan.cars.any(cars => cars.has(car)) and block.landings_of(car).opens_on(floor)
   })
+}
+
+// The common floor, if the advice for a closure runs no car that stops there.
+pub fn missed_floor(block: Block, closure: Closure) -> CommonFloor? {
+  claim never panics
+  claim if result is some(floor) { floor_in_use(block) == some(floor) and closure is :advised(_) }
+  claim if floor_in_use(block) is some(floor) and closure is :advised(found) {
+    (result is not none) == cars_to(block, found.best, floor).is_empty()
+  }
+
+  :advised(found) = closure else return none
+  floor = try floor_in_use(block)
+  if cars_to(block, found.best, floor).is_empty() { floor } else { none }
 }
 
 // Whichever of a group's cars a resident boards, it has a door at each stop that's listed.

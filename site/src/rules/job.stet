@@ -1,5 +1,7 @@
 // The whole job closes each car in turn. This file says which closure will be worst.
+import ./block { Block, CarNumber }
 import ./closure { Closure, assess }
+import ./common_floor { missed_floor }
 import ./plan { rank }
 import ./survey { Survey }
 
@@ -11,6 +13,23 @@ pub fn whole_job(survey: Survey) -> List<Closure> {
   claim every car, closure in result { identical(closure, assess(survey, car)) }
 
   List.filled_by(survey.block.cars, car => assess(survey, car))
+}
+
+// Whether it makes no difference which car is closed.
+pub fn are_closures_alike(block: Block) -> Bool { block.are_cars_alike() }
+
+// That's never said when the closed car decides whether a running car stops at the common floor.
+pub proof fn alike_closures_agree(survey: Survey, one: CarNumber, other: CarNumber) {
+  spec block = survey.block
+
+  require are_closures_alike(block) and not block.occupied_floors().is_empty()
+  require one < block.cars and other < block.cars
+  require assess(survey, one) returns _ and assess(survey, other) returns _
+
+  claim missed_floor(block, assess(survey, one)) == missed_floor(block, assess(survey, other))
+
+  closure.alike_cars_all_run(survey, one)
+  closure.alike_cars_all_run(survey, other)
 }
 
 // The rule for the worst row. The code has its own `harm`. Keep the two apart, so that a slip in

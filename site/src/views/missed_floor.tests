@@ -1,7 +1,11 @@
 // What the verdict and the whole job say when no running car stops at the common floor.
-import test_tabs { BrowserTab, css }
+import json
+import random { Rng }
+import test_tabs { BrowserTab, css, open_tab }
 import ../rules/block { Block, CommonFloor, example }
 import ../rules/landings { Landings }
+import ../rules/samples { limited_block }
+import ../rules/wording { letter }
 import ./cases { limited, open_with }
 
 with test_tabs
@@ -62,4 +66,60 @@ test "a car that opens there but stands idle isn't running" {
   results = tab.texts(css("#job .result"))
   expect results[0] == "1 min 27 s wait"
   expect results[1..].all(result => result.starts_with("queue grows to 55 people,"))
+}
+
+// In half of these the common floor is the top one, and the cars differ only in reaching it.
+fn drawn_block(edit rng: Rng) -> Block {
+  var block = limited_block(edit rng)
+  var common = rng.between(1, block.floors)
+  if rng.below(2) == 0 {
+    common = block.floors
+    for car in 0..block.cars {
+      block.set_landings(car, Landings {
+        highest: if rng.below(3) == 0 { none } else { common - 1 },
+      })
+    }
+  }
+
+  block.set_residents(common, 0)
+  Block { ..block, common_floor: common }
+}
+
+// The advised option's notice has this line or doesn't. With no advice, there's no notice.
+fn line_on_notice(tab: BrowserTab) -> List<Text> {
+  if tab.count(css("article.best")) == 0 { return [] }
+  tab.click(css("article.best > footer > button"))
+  lines = tab.texts(css(".notice .directions")).filter(it => it.starts_with("No running car"))
+  tab.click("Close")
+  lines
+}
+
+test "whichever car is closed, the verdict and its row have the line just when its notice does" {
+  set_time_limit(960s)
+
+  var rng = random.new(1), seen = Set<(Bool, Int)>()
+  tab = open_tab("/")
+  for _ in 0..24 {
+    block = drawn_block(edit rng)
+    if block.population() == 0 { continue }
+    tab.store(:local, "block", json.encode(block))
+    has_table = tab.count(css("#job table")) == 1
+
+    var lines = Set<List<Text>>()
+    for closed in 0..block.cars {
+      tab.type("Closed car", letter(closed))
+      due = line_on_notice(tab)
+      expect tab.texts(css("#verdict .missed")) == due
+      if has_table {
+        expect tab.texts(css("#job tbody tr:nth-child({closed + 1}) .missed")) == due
+      }
+
+      lines.add(due)
+    }
+
+    expect has_table == (lines.size > 1 or not block.are_cars_alike())
+    seen.add((block.are_cars_alike(), lines.size))
+  }
+
+  expect seen.size == 4
 }

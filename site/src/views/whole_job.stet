@@ -6,7 +6,7 @@ import widgets/dialog
 import ../estate
 import ../rules/block { CarNumber }
 import ../rules/closure { Closure }
-import ../rules/job { whole_job, worst_of }
+import ../rules/job { are_closures_alike, whole_job, worst_of }
 import ../rules/wording { duties, headline, letter, result_text }
 
 data Row {
@@ -22,7 +22,7 @@ data Row {
 Row is fields.Fields
 
 pub view WholeJob() {
-  if estate.block.are_cars_alike() {
+  if are_closures_alike(estate.block) {
     <p id="job" class="note">
       "Every car opens on every occupied floor, so it makes no difference which is closed."
     </p>
