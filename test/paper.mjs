@@ -19,8 +19,9 @@ const example = {
 // The largest block, with the longest rows in the table of the whole job.
 const largest = {
   ...example, floors: 80, cars: 10, usual_residents: 200, peak_percent: 100,
+  exceptions: [[80, 0]], common_floor: 80,
   landings: Array.from({ length: 10 }, (_, car) =>
-    [car, car < 4 ? { parity: car < 2 ? "odd" : "even" } : { highest: 1 }]),
+    [car, car < 4 ? { parity: car < 2 ? "odd" : "even", highest: 79 } : { highest: 1 }]),
 };
 
 // Each of these has to be whole on one sheet.

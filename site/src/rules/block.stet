@@ -44,7 +44,7 @@ pub data Block {
   step_time: Pause,
   // The cars that have limits. One that's beyond the number of cars is kept but ignored.
   landings: Map<CarNumber, Limited> = Map(),
-  // Nobody lives there, but everyone goes. Only the lobby notices have it, and no estimate does.
+  // Nobody lives there, but everyone goes. No estimate has it.
   common_floor: CommonFloor? = none,
 }
 

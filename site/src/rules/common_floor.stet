@@ -70,7 +70,10 @@ pub fn cars_to(block: Block, plan: Plan, floor: CommonFloor) -> List<CarNumber> 
 // The common floor, if the advice for a closure runs no car that stops there.
 pub fn missed_floor(block: Block, closure: Closure) -> CommonFloor? {
   claim never panics
-  claim if result is some(floor) { floor_in_use(block) == some(floor) and closure is :advised(_) }
+  claim if result is some(floor) {
+    floor_in_use(block) == some(floor) and closure is :advised(_)
+  }
+
   claim if floor_in_use(block) is some(floor) and closure is :advised(found) {
     (result is not none) == cars_to(block, found.best, floor).is_empty()
   }

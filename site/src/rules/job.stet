@@ -1,8 +1,9 @@
-// The whole job closes each car in turn. This file says which closure will be worst.
+// The whole job closes each car in turn. This file says whether it matters which, and which
+// closure will be worst.
 import ./block { Block, CarNumber }
 import ./closure { Closure, assess }
-import ./common_floor { missed_floor }
-import ./plan { rank }
+import ./common_floor { cars_to, floor_in_use, missed_floor }
+import ./plan { is_sound, rank }
 import ./survey { Survey }
 
 // What closing each car comes to, starting with car A.
@@ -15,10 +16,79 @@ pub fn whole_job(survey: Survey) -> List<Closure> {
   List.filled_by(survey.block.cars, car => assess(survey, car))
 }
 
-// Whether it makes no difference which car is closed.
-pub fn are_closures_alike(block: Block) -> Bool { block.are_cars_alike() }
+spec fn has_other_door(block: Block, closed: Int, floor: Int) -> Bool {
+  any car in 0..block.cars { car != closed and block.landings_of(car).opens_on(floor) }
+}
 
-// That's never said when the closed car decides whether a running car stops at the common floor.
+// Whether it makes no difference which car is closed. Cars that are alike all run, so it only does
+// then if just one of them opens on the common floor.
+pub fn are_closures_alike(block: Block) -> Bool {
+  claim never panics
+  claim result
+    == (block.are_cars_alike()
+      and if floor_in_use(block) is some(floor) {
+        every closed in 0..block.cars {
+          has_other_door(block, closed, floor) == has_other_door(block, 0, floor)
+        }
+      })
+
+  if not block.are_cars_alike() { return false }
+  floor = floor_in_use(block) else return true
+  opening = block.working_cars(none).filter(car => block.landings_of(car).opens_on(floor))
+  prove every car: CarNumber {
+    opening.has(car) == (car < block.cars and block.landings_of(car).opens_on(floor))
+  }
+
+  prove if opening.size >= 2 {
+    opening[0] < opening[1] and opening.has(opening[0]) and opening.has(opening[1])
+  }
+
+  prove if opening.size >= 2 {
+    every closed in 0..block.cars { has_other_door(block, closed, floor) }
+  }
+
+  prove if opening.size == 0 {
+    every closed in 0..block.cars { not has_other_door(block, closed, floor) }
+  }
+
+  prove if opening is [only] {
+    not has_other_door(block, only, floor)
+      and has_other_door(block, if only == 0 { 1 } else { 0 }, floor)
+  }
+
+  opening.size != 1
+}
+
+// Among cars that are alike, the common floor is missed just when no working car opens there.
+pub proof fn missed_by_alike_cars(survey: Survey, closed: CarNumber) {
+  spec block = survey.block
+
+  require block.are_cars_alike() and closed < block.cars and not block.occupied_floors().is_empty()
+  require assess(survey, closed) returns _
+
+  claim missed_floor(block, assess(survey, closed))
+    == if floor_in_use(block) is some(floor) and not has_other_door(block, closed, floor) {
+      some(floor)
+    } else {
+      none
+    }
+
+  closure.alike_cars_all_run(survey, closed)
+  if assess(survey, closed) is :advised(found) and floor_in_use(block) is some(floor) {
+    prove is_sound(found.best, block, closed) and found.best.idle.is_empty()
+    spec going = cars_to(block, found.best, floor)
+    prove every car: CarNumber {
+      going.has(car)
+        == (car < block.cars and car != closed and block.landings_of(car).opens_on(floor))
+    }
+
+    prove if going.size > 0 { going.has(going[0]) and has_other_door(block, closed, floor) }
+    prove going.is_empty() == not has_other_door(block, closed, floor)
+  }
+}
+
+// The closed car is never said to make no difference when it decides whether a running car stops at
+// the common floor.
 pub proof fn alike_closures_agree(survey: Survey, one: CarNumber, other: CarNumber) {
   spec block = survey.block
 
@@ -28,8 +98,8 @@ pub proof fn alike_closures_agree(survey: Survey, one: CarNumber, other: CarNumb
 
   claim missed_floor(block, assess(survey, one)) == missed_floor(block, assess(survey, other))
 
-  closure.alike_cars_all_run(survey, one)
-  closure.alike_cars_all_run(survey, other)
+  missed_by_alike_cars(survey, one)
+  missed_by_alike_cars(survey, other)
 }
 
 // The rule for the worst row. The code has its own `harm`. Keep the two apart, so that a slip in

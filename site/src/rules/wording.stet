@@ -98,9 +98,11 @@ pub fn idle_text(plan: Plan) -> Text? {
   if plan.idle.is_empty() { none } else { "{cars_do(plan.idle, "stand")} idle." }
 }
 
+pub fn no_car_text(floor: Int) -> Text { "No running car stops at floor {floor}." }
+
 // Which cars to take to the common floor.
 pub fn directions(floor: Int, cars: [CarNumber]) -> Text {
-  if cars.is_empty() { return "No running car stops at floor {floor}." }
+  if cars.is_empty() { return no_car_text(floor) }
   "For floor {floor}, take car {listed(cars.map(letter), last_word: "or")}."
 }
 

@@ -33,14 +33,19 @@ pub fn one_middle_car() -> Block {
   limited(Block { ..example(), peak_percent: 25 }, [Landings { lowest: 10, highest: 30 }])
 }
 
-// Ten cars and 80 floors, with the longest rows of advice, or else the longest lists of floors.
+// Ten cars and 80 floors, with the longest rows of advice, or else the longest lists of floors. In
+// the third, each row also says that no running car stops at the common floor.
 pub fn wordy_blocks() -> List<Block> {
   (odd, even, low) =
     (Landings { parity: :odd }, Landings { parity: :even }, Landings { highest: 1 })
   block = Block { ..example(), floors: 80, cars: 10, usual_residents: 200, peak_percent: 100 }
+  var with_common = Block { ..block, common_floor: 80 }
+  with_common.set_residents(80, 0)
+  short = Landings { ..even, highest: 78 }
   [
     limited(block, [odd, odd, even, even] + List.filled(6, low)),
     limited(block, List.filled(10, odd)),
+    limited(with_common, [odd, odd, short, short] + List.filled(6, low)),
   ]
 }
 

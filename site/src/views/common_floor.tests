@@ -178,7 +178,7 @@ test "the notices keep the common floor while its text is refused, and lose it w
   expect tab.count(role(:alert)) == 0 and notices(tab) == without
 }
 
-test "the verdict, cards, towers and tables leave out the common floor" {
+test "the verdict, cards, towers and tables leave out a common floor that a running car stops at" {
   set_time_limit(120s)
 
   tab = open_with(each(example(), one_middle_car()))

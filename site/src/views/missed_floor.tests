@@ -68,15 +68,17 @@ test "a car that opens there but stands idle isn't running" {
   expect results[1..].all(result => result.starts_with("queue grows to 55 people,"))
 }
 
-// In half of these the common floor is the top one, and the cars differ only in reaching it.
+// In most of these the common floor is the top one, which few cars reach. The cars are then alike
+// below it, unless car A skips the even floors.
 fn drawn_block(edit rng: Rng) -> Block {
   var block = limited_block(edit rng)
   var common = rng.between(1, block.floors)
-  if rng.below(2) == 0 {
+  if rng.below(3) > 0 {
     common = block.floors
     for car in 0..block.cars {
       block.set_landings(car, Landings {
         highest: if rng.below(3) == 0 { none } else { common - 1 },
+        parity: if car == 0 and rng.below(2) == 0 { :odd } else { :every_floor },
       })
     }
   }
@@ -121,5 +123,5 @@ test "whichever car is closed, the verdict and its row have the line just when i
     seen.add((block.are_cars_alike(), lines.size))
   }
 
-  expect seen.size == 4
+  expect seen == Set.of([(true, 1), (true, 2), (false, 1), (false, 2)])
 }

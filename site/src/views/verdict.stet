@@ -2,11 +2,13 @@
 import icons { Icon }
 import ../estate
 import ../rules/caveats { about_as_good, nearly_full_bank }
+import ../rules/common_floor { missed_floor }
 import ../rules/comparison { Comparison }
 import ../rules/longer_peak { minutes_needed }
 import ../rules/plan { Plan }
 import ../rules/wording {
-  advice, bank_name, cars_text, duties, growth_text, headline, letter, people_text, duration_text,
+  advice, bank_name, cars_text, duties, growth_text, headline, letter, no_car_text, people_text,
+  duration_text,
 }
 
 pub view Verdict() {
@@ -29,6 +31,9 @@ pub view Verdict() {
         "Every occupied floor has a working car, but this page doesn't plan for three or more zones. "
         {before_text()}
       </p>
+    }
+    if missed_floor(estate.block, estate.closure) is some(floor) {
+      <p class="missed"><Icon name={icons.triangle_alert}/>{no_car_text(floor)}</p>
     }
   </section>
 }

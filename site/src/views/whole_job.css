@@ -7,6 +7,7 @@ header { display: flex; flex-wrap: wrap; align-items: start; justify-content: sp
 .badge { margin-left: 0.5rem }
 .advice { font-weight: 600 }
 .duties { display: block; color: var(--muted-foreground) }
+.missed { display: block; color: var(--queue); font-weight: 600 }
 .result.queue { color: var(--queue) }
 
 .job-sheet { width: min(56rem, 94vw); max-width: none }

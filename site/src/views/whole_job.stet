@@ -6,14 +6,16 @@ import widgets/dialog
 import ../estate
 import ../rules/block { CarNumber }
 import ../rules/closure { Closure }
+import ../rules/common_floor { missed_floor }
 import ../rules/job { are_closures_alike, whole_job, worst_of }
-import ../rules/wording { duties, headline, letter, result_text }
+import ../rules/wording { duties, headline, letter, no_car_text, result_text }
 
 data Row {
   car: CarNumber,
   name: Text,
   advice: Text,
   duties: Text,
+  missed: Text,
   result: Text,
   keeps_up: Bool,
   is_worst: Bool,
@@ -93,6 +95,7 @@ view Table(rows: [Row], can_pick: Bool) {
           "advice" => {
             <span class="advice">{row.advice}</span>
             if row.duties != "" { <span class="duties">{row.duties}</span> }
+            if row.missed != "" { <span class="missed">{row.missed}</span> }
           }
           else => <span class="result" class.queue={not row.keeps_up}>{row.result}</span>
         }
@@ -115,6 +118,7 @@ fn rows_of(closures: [Closure]) -> List<Row> {
       name: "Car {letter(car)}",
       advice: headline(closures[car]),
       duties: duties_text,
+      missed: missed_floor(estate.block, closures[car]).map(floor => no_car_text(floor)) else "",
       result,
       keeps_up,
       is_worst: worst == some(car),

@@ -88,7 +88,7 @@ test "a row names an idle car, and ignores a chosen floor" {
 test "the table is all that's printed, and fits a sheet of A4 either way round" {
   set_time_limit(120s)
 
-  tab = open_with(wordy_blocks()[each(0, 1)])
+  tab = open_with(wordy_blocks()[each(0, 1, 2)])
   rows = tab.texts(css("#job tbody tr"))
   tab.click("Print the table")
   tab.set_printing(true)
