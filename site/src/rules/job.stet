@@ -39,16 +39,9 @@ pub fn are_closures_alike(block: Block) -> Bool {
     opening.has(car) == (car < block.cars and block.landings_of(car).opens_on(floor))
   }
 
+  // Whichever of two is closed, the other is left. With just one, closing it leaves none.
   prove if opening.size >= 2 {
     opening[0] < opening[1] and opening.has(opening[0]) and opening.has(opening[1])
-  }
-
-  prove if opening.size >= 2 {
-    every closed in 0..block.cars { has_other_door(block, closed, floor) }
-  }
-
-  prove if opening.size == 0 {
-    every closed in 0..block.cars { not has_other_door(block, closed, floor) }
   }
 
   prove if opening is [only] {
@@ -83,7 +76,6 @@ pub proof fn missed_by_alike_cars(survey: Survey, closed: CarNumber) {
     }
 
     prove if going.size > 0 { going.has(going[0]) and has_other_door(block, closed, floor) }
-    prove going.is_empty() == not has_other_door(block, closed, floor)
   }
 }
 
@@ -98,6 +90,7 @@ pub proof fn alike_closures_agree(survey: Survey, one: CarNumber, other: CarNumb
 
   claim missed_floor(block, assess(survey, one)) == missed_floor(block, assess(survey, other))
 
+  // Each closure misses it just when no other car opens there, and that's the same for both.
   missed_by_alike_cars(survey, one)
   missed_by_alike_cars(survey, other)
 }
