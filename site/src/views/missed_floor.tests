@@ -66,6 +66,7 @@ test "a car that opens there but stands idle isn't running" {
   results = tab.texts(css("#job .result"))
   expect results[0] == "1 min 27 s wait"
   expect results[1..].all(result => result.starts_with("queue grows to 55 people,"))
+  expect tab.texts(css("#job tr:has(.badge) .row-link")) == ["Car B", "Car C", "Car D", "Car E"]
 }
 
 // In most of these the common floor is the top one, which few cars reach. The cars are then alike

@@ -1,8 +1,10 @@
 import test_tabs { BrowserTab, css, open_tab }
+import ../rules/block { Block, example }
+import ../rules/landings { Landings }
 import ./by_hand { set_residents }
 import ./cases {
-  low_and_high, odd_and_even, one_middle_car, one_tall_car, open_with, three_zones, two_low_cars,
-  wordy_blocks,
+  limited, low_and_high, odd_and_even, one_middle_car, one_tall_car, open_with, three_zones,
+  two_low_cars, wordy_blocks,
 }
 
 with test_tabs
@@ -83,6 +85,28 @@ test "a row names an idle car, and ignores a chosen floor" {
     "1 min 37 s wait",
   ]
   expect worst(tab) == ["Car B"]
+}
+
+test "every row that ties for worst is marked, on screen and on the sheet" {
+  set_time_limit(120s)
+
+  (low, high) = (Landings { highest: 20 }, Landings { lowest: 21 })
+  crowded = Block { ..example(), cars: 8, usual_residents: 60 }
+  (block, letters, result) = each(
+    (limited(example(), [Landings { lowest: 10, highest: 30 }]), "BCDE", "72 people"),
+    (
+      limited(crowded, [low, low, high, Landings { parity: :odd }]),
+      "ABEFGH",
+      "79 people, and takes 5 min 48 s to clear",
+    ),
+  )
+
+  tab = open_with(block)
+  cars = letters.chars.list().map(letter => "Car {letter}")
+  expect worst(tab) == cars
+  expect tab.texts(css("#job tr:has(.badge) .result")).all(it => it.contains(result))
+  tab.click("Print the table")
+  expect tab.texts(css(".job-sheet tr:has(.badge) b")) == cars
 }
 
 test "the table is all that's printed, and fits a sheet of A4 either way round" {
