@@ -124,6 +124,13 @@ pub fn worst_of(closures: [Closure]) -> Int? {
     }
   }
 
+  // A row that isn't marked is really better than any that is.
+  claim every at, closure in closures {
+    every marked, worst in closures {
+      if result == some(marked) and result != some(at) { is_worse(worst, closure) }
+    }
+  }
+
   // The mark is never on a closure that has advice, while another leaves someone with no car.
   claim if closures.any(it => it is :cut_off(_, _)) and closures.any(it => it is :advised(_)) {
     result is some(worst) and closures[worst] is :cut_off(_, _)
