@@ -1,5 +1,5 @@
 // The whole job closes each car in turn. This file says whether it matters which, and which
-// closure will be worst.
+// closures will be worst.
 import ./block { Block, CarNumber }
 import ./closure { Closure, assess }
 import ./common_floor { cars_to, floor_in_use, missed_floor }
@@ -95,7 +95,7 @@ pub proof fn alike_closures_agree(survey: Survey, one: CarNumber, other: CarNumb
   missed_by_alike_cars(survey, other)
 }
 
-// The rule for the worst row. The code has its own `harm`. Keep the two apart, so that a slip in
+// The rule for the worst rows. The code has its own `harm`. Keep the two apart, so that a slip in
 // either is caught.
 spec fn is_worse(one: Closure, other: Closure) -> Bool {
   match (one, other) {
@@ -107,38 +107,32 @@ spec fn is_worse(one: Closure, other: Closure) -> Bool {
   }
 }
 
-// The position of the worst closure, which is the first in a tie, or none if they all tie.
-pub fn worst_of(closures: [Closure]) -> Int? {
+// The positions of all the closures that tie for worst. There are none if every closure ties.
+pub fn worst_of(closures: [Closure]) -> List<Int> {
   claim never panics
-  claim (result is none) == every one in closures {
+  claim result.is_empty() == every one in closures {
     every other in closures { not is_worse(one, other) }
   }
 
-  claim if result is some(worst) {
-    0 <= worst < closures.size and every at, closure in closures {
-      if at < worst {
-        is_worse(closures[worst], closure)
-      } else {
-        not is_worse(closure, closures[worst])
-      }
-    }
+  claim every worst in result {
+    0 <= worst < closures.size
+      and every closure in closures { not is_worse(closure, closures[worst]) }
   }
 
   // A row that isn't marked is really better than any that is.
   claim every at, closure in closures {
-    every marked, worst in closures {
-      if result == some(marked) and result != some(at) { is_worse(worst, closure) }
-    }
+    result.has(at) or every worst in result { is_worse(closures[worst], closure) }
   }
 
   // The mark is never on a closure that has advice, while another leaves someone with no car.
   claim if closures.any(it => it is :cut_off(_, _)) and closures.any(it => it is :advised(_)) {
-    result is some(worst) and closures[worst] is :cut_off(_, _)
+    not result.is_empty() and every worst in result { closures[worst] is :cut_off(_, _) }
   }
 
   harms = closures.map(harm)
-  most = try harms.max()
-  if harms.all(it => it == most) { none } else { harms.find(most) }
+  most = harms.max() else return []
+  if harms.all(it => it == most) { return [] }
+  List.filled_by(harms.size, at => at).filter(at => harms[at] == most)
 }
 
 // Higher is worse. An outcome's rank starts with 0 or 1.

@@ -16,13 +16,13 @@ test "cut-off floors are worst, by their residents, then no option fitting, then
   ]
 
   for i in 1..from_best.size {
-    expect worst_of([from_best[i - 1], from_best[i]]) == some(1)
-    expect worst_of([from_best[i], from_best[i - 1]]) == some(0)
+    expect worst_of([from_best[i - 1], from_best[i]]) == [1]
+    expect worst_of([from_best[i], from_best[i - 1]]) == [0]
   }
 }
 
-test "the first in a tie is the worst, and none is if they all tie" {
-  expect worst_of([advised(10), advised(35), advised(35)]) == some(1)
-  expect worst_of([:cut_off([1], 5), :cut_off([2], 5)]) is none
-  expect worst_of([:no_fit, :no_fit]) is none
+test "all that tie for worst are marked, and none is if they all tie" {
+  expect worst_of([advised(10), advised(35), advised(35)]) == [1, 2]
+  expect worst_of([:cut_off([1], 5), :cut_off([2], 5)]) == []
+  expect worst_of([:no_fit, :no_fit]) == []
 }

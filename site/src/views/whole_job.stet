@@ -121,7 +121,7 @@ fn rows_of(closures: [Closure]) -> List<Row> {
       missed: missed_floor(estate.block, closures[car]).map(floor => no_car_text(floor)) else "",
       result,
       keeps_up,
-      is_worst: worst == some(car),
+      is_worst: worst.has(car),
     }
   })
 }

@@ -22,7 +22,7 @@ test "with no limits, one sentence replaces the table" {
   expect open_tab("/").texts(css("#job")) == [no_difference]
 }
 
-test "closing either low car brings a queue, and the first is the worst" {
+test "closing either low car brings a queue, and both are the worst" {
   tab = open_with(low_and_high())
   expect tab.texts(css("#job .row-link")) == ["Car A", "Car B", "Car C", "Car D", "Car E"]
   expect row(tab, 0)[..2] == [
@@ -38,12 +38,12 @@ test "closing either low car brings a queue, and the first is the worst" {
     "Cars A and B serve floors 1–20. Cars C and D serve floors 21–40.",
     "1 min 35 s wait",
   ]
-  expect worst(tab) == ["Car A"]
+  expect worst(tab) == ["Car A", "Car B"]
 }
 
 test "picking a row closes that car" {
   tab = open_with(two_low_cars())
-  expect worst(tab) == ["Car C"]
+  expect worst(tab) == ["Car C", "Car D", "Car E"]
   expect tab.texts(css("#job [aria-current=true]")) == ["Car E"]
   tab.click("Close car A")
   expect tab.value("Closed car") == "0" and tab.texts(css("#job [aria-current=true]")) == ["Car A"]
@@ -84,7 +84,7 @@ test "a row names an idle car, and ignores a chosen floor" {
     "Car B serves floors 1–15. Cars C and D serve floors 16–40. Car A stands idle.",
     "1 min 37 s wait",
   ]
-  expect worst(tab) == ["Car B"]
+  expect worst(tab) == ["Car B", "Car C", "Car D", "Car E"]
 }
 
 test "every row that ties for worst is marked, on screen and on the sheet" {
