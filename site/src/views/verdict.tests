@@ -60,6 +60,20 @@ test "it warns when the one car that's left is nearly full" {
   ]
 }
 
+test "two cars are both, and more are all" {
+  set_time_limit(120s)
+
+  tab = open_tab("/")
+  tab.type("Cars before the work", "2")
+  expect reason(tab)
+    .ends_with("With both cars serving every floor, a queue already grows to 231 people.")
+
+  for cars in 3..=10 {
+    tab.type("Cars before the work", "{cars}")
+    expect reason(tab).contains("With all {cars} cars serving every floor,")
+  }
+}
+
 test "of two groups that are shown as equally full, it names the first" {
   // Floor 1 sends 51 people to a car that carries 54.54, and floor 3 sends 37.5 to one that
   // carries 40.
