@@ -82,7 +82,8 @@ fn before_text() -> Text {
   plan = estate.before else return ""
   option = advice(plan)
   start = if estate.block.are_cars_alike() {
-    "With all {estate.block.cars} cars serving every floor,"
+    cars = if estate.block.cars == 2 { "both" } else { "all {estate.block.cars}" }
+    "With {cars} cars serving every floor,"
   } else {
     "Before the work, the best option is to {option[..1].lower_ascii()}{option[1..]}, and"
   }

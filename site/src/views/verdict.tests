@@ -54,7 +54,7 @@ test "it warns when the one car that's left is nearly full" {
   tab.type("Cars before the work", "2")
   tab.type("Share who leave", "8")
   expect heading(tab) == "Let every car serve every floor"
-  expect reason(tab).starts_with("Residents will wait about 2 min 52 s on average. With all")
+  expect reason(tab).starts_with("Residents will wait about 2 min 52 s on average. With both")
   expect warnings(tab) == [
     "Demand from all floors is at 97% of capacity, so a slightly busier morning could bring a growing queue.",
   ]
@@ -193,7 +193,9 @@ fn sentences_due(tab: BrowserTab) -> List<Text> {
 fn sentences_shown(tab: BrowserTab) -> List<Text> {
   text = tab.texts(css("#verdict p:not(.eyebrow, .cars)")).join(" ").replace(". ", ".\n")
   text.lines().map(line => "{line}").filter(sentence => {
-    not ["The queue", "There'd be none", "With all"].any(start => sentence.starts_with(start))
+    not ["The queue", "There'd be none", "With all", "With both"].any(
+      start => sentence.starts_with(start)
+    )
   })
 }
 
