@@ -19,7 +19,6 @@ li {
   color: var(--card);
   font-size: 1.7rem;
   font-weight: 700;
-  print-color-adjust: exact;
 }
 
 footer label { display: flex; align-items: center; gap: 0.5rem; margin-right: auto; white-space: nowrap }

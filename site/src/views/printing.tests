@@ -42,7 +42,7 @@ test "the example prints with all ten columns of figures, and with its last entr
 const parts = "#entries, #verdict, .choices, .player, .panel:not(#job)"
 
 // Everything that holds words or figures, apart from the buttons that paper has no use for.
-const words = "main :is(h2, h3, p, li, th, td, dt, dd, .headline, .waiting, .chart, .trip-chart, [role=tab]), #clock, #entries :is(p, label)"
+const words = "main :is(h2, h3, p, li, th, td, dt, dd, .headline, .waiting, .chart, .scale, .trip-chart, .time-tick, [role=tab]), #clock, #entries :is(p, label)"
 
 fn expect_to_print_whole(tab: BrowserTab) {
   tab.resize(1400, 900)
@@ -96,7 +96,7 @@ test "so do the longest times, a chosen floor and an entry with many digits" {
     peak_percent: 100,
     peak_minutes: 120,
     cars: 3,
-    capacity: 30,
+    capacity: each(2, 30),
     speed: 0.5,
     acceleration: 0.312345678901,
     door_opening: 15.0,
