@@ -124,8 +124,9 @@ async function open_tab(chromium) {
         window.until = async target => {
           while (!document.querySelector(target)) await new Promise(it => setTimeout(it, 20));
         }`;
+      const url = `http://127.0.0.1:${server.address().port}`;
       await send("Page.addScriptToEvaluateOnNewDocument", { source });
-      await Promise.all([next("Page.loadEventFired"), send("Page.navigate", { url: process.env.URL })]);
+      await Promise.all([next("Page.loadEventFired"), send("Page.navigate", { url })]);
       await run(`until("#figures td")`);
       assert(await run(`!document.querySelector(".unreadable")`), "the block couldn't be read");
     },
@@ -143,7 +144,7 @@ const server = http.createServer(({ url }, response) => {
     const type = url.endsWith(".js") ? "text/javascript" : "text/html";
     response.writeHead(error ? 404 : 200, { "content-type": type }).end(body);
   });
-}).listen(process.env.PORT, "127.0.0.1").unref();
+}).listen(0, "127.0.0.1").unref();
 
 // Chromium won't start its own sandbox as root.
 const profile = fs.mkdtempSync(path.join(os.tmpdir(), "paper-"));
