@@ -136,8 +136,8 @@ data Undo { block: Block, chosen: DividingFloor?, since: List<Block> = [example(
 // This is none unless Undo is offered.
 var undo: Undo? = none
 
-// A field that's changed and then put back to the example's number has been entered too, which the
-// last block alone wouldn't show.
+// The form calls this as each edit ends. A field that's changed and then put back to the example's
+// number has been entered too, which the last block alone wouldn't show.
 pub fn finish_entry() {
   if edit @undo is some(offered) { offered.since.push(@block) }
 }
