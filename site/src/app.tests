@@ -1,10 +1,10 @@
-import json
 import random
 import test_tabs { css, open_tab, role }
 import ./rules/block { Block, example }
 import ./rules/landings { Landings }
 import ./rules/samples { extreme_blocks }
-import ./views/cases { limited, open_with }
+import ./testing/helpers { edit_saved_block, open_with, store_block }
+import ./testing/limited_blocks { limited }
 
 with test_tabs
 
@@ -56,7 +56,7 @@ test "an extreme block is drawn in full, with a number wherever one belongs" {
   tab = open_tab("/")
   for i, block in blocks[..18] {
     cars = 2 + i % 9
-    tab.store(:local, "block", json.encode(Block { ..block, cars }))
+    store_block(tab, Block { ..block, cars })
     tab.type("Time into the peak", "{rng.below(300)}")
     expect tab.count(css("#card-all_floors .car")) == cars - 1
     expect tab.count(css(".trip-chart svg")) == 1 and tab.count(role(:alert)) == 0
@@ -68,8 +68,7 @@ test "an extreme block is drawn in full, with a number wherever one belongs" {
 test "saved entries that break a limit give way to the example" {
   tab = open_tab("/")
   tab.type("Cars before the work", "7")
-  saved = tab.stored(:local, "block") else panic("nothing was saved")
-  tab.store(:local, "block", saved.replace(`"cars":7`, `"cars":1`))
+  edit_saved_block(tab, `"cars":7`, `"cars":1`)
   tab.reload()
   expect tab.value("Cars before the work") == "5"
 }

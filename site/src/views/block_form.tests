@@ -1,4 +1,5 @@
 import test_tabs { BrowserTab, css, open_tab, role }
+import ../testing/helpers { edit_saved_block }
 
 with test_tabs
 
@@ -119,8 +120,7 @@ test "an entry in another tab reaches this one" {
 fn open_stale_tab() -> BrowserTab {
   tab = open_tab("/")
   tab.type("Share who leave", "60")
-  saved = tab.stored(:local, "block") else panic("nothing was saved")
-  tab.store(:local, "block", saved.replace(`"cars":5`, `"cars":7`), is_heard: false)
+  edit_saved_block(tab, `"cars":5`, `"cars":7`)
   tab
 }
 

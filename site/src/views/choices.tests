@@ -1,6 +1,7 @@
 import test_tabs { css, open_tab }
-import ./by_hand { open_small_block, set_residents }
-import ./cases { one_middle_car, open_with, two_low_cars }
+import ../testing/by_hand { open_small_block }
+import ../testing/helpers { open_with, set_residents }
+import ../testing/limited_blocks { one_middle_car, two_low_cars }
 
 with test_tabs
 

@@ -3,22 +3,14 @@ import test_tabs { BrowserTab, css, open_tab, role }
 import ../estate { Choice }
 import ../rules/block { example }
 import ../rules/landings { Landings }
-import ./by_hand { set_residents }
-import ./cases { limited, low_and_high, odd_and_even, one_middle_car, open_with }
+import ../testing/helpers { open_with, read_notice, set_common_floor, set_residents }
+import ../testing/limited_blocks { limited, low_and_high, odd_and_even, one_middle_car }
 
 with test_tabs
 
-fn enter(tab: BrowserTab, text: Str) {
-  tab.type("Common floor", text)
-  tab.press("tab")
-}
-
 // The groups' headings and stops, and any line below them.
 fn notice(tab: BrowserTab, choice: Choice) -> List<Text> {
-  tab.click("Lobby notice for {choice.title}")
-  lines = tab.texts(css(".notice :is(h3, .bank p, .directions)"))
-  tab.click("Close")
-  lines
+  read_notice(tab, choice, "h3, .bank p, .directions")
 }
 
 fn notices(tab: BrowserTab) -> List<List<Text>> { Choice.all.map(choice => notice(tab, choice)) }
@@ -37,7 +29,7 @@ test "each group stops at the common floor, in order, and keeps its heading" {
   set_time_limit(120s)
 
   tab = open_tab("/")
-  enter(tab, "25")
+  set_common_floor(tab, "25")
   expect_zones(tab, 21, "1 min 33 s")
   expect tab.count(css("#ignored")) == 0
   line = "For floor 25, take car A, B, C or D."
@@ -59,7 +51,7 @@ test "other empty floors stay off the notice, and the closed car out of its line
 
   tab = open_tab("/")
   set_residents(tab, 3, "0")
-  enter(tab, "3")
+  set_common_floor(tab, "3")
   tab.type("Closed car", "B")
   expect_zones(tab, 21, "1 min 30 s")
   expect notice(tab, :zones) == [
@@ -75,7 +67,7 @@ test "the line names one car, or two" {
   set_time_limit(120s)
 
   tab = open_tab("/")
-  enter(tab, "25")
+  set_common_floor(tab, "25")
   tab.type("Cars before the work", "2")
   expect notice(tab, :all_floors)
     == ["All floors", "Stops at G, {each_floor(1, 40)}", "For floor 25, take car A."]
@@ -87,7 +79,7 @@ test "the line leaves out an idle car, though it opens on the common floor" {
   set_time_limit(120s)
 
   tab = open_with(one_middle_car())
-  enter(tab, "25")
+  set_common_floor(tab, "25")
   expect_zones(tab, 15, "1 min 37 s")
   expect tab.has_text(css("#verdict"), "Car A stands idle.")
   expect notice(tab, :zones)[4] == "For floor 25, take car B, C or D."
@@ -97,7 +89,7 @@ test "a group whose cars have no door at the common floor doesn't list it" {
   set_time_limit(120s)
 
   tab = open_with(low_and_high())
-  enter(tab, "25")
+  set_common_floor(tab, "25")
   expect notice(tab, :zones) == [
     "Floors 1–20", "Stops at G, {each_floor(1, 20)}",
     "Floors 21–40", "Stops at G, {each_floor(21, 40)}", "For floor 25, take car C or D.",
@@ -109,7 +101,7 @@ test "if only some of a group's cars open on the common floor, just the line nam
 
   // Car C is for even floors, and shares them with E, which opens everywhere.
   tab = open_with(odd_and_even())
-  enter(tab, "25")
+  set_common_floor(tab, "25")
   tab.type("Closed car", "D")
   expect notice(tab, :odd_even) == [
     "Odd floors",
@@ -125,7 +117,7 @@ test "if only the closed car opens on the common floor, the notice says that non
 
   tab = open_with(limited(example(), List.filled(4, Landings { lowest: 2 })))
   set_residents(tab, 1, "0")
-  enter(tab, "1")
+  set_common_floor(tab, "1")
   expect notice(tab, :all_floors) == [
     "All floors",
     "Stops at G, {each_floor(2, 24)}, {each_floor(26, 40)}",
@@ -138,7 +130,7 @@ test "a common floor where people live, or above the top, is ignored until that'
 
   tab = open_tab("/")
   before = notices(tab)
-  enter(tab, "10")
+  set_common_floor(tab, "10")
   expect tab.texts(css("#ignored")) == ["Floor 10 is ignored, because people live there."]
   expect notices(tab) == before
 
@@ -149,7 +141,7 @@ test "a common floor where people live, or above the top, is ignored until that'
     expect lines.last() == "For floor 10, take car A, B, C or D."
   }
 
-  enter(tab, "41")
+  set_common_floor(tab, "41")
   expect tab.texts(css("#ignored")) == ["Floor 41 is ignored, because it's above the top floor."]
   expect notices(tab).all(lines => not lines.any(line => line.contains("41")))
 
@@ -164,17 +156,17 @@ test "the notices keep the common floor while its text is refused, and lose it w
 
   tab = open_tab("/")
   without = notices(tab)
-  enter(tab, "25")
+  set_common_floor(tab, "25")
   with_it = notices(tab)
   expect with_it.all(lines => lines.last() == "For floor 25, take car A, B, C or D.")
   for text in ["0", "81", "2.5", "G"] {
-    enter(tab, text)
+    set_common_floor(tab, text)
     expect tab.texts(role(:alert))
       == ["Enter a whole number from 1 to 80, or leave it blank. The results are for 25."]
     expect notices(tab) == with_it
   }
 
-  enter(tab, "")
+  set_common_floor(tab, "")
   expect tab.count(role(:alert)) == 0 and notices(tab) == without
 }
 
@@ -183,7 +175,7 @@ test "the verdict, cards, towers and tables leave out a common floor that a runn
 
   tab = open_with(each(example(), one_middle_car()))
   (words, drawn) = (tab.texts(css("main")), tab.count(css("main *")))
-  enter(tab, "25")
+  set_common_floor(tab, "25")
   expect tab.texts(css("main")) == words and tab.count(css("main *")) == drawn
 }
 
@@ -192,7 +184,7 @@ test "the common floor is saved, restored and undone with the block" {
 
   tab = open_tab("/")
   expect tab.value("Common floor") == "" and tab.is_disabled("Restore the example")
-  enter(tab, "25")
+  set_common_floor(tab, "25")
   tab.reload()
   expect tab.value("Common floor") == "25"
   tab.click("Restore the example")
@@ -200,7 +192,7 @@ test "the common floor is saved, restored and undone with the block" {
   tab.click("Undo")
   expect tab.value("Common floor") == "25"
 
-  enter(tab, " ")
+  set_common_floor(tab, " ")
   expect tab.count(role(:alert)) == 0 and tab.is_disabled("Restore the example")
 }
 
@@ -209,7 +201,7 @@ test "no part of a refused common floor is kept, and restoring the example clear
 
   tab = open_tab("/")
   tab.type("Share who leave", "60")
-  enter(tab, "81")
+  set_common_floor(tab, "81")
   expect tab.texts(role(:alert)) == [
     "Enter a whole number from 1 to 80, or leave it blank. The results are for no common floor.",
   ]

@@ -1,8 +1,11 @@
 import test_tabs { BrowserTab, css, open_tab }
 import ../rules/block { Block, example }
 import ../rules/landings { Landings }
-import ./by_hand { open_small_block, set_residents }
-import ./cases { limited, low_and_high, open_with }
+import ../testing/by_hand { open_small_block }
+import ../testing/helpers {
+  limits, open_with, set_landings, set_residents, style_of, zones_on_the_notice,
+}
+import ../testing/limited_blocks { limited, low_and_high }
 
 with test_tabs
 
@@ -17,18 +20,14 @@ fn open_three_floors() -> BrowserTab {
   tab
 }
 
-fn height_of(tab: BrowserTab, selector: Str) -> Text {
-  tab.attribute(css(selector), "style") else ""
-}
-
 test "each dividing floor has a column, as long as its queue takes to clear" {
   tab = open_three_floors()
   expect tab.attribute(css("#divide-1"), "data-tip")
     == "Floor 1: queue grows to 117 people, and takes 18 min 32 s to clear"
   expect tab.attribute(css("#divide-2"), "data-tip")
     == "Floor 2: queue grows to 120 people, and takes 15 min to clear"
-  expect height_of(tab, "#divide-1 .queue").contains("100%")
-  expect height_of(tab, "#divide-2 .queue").contains("80.9%")
+  expect style_of(tab, "#divide-1 .queue").contains("100%")
+  expect style_of(tab, "#divide-2 .queue").contains("80.9%")
   expect tab.texts(css(".plot .scale")) == ["18 min 32 s"]
   expect tab.count(css("#divide-2.best")) == 1 and tab.count(css(".column .wait")) == 0
 }
@@ -42,7 +41,7 @@ test "a floor where the cars keep up has a wait in place of a queue" {
 
 test "the best floor's wait is drawn shorter than its neighbor's" {
   tab = open_tab("/")
-  heights = [20, 21, 22].map(floor => height_of(tab, "#divide-{floor} .wait"))
+  heights = [20, 21, 22].map(floor => style_of(tab, "#divide-{floor} .wait"))
   percents =
     heights.map(style => style.replace("height: ", "").replace("%;", "").to_float() else 0.0)
   expect 80.0 < percents[1] < min(percents[0], percents[2])
@@ -106,13 +105,6 @@ test "sliding back to the best floor follows it from then on" {
   expect tab.is_disabled("Use the best floor")
     and not tab.has_text(css("#card-zones"), "Floors 1–21")
   expect tab.has_text(css(".tried h3"), "above floor {tab.value("Top floor of the low zone")}:")
-}
-
-fn zones_on_the_notice(tab: BrowserTab) -> List<Text> {
-  tab.click("Lobby notice for Low and high zones")
-  zones = tab.texts(css(".notice h3"))
-  tab.click("Close")
-  zones
 }
 
 test "a chosen floor is still on the notice after a reload, until the best is used" {
@@ -206,20 +198,17 @@ test "a thumb that's dragged into the gap stays at its nearer side" {
   expect seen == ["5", "10", "10", "30", "30", "10"]
 }
 
-// Cars A and B get the highest landing, and the rest get the lowest.
-fn enter_landings(tab: BrowserTab, highest: Str, lowest: Str) {
-  tab.click("Edit the landings")
-  for car in ["A", "B"] { tab.type("Highest landing of car {car}", highest) }
-  for car in ["C", "D", "E"] { tab.type("Lowest landing of car {car}", lowest) }
-  tab.click("Done")
-}
-
 test "a chosen floor is kept while the landings don't allow it" {
   set_time_limit(120s)
 
   tab = open_tab("/")
   tab.click(css("#divide-18"))
-  enter_landings(tab, "20", "21")
+  landings = [
+    ("Highest landing of car A", "20"), ("Highest landing of car B", "20"),
+    ("Lowest landing of car C", "21"), ("Lowest landing of car D", "21"),
+    ("Lowest landing of car E", "21"),
+  ]
+  set_landings(tab, landings)
   tab.reload()
   expect zones_on_the_notice(tab) == ["Floors 1–20", "Floors 21–40"]
   expect tab.is_enabled("Use the best floor")
@@ -231,7 +220,7 @@ test "a chosen floor is kept while the landings don't allow it" {
   expect tab.texts(css("#limits"))
     == ["Cars A and B open on floors up to 20. Cars C, D and E open on floors from 21 up."]
 
-  enter_landings(tab, "", "")
+  set_landings(tab, landings.map(((label, _)) => (label, "")))
   expect zones_on_the_notice(tab) == ["Floors 1–18", "Floors 19–40"]
   expect not tab.has_text(css("#dividing"), "is kept")
 }

@@ -1,10 +1,11 @@
 // Whatever the manager does in the form, the block is just what they've entered.
 import json
 import random
-import test_tabs { BrowserTab, css, open_blank_tab, open_tab, role }
+import test_tabs { BrowserTab, css, open_tab, role }
 import ../rules/block { Block, Residents, example }
 import ../rules/samples { simple_block }
 import ../rules/setting { Setting }
+import ../testing/helpers { open_with }
 
 with test_tabs
 
@@ -96,16 +97,11 @@ fn model_of(block: Block) -> Model {
 }
 
 // The block is small, so that each key is quick.
-fn open_with_model() -> (BrowserTab, Model) {
-  block = simple_block([5, 0, 5])
-  tab = open_blank_tab()
-  tab.store(:local, "block", json.encode(block))
-  tab.visit("/")
-  (tab, model_of(block))
-}
+fn small_block() -> Block { simple_block([5, 0, 5]) }
 
 fn play(steps: [Step]) {
-  var (tab, model) = open_with_model()
+  tab = open_with(small_block())
+  var model = model_of(small_block())
   for step in steps {
     take_step(tab, edit model, step)
     expect_to_match(tab, model)
@@ -146,7 +142,7 @@ test "however a list's field is corrected, valid text has no mark, and is kept" 
   set_time_limit(480s)
 
   (field, closing) = (each(Listed.all), each(Closing.all))
-  (tab, _) = open_with_model()
+  tab = open_with(small_block())
   var rng = random.new(Int(closing)), kept = if field == :floor { "5" } else { "" }
   for _ in 0..12 {
     tab.click(field.opener)
@@ -178,7 +174,8 @@ test "after Undo, the block is as if the example had never been restored" {
     + [:enter_floor(1, "50", :done), :enter_floor(2, "9", :done)]
   rng.shuffle(edit steps)
 
-  var (tab, model) = open_with_model()
+  tab = open_with(small_block())
+  var model = model_of(small_block())
   tabs = [tab, open_tab("/")]
   tab.click("Restore the example")
   expect_to_match(tab, model_of(example()))

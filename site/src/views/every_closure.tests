@@ -1,11 +1,11 @@
 // The rules that must hold whichever car is closed, read back from the page on drawn blocks.
-import json
 import random
 import test_tabs { BrowserTab, css, open_tab }
 import ../estate { Choice }
 import ../rules/block { Block, CarNumber }
 import ../rules/samples { has_door, limited_block }
 import ../rules/wording { letter }
+import ../testing/helpers { store_block }
 
 with test_tabs
 
@@ -73,7 +73,7 @@ test "each row says what its verdict does, and no car is sent where it can't go"
   tab = open_tab("/")
   for _ in 0..20 {
     block = Block { ..limited_block(edit rng), peak_percent: rng.between(20, 100) }
-    tab.store(:local, "block", json.encode(block))
+    store_block(tab, block)
     if tab.count(css("#job table")) == 0 { continue }
 
     rows = tab.texts(css("#job tbody tr"))

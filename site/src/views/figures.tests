@@ -1,14 +1,11 @@
 import test_tabs { BrowserTab, css }
-import ./by_hand { open_small_block }
-import ./cases { open_with, two_low_cars }
+import ../testing/by_hand { open_small_block }
+import ../testing/helpers { figures_for, open_with }
+import ../testing/limited_blocks { two_low_cars }
 
 with test_tabs
 
-fn row(tab: BrowserTab, name: Str) -> Text {
-  cells = tab.texts(css("#figures .figure"))
-  at = cells.find(name) else panic("there's no such row")
-  cells[at + 1..at + 10].join(" | ")
-}
+fn row(tab: BrowserTab, name: Str) -> Text { figures_for(tab, name).join(" | ") }
 
 test "the table has each bank's figures, and those from before the work" {
   tab = open_small_block()

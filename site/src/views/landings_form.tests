@@ -1,16 +1,8 @@
 import test_tabs { BrowserTab, css, open_tab, role }
-import ./cases { low_and_high, open_with }
+import ../testing/helpers { edit_saved_block, limits, open_with, set_landings }
+import ../testing/limited_blocks { low_and_high }
 
 with test_tabs
-
-fn limits(tab: BrowserTab) -> Text { tab.texts(css("#limits"))[0] }
-
-// Each is a field's label and its text.
-fn enter(tab: BrowserTab, entries: [(Str, Str)]) {
-  tab.click("Edit the landings")
-  for (label, text) in entries { tab.type(label, text) }
-  tab.click("Done")
-}
 
 fn open_landings() -> BrowserTab {
   tab = open_tab("/")
@@ -21,7 +13,7 @@ fn open_landings() -> BrowserTab {
 test "the form sums up the limits, which are still there after a reload" {
   tab = open_tab("/")
   expect limits(tab) == "Every car opens on every floor."
-  enter(tab, [
+  set_landings(tab, [
     ("Highest landing of car A", "20"), ("Highest landing of car C", " 20 "),
     ("Lowest landing of car B", "21"), ("Floors of car B", "Odd floors"),
     ("Lowest landing of car D", "1"), ("Highest landing of car D", "80"),
@@ -73,7 +65,7 @@ test "no part of a refused landing is kept, and the other end can still be enter
 
 test "the landings of a car beyond the number of cars are kept but ignored" {
   tab = open_tab("/")
-  enter(tab, [("Highest landing of car E", "10")])
+  set_landings(tab, [("Highest landing of car E", "10")])
   tab.type("Cars before the work", "4")
   tab.reload()
   expect limits(tab) == "Every car opens on every floor."
@@ -84,19 +76,18 @@ test "the landings of a car beyond the number of cars are kept but ignored" {
 
 test "clearing the landings by hand leaves the example" {
   tab = open_tab("/")
-  enter(tab, [("Floors of car A", "Even floors"), ("Lowest landing of car A", "2")])
+  set_landings(tab, [("Floors of car A", "Even floors"), ("Lowest landing of car A", "2")])
   expect tab.is_enabled("Restore the example")
-  enter(tab, [("Floors of car A", "Every floor"), ("Lowest landing of car A", "")])
+  set_landings(tab, [("Floors of car A", "Every floor"), ("Lowest landing of car A", "")])
   expect tab.is_disabled("Restore the example")
 }
 
 test "another tab's landings reach this one, and aren't erased if it hasn't heard of them" {
   tab = open_landings()
-  enter(open_tab("/"), [("Highest landing of car A", "20")])
+  set_landings(open_tab("/"), [("Highest landing of car A", "20")])
   expect tab.value("Highest landing of car A") == "20"
 
-  saved = tab.stored(:local, "block") else panic("nothing was saved")
-  tab.store(:local, "block", saved.replace(`"highest":20`, `"highest":30`), is_heard: false)
+  edit_saved_block(tab, `"highest":20`, `"highest":30`)
   tab.type("Lowest landing of car A", "5")
   tab.reload()
   expect limits(tab) == "Car A opens on floors 5–30."
@@ -106,7 +97,7 @@ test "Undo brings the landings back, beside any that were entered since" {
   (tab, other) = (open_with(low_and_high()), open_tab("/"))
   tab.click("Restore the example")
   expect limits(tab) == "Every car opens on every floor."
-  enter(other, [("Lowest landing of car A", "2"), ("Highest landing of car E", "10")])
+  set_landings(other, [("Lowest landing of car A", "2"), ("Highest landing of car E", "10")])
   tab.click("Undo")
   expect limits(other)
     == "Car A opens on floors 2–20. Car B opens on floors up to 20. Cars C and D open on floors from 21 up. Car E opens on floors up to 10."
@@ -119,8 +110,8 @@ test "a landing or a closed car counts as an entry, and a refused landing doesn'
   tab = open_tab("/")
   tab.store(:local, "dividing_floor", "damaged")
   tab.reload()
-  enter(tab, [("Highest landing of car B", "top")])
+  set_landings(tab, [("Highest landing of car B", "top")])
   expect tab.count(css(".unreadable")) == 1
-  if label == "Closed car" { tab.type(label, text) } else { enter(tab, [(label, text)]) }
+  if label == "Closed car" { tab.type(label, text) } else { set_landings(tab, [(label, text)]) }
   expect tab.count(css(".unreadable")) == 0
 }

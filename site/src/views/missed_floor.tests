@@ -1,12 +1,13 @@
 // What the verdict and the whole job say when no running car stops at the common floor.
-import json
 import random { Rng }
 import test_tabs { BrowserTab, css, open_tab }
+import ../estate { Choice }
 import ../rules/block { Block, CommonFloor, example }
 import ../rules/landings { Landings }
 import ../rules/samples { limited_block }
 import ../rules/wording { letter }
-import ./cases { limited, open_with }
+import ../testing/helpers { no_difference, open_with, read_notice, store_block }
+import ../testing/limited_blocks { limited }
 
 with test_tabs
 
@@ -18,9 +19,6 @@ fn open_with_common(floor: CommonFloor, landings: [Landings]) -> BrowserTab {
 
 const from_2 = Landings { lowest: 2 }
 const line = "No running car stops at floor 1."
-
-const no_difference =
-  "Every car opens on every occupied floor, so it makes no difference which is closed."
 
 test "if just one car opens on the common floor, the table shows that closing it matters" {
   set_time_limit(120s)
@@ -90,11 +88,8 @@ fn drawn_block(edit rng: Rng) -> Block {
 
 // The advised option's notice has this line or doesn't. With no advice, there's no notice.
 fn line_on_notice(tab: BrowserTab) -> List<Text> {
-  if tab.count(css("article.best")) == 0 { return [] }
-  tab.click(css("article.best > footer > button"))
-  lines = tab.texts(css(".notice .directions")).filter(it => it.starts_with("No running car"))
-  tab.click("Close")
-  lines
+  best = Choice.all.first_where(it => tab.count(css("#card-{it.name}.best")) == 1) else return []
+  read_notice(tab, best, ".directions").filter(it => it.starts_with("No running car"))
 }
 
 test "whichever car is closed, the verdict and its row have the line just when its notice does" {
@@ -105,7 +100,7 @@ test "whichever car is closed, the verdict and its row have the line just when i
   for _ in 0..24 {
     block = drawn_block(edit rng)
     if block.population() == 0 { continue }
-    tab.store(:local, "block", json.encode(block))
+    store_block(tab, block)
     has_table = tab.count(css("#job table")) == 1
 
     var lines = Set<List<Text>>()

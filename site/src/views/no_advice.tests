@@ -2,8 +2,8 @@
 import test_tabs { BrowserTab, css }
 import ../rules/block { Block, example }
 import ../rules/landings { Landings }
-import ./by_hand { set_residents }
-import ./cases { limited, low_and_high, odd_and_even, one_tall_car, open_with, three_zones }
+import ../testing/helpers { open_with, set_residents }
+import ../testing/limited_blocks { limited, low_and_high, odd_and_even, one_tall_car, three_zones }
 
 with test_tabs
 

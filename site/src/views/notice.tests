@@ -2,8 +2,9 @@ import test_tabs { css, open_tab }
 import ../estate { Choice }
 import ../rules/block { Block, example }
 import ../rules/landings { Landings }
-import ./by_hand { open_small_block, set_residents }
-import ./cases { limited, odd_and_even, one_middle_car, open_with }
+import ../testing/by_hand { open_small_block }
+import ../testing/helpers { open_with, set_residents }
+import ../testing/limited_blocks { limited, odd_and_even, one_middle_car }
 
 with test_tabs
 

@@ -1,8 +1,9 @@
 import test_tabs { BrowserTab, css, open_tab, wait }
 import ../rules/block { Block, example }
 import ../rules/morning
-import ./by_hand { open_small_block, set_residents }
-import ./cases { low_and_high, one_middle_car, open_with }
+import ../testing/by_hand { open_small_block }
+import ../testing/helpers { open_with, set_residents }
+import ../testing/limited_blocks { low_and_high, one_middle_car }
 
 with test_tabs
 

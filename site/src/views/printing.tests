@@ -1,11 +1,11 @@
 // The page itself on paper, with no dialog open. A tab isn't split into sheets and keeps its
 // backgrounds, so test/paper.mjs checks those two in a PDF.
-import json
 import random
 import test_tabs { BrowserTab, css, open_tab }
 import ../rules/block { Block, example }
 import ../rules/samples { extreme_blocks, limited_block }
-import ./cases { open_with, two_low_cars, wordy_blocks }
+import ../testing/helpers { open_with, store_block }
+import ../testing/limited_blocks { two_low_cars, wordy_blocks }
 
 with test_tabs
 
@@ -80,7 +80,7 @@ test "any block prints what the screen shows, with nothing cut off and no part o
 
   tab = open_tab("/")
   for block in blocks {
-    tab.store(:local, "block", json.encode(block))
+    store_block(tab, block)
     expect_to_print_whole(tab)
   }
 }

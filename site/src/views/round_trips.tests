@@ -1,5 +1,6 @@
 import test_tabs { BrowserTab, css }
-import ./by_hand { open_small_block }
+import ../testing/by_hand { open_small_block }
+import ../testing/helpers { style_of }
 
 with test_tabs
 
@@ -8,10 +9,6 @@ fn open_busy_block() -> BrowserTab {
   tab = open_small_block()
   tab.type("Residents per floor", "200")
   tab
-}
-
-fn style_of(tab: BrowserTab, selector: Str) -> Text {
-  tab.attribute(css(selector), "style") else ""
 }
 
 test "each bank has a bar, and they share a scale" {

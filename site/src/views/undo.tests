@@ -4,7 +4,7 @@ import random { Rng }
 import test_tabs { BrowserTab, css, open_tab, wait }
 import ../rules/block { Block, Percent, Residents, example }
 import ../rules/landings { Landing, Landings }
-import ./by_hand { set_residents }
+import ../testing/helpers { set_landings, set_residents }
 
 with test_tabs
 
@@ -75,11 +75,7 @@ fn enter(tab: BrowserTab, edit model: Model, edit rng: Rng) {
       tab.press("tab")
     }
     :residents(count) => set_residents(tab, 3, text_of(count))
-    :highest(highest) => {
-      tab.click("Edit the landings")
-      tab.type("Highest landing of car A", text_of(highest))
-      tab.click("Done")
-    }
+    :highest(highest) => set_landings(tab, [("Highest landing of car A", text_of(highest))])
     :divide(some(floor)) => tab.click(css("#divide-{floor}"))
     :divide(none) => tab.click("Use the best floor")
   }

@@ -1,10 +1,10 @@
-import json
 import random { Rng }
 import test_tabs { BrowserTab, css, open_tab }
 import ../rules/block { Block, Residents }
 import ../rules/plan { make }
 import ../rules/samples { car_a, simple_block }
-import ./by_hand { open_small_block, set_residents }
+import ../testing/by_hand { open_small_block }
+import ../testing/helpers { figures_for, set_residents, store_block }
 
 with test_tabs
 
@@ -156,9 +156,7 @@ fn seconds_in(time: Str) -> Int {
 
 // The wait in a row of the table of figures, or none if that row has a queue.
 fn wait_in_table(tab: BrowserTab, name: Str) -> Text? {
-  cells = tab.texts(css("#figures .figure"))
-  at = cells.find(name) else panic("there's no such row")
-  "{try cells[at + 9].strip_suffix(" wait")}"
+  "{try figures_for(tab, name)[8].strip_suffix(" wait")}"
 }
 
 // What the verdict has to say of the option that's marked as the best, going by the rest of the
@@ -206,7 +204,7 @@ test "the verdict says what the page shows for the best option, whichever floor 
   tab = open_tab("/")
   for _ in 0..60 {
     block = drawn_block(edit rng)
-    tab.store(:local, "block", json.encode(block))
+    store_block(tab, block)
     expect sentences_shown(tab) == sentences_due(tab)
 
     verdict = tab.texts(css("#verdict"))

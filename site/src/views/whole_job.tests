@@ -1,10 +1,10 @@
 import test_tabs { BrowserTab, css, open_tab }
 import ../rules/block { Block, example }
 import ../rules/landings { Landings }
-import ./by_hand { set_residents }
-import ./cases {
-  limited, low_and_high, odd_and_even, one_middle_car, one_tall_car, open_with, three_zones,
-  two_low_cars, wordy_blocks,
+import ../testing/helpers { no_difference, open_with, set_residents }
+import ../testing/limited_blocks {
+  limited, low_and_high, odd_and_even, one_middle_car, one_tall_car, three_zones, two_low_cars,
+  wordy_blocks,
 }
 
 with test_tabs
@@ -14,9 +14,6 @@ fn row(tab: BrowserTab, car: Int) -> List<Text> {
 }
 
 fn worst(tab: BrowserTab) -> List<Text> { tab.texts(css("#job tr:has(.badge) .row-link")) }
-
-const no_difference =
-  "Every car opens on every occupied floor, so it makes no difference which is closed."
 
 test "with no limits, one sentence replaces the table" {
   expect open_tab("/").texts(css("#job")) == [no_difference]

@@ -1,6 +1,4 @@
 // Blocks whose cars have limits, for the page tests to share. Each starts from the example.
-import json
-import test_tabs { BrowserTab, open_blank_tab }
 import ../rules/block { Block, example }
 import ../rules/landings { Landings }
 
@@ -47,11 +45,4 @@ pub fn wordy_blocks() -> List<Block> {
     limited(block, List.filled(10, odd)),
     limited(with_common, [odd, odd, short, short] + List.filled(6, low)),
   ]
-}
-
-pub fn open_with(block: Block) -> BrowserTab {
-  tab = open_blank_tab()
-  tab.store(:local, "block", json.encode(block))
-  tab.visit("/")
-  tab
 }

@@ -10,6 +10,7 @@
 // | 1 | 20 s | 22 s | 54.54 |
 // | 3 | 28 s | 30 s | 40 |
 import test_tabs { BrowserTab, open_tab }
+import ./helpers { set_residents }
 
 pub fn open_small_block() -> BrowserTab {
   tab = open_tab("/")
@@ -22,10 +23,4 @@ pub fn open_small_block() -> BrowserTab {
   for (label, text) in entries { tab.type(label, text) }
   set_residents(tab, 2, "0")
   tab
-}
-
-pub fn set_residents(tab: BrowserTab, floor: Int, text: Str) {
-  tab.click("Edit floor by floor")
-  tab.type("Residents on floor {floor}", text)
-  tab.click("Done")
 }
