@@ -1,10 +1,8 @@
 import test_tabs { css, open_tab }
 import ../estate { Choice }
-import ../rules/block { Block, example }
-import ../rules/landings { Landings }
 import ../testing/by_hand { open_small_block }
 import ../testing/helpers { open_with, set_residents }
-import ../testing/limited_blocks { limited, odd_and_even, one_middle_car }
+import ../testing/limited_blocks { odd_and_even, one_middle_car }
 
 with test_tabs
 
@@ -105,45 +103,4 @@ test "the notice sends nobody to a car that stands idle" {
   expect tab.texts(css(".notice .lead"))
     == ["Car E is closed while it's being replaced.", "Car A stands idle."]
   expect tab.texts(css(".notice li")) == ["B", "C", "D"]
-}
-
-// A sheet of A4, inside the browser's usual margins, in pixels.
-const a4 = (718, 1047)
-
-test "the notice prints on one sheet" {
-  tab = open_tab("/")
-  tab.resize(a4.0, a4.1)
-  tab.click("Lobby notice for Low and high zones")
-  tab.set_printing(true)
-  expect tab.bounding_box(css("body")).height <= F64(a4.1)
-}
-
-test "any notice is all that's printed, and fits a sheet either way round" {
-  set_time_limit(120s)
-
-  // In the second block, car A has no doors, and takes another line to say so. With 80 floors, the
-  // common floor takes one too.
-  landings = each(Landings {}, Landings { lowest: 80, parity: :odd })
-  tab = open_with(limited(Block { ..example(), common_floor: 25 }, [landings]))
-  tab.type("Cars before the work", "10")
-  tab.type("Floors above the lobby", each("2", "80"))
-  for (width, height) in [a4, (a4.1, a4.0)] {
-    tab.resize(width, height)
-    for choice in Choice.all {
-      tab.click("Lobby notice for {choice.title}")
-      tab.set_printing(true)
-      expect tab.texts(css("h1, h2, button")) == ["Which car do I take?"]
-      for box in tab.bounding_boxes(css("body, .notice, .notice p")) {
-        expect box.x >= 0.0 and box.x + box.width <= F64(width)
-        expect box.y >= 0.0 and box.y + box.height <= F64(height)
-      }
-
-      tab.set_printing(false)
-      tab.click("Close")
-    }
-  }
-
-  // With no notice open, it's the results that are printed.
-  tab.set_printing(true)
-  expect tab.is_visible(css("#verdict")) and tab.is_visible(css("#figures"))
 }

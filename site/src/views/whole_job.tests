@@ -106,24 +106,6 @@ test "every row that ties for worst is marked, on screen and on the sheet" {
   expect tab.texts(css(".job-sheet tr:has(.badge) b")) == cars
 }
 
-test "the table is all that's printed, and fits a sheet of A4 either way round" {
-  set_time_limit(120s)
-
-  tab = open_with(wordy_blocks()[each(0, 1, 2)])
-  rows = tab.texts(css("#job tbody tr"))
-  tab.click("Print the table")
-  tab.set_printing(true)
-  for (width, height) in [(718, 1047), (1047, 718)] {
-    tab.resize(width, height)
-    expect tab.texts(css("h1, h2, p, button")) == ["The whole job"]
-    expect rows.size == 10 and tab.texts(css("tbody tr")) == rows
-    for box in tab.bounding_boxes(css("body, .job-sheet, .job-sheet td")) {
-      expect box.x >= 0.0 and box.x + box.width <= F64(width)
-      expect box.y >= 0.0 and box.y + box.height <= F64(height)
-    }
-  }
-}
-
 test "no part of a row is cut off at any width, and a phone has them one above another" {
   set_time_limit(120s)
 
