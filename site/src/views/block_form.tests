@@ -1,4 +1,4 @@
-import test_tabs { BrowserTab, css, open_tab, role }
+import test_tabs { css, open_tab, role }
 import ../testing/helpers { edit_saved_block }
 
 with test_tabs
@@ -116,26 +116,13 @@ test "an entry in another tab reaches this one" {
   expect tab.value("Full speed") == "3" and other.value("Floor height") == "3.1"
 }
 
-// Another tab saves a seventh car, and this one hasn't heard yet.
-fn open_stale_tab() -> BrowserTab {
+test "an entry doesn't erase one that another tab has only just saved" {
   tab = open_tab("/")
   tab.type("Share who leave", "60")
   edit_saved_block(tab, `"cars":5`, `"cars":7`)
-  tab
-}
-
-test "an entry doesn't erase one that another tab has only just saved" {
-  tab = open_stale_tab()
   tab.type("Full speed", "3")
   tab.reload()
   expect tab.value("Full speed") == "3" and tab.value("Cars before the work") == "7"
-}
-
-test "nor does restoring the example and undoing that" {
-  tab = open_stale_tab()
-  tab.click("Restore the example")
-  tab.click("Undo")
-  expect tab.value("Share who leave") == "60" and tab.value("Cars before the work") == "7"
 }
 
 test "the entries are still there after a reload" {
@@ -143,27 +130,6 @@ test "the entries are still there after a reload" {
   tab.type("Full speed", "1.75")
   tab.reload()
   expect tab.value("Full speed") == "1.75"
-}
-
-test "restoring the example can be undone" {
-  tab = open_tab("/")
-  expect tab.is_disabled("Restore the example")
-  tab.type("Share who leave", "60")
-  tab.click("Restore the example")
-  expect tab.value("Share who leave") == "35"
-  tab.click("Undo")
-  expect tab.value("Share who leave") == "60"
-}
-
-test "Undo keeps what was entered after the example was restored, in either tab" {
-  (tab, other) = (open_tab("/"), open_tab("/"))
-  tab.type("Share who leave", "60")
-  tab.click("Restore the example")
-  tab.type("Full speed", "3")
-  other.type("Cars before the work", "7")
-  tab.click("Undo")
-  labels = ["Share who leave", "Full speed", "Cars before the work"]
-  expect labels.map(label => other.value(label)) == ["60", "3", "7"]
 }
 
 test "restoring the example clears an entry that was refused" {

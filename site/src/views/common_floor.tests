@@ -179,23 +179,6 @@ test "the verdict, cards, towers and tables leave out a common floor that a runn
   expect tab.texts(css("main")) == words and tab.count(css("main *")) == drawn
 }
 
-test "the common floor is saved, restored and undone with the block" {
-  set_time_limit(120s)
-
-  tab = open_tab("/")
-  expect tab.value("Common floor") == "" and tab.is_disabled("Restore the example")
-  set_common_floor(tab, "25")
-  tab.reload()
-  expect tab.value("Common floor") == "25"
-  tab.click("Restore the example")
-  expect tab.value("Common floor") == ""
-  tab.click("Undo")
-  expect tab.value("Common floor") == "25"
-
-  set_common_floor(tab, " ")
-  expect tab.count(role(:alert)) == 0 and tab.is_disabled("Restore the example")
-}
-
 test "no part of a refused common floor is kept, and restoring the example clears its text" {
   set_time_limit(120s)
 

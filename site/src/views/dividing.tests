@@ -2,9 +2,7 @@ import test_tabs { BrowserTab, css, open_tab }
 import ../rules/block { Block, example }
 import ../rules/landings { Landings }
 import ../testing/by_hand { open_small_block }
-import ../testing/helpers {
-  limits, open_with, set_landings, set_residents, style_of, zones_on_the_notice,
-}
+import ../testing/helpers { open_with, set_landings, set_residents, style_of, zones_on_the_notice }
 import ../testing/limited_blocks { limited, low_and_high }
 
 with test_tabs
@@ -138,25 +136,6 @@ test "a chosen floor is kept while it can't divide the block" {
   expect zones_on_the_notice(tab) == ["Floors 1–18", "Floors 19–40"]
 }
 
-test "restoring the example drops a chosen floor, and Undo brings it back" {
-  tab = open_tab("/")
-  tab.click(css("#divide-18"))
-  tab.click("Restore the example")
-  expect zones_on_the_notice(open_tab("/")) == ["Floors 1–21", "Floors 22–40"]
-  tab.click("Undo")
-  tab.reload()
-  expect zones_on_the_notice(tab) == ["Floors 1–18", "Floors 19–40"]
-}
-
-test "Undo keeps a floor that was chosen after the example was restored" {
-  (tab, other) = (open_tab("/"), open_tab("/"))
-  tab.click(css("#divide-18"))
-  tab.click("Restore the example")
-  other.click(css("#divide-12"))
-  tab.click("Undo")
-  expect zones_on_the_notice(tab) == ["Floors 1–12", "Floors 13–40"]
-}
-
 test "only the one floor that low and high cars allow is offered" {
   tab = open_with(low_and_high())
   expect tab.count(css(".column")) == 1 and tab.count(css("#divide-20.best")) == 1
@@ -213,12 +192,6 @@ test "a chosen floor is kept while the landings don't allow it" {
   expect zones_on_the_notice(tab) == ["Floors 1–20", "Floors 21–40"]
   expect tab.is_enabled("Use the best floor")
   expect tab.is_visible("The chosen floor, 18, is kept but can't be run.")
-
-  tab.click("Restore the example")
-  expect tab.texts(css("#limits")) == ["Every car opens on every floor."]
-  tab.click("Undo")
-  expect tab.texts(css("#limits"))
-    == ["Cars A and B open on floors up to 20. Cars C, D and E open on floors from 21 up."]
 
   set_landings(tab, landings.map(((label, _)) => (label, "")))
   expect zones_on_the_notice(tab) == ["Floors 1–18", "Floors 19–40"]

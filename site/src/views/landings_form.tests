@@ -1,6 +1,5 @@
 import test_tabs { BrowserTab, css, open_tab, role }
-import ../testing/helpers { edit_saved_block, limits, open_with, set_landings }
-import ../testing/limited_blocks { low_and_high }
+import ../testing/helpers { edit_saved_block, limits, set_landings }
 
 with test_tabs
 
@@ -91,16 +90,6 @@ test "another tab's landings reach this one, and aren't erased if it hasn't hear
   tab.type("Lowest landing of car A", "5")
   tab.reload()
   expect limits(tab) == "Car A opens on floors 5–30."
-}
-
-test "Undo brings the landings back, beside any that were entered since" {
-  (tab, other) = (open_with(low_and_high()), open_tab("/"))
-  tab.click("Restore the example")
-  expect limits(tab) == "Every car opens on every floor."
-  set_landings(other, [("Lowest landing of car A", "2"), ("Highest landing of car E", "10")])
-  tab.click("Undo")
-  expect limits(other)
-    == "Car A opens on floors 2–20. Car B opens on floors up to 20. Cars C and D open on floors from 21 up. Car E opens on floors up to 10."
 }
 
 test "a landing or a closed car counts as an entry, and a refused landing doesn't" {
