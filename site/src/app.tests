@@ -3,7 +3,7 @@ import test_tabs { css, open_tab, role }
 import ./rules/block { Block, example }
 import ./rules/landings { Landings }
 import ./rules/samples { extreme_blocks }
-import ./testing/helpers { edit_saved_block, open_with, store_block }
+import ./testing/helpers { open_with, store_block }
 import ./testing/limited_blocks { limited }
 
 with test_tabs
@@ -63,14 +63,6 @@ test "an extreme block is drawn in full, with a number wherever one belongs" {
     expect tab.count(css(`[points*="NaN"], [style*="NaN"], [transform*="NaN"]`)) == 0
     expect not tab.has_text(css("main"), "NaN")
   }
-}
-
-test "saved entries that break a limit give way to the example" {
-  tab = open_tab("/")
-  tab.type("Cars before the work", "7")
-  edit_saved_block(tab, `"cars":7`, `"cars":1`)
-  tab.reload()
-  expect tab.value("Cars before the work") == "5"
 }
 
 test "clicking and typing at random breaks nothing" {

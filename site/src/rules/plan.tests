@@ -81,7 +81,8 @@ test "one car that fits both banks can't be given to both" {
   expect make(block, :odd_even, 0) is none and make(block, :zones(2), 0) is none
 }
 
-// The ticket's rules, by trying every way to give each car to a bank or to leave it out.
+// A slow model of the sharing, which tries every way to give each car to a bank or to leave it out.
+// Keep it apart from give_cars, which it checks.
 fn letters_by_trial(block: Block, scheme: Scheme, closed: CarNumber?) -> List<Text> {
   occupied = block.occupied_floors()
   groups: List<List<Int>> = match scheme {

@@ -91,16 +91,3 @@ test "another tab's landings reach this one, and aren't erased if it hasn't hear
   tab.reload()
   expect limits(tab) == "Car A opens on floors 5–30."
 }
-
-test "a landing or a closed car counts as an entry, and a refused landing doesn't" {
-  (label, text) =
-    each(("Lowest landing of car A", "2"), ("Floors of car A", "Odd floors"), ("Closed car", "A"))
-
-  tab = open_tab("/")
-  tab.store(:local, "dividing_floor", "damaged")
-  tab.reload()
-  set_landings(tab, [("Highest landing of car B", "top")])
-  expect tab.count(css(".unreadable")) == 1
-  if label == "Closed car" { tab.type(label, text) } else { set_landings(tab, [(label, text)]) }
-  expect tab.count(css(".unreadable")) == 0
-}

@@ -1,6 +1,6 @@
 // Nothing that was saved gives way to a default without a word.
 import test_tabs { BrowserTab, css, open_tab, role }
-import ../testing/helpers { set_residents }
+import ../testing/helpers { edit_saved_block, set_landings, set_residents }
 
 with test_tabs
 
@@ -18,6 +18,14 @@ test "a damaged block gives way to the example, and the form says so until somet
   expect messages(tab) == []
   tab.reload()
   expect messages(tab) == [] and tab.value("Floors above the lobby") == "30"
+}
+
+test "saved entries that break a limit give way to the example" {
+  tab = open_tab("/")
+  tab.type("Cars before the work", "7")
+  edit_saved_block(tab, `"cars":7`, `"cars":1`)
+  tab.reload()
+  expect tab.value("Cars before the work") == "5"
 }
 
 // Each is the least that counts as an entry. The last two leave the block as it was.
@@ -71,6 +79,19 @@ test "whatever was saved and can't be read is reported, until anything is entere
     tab.reload()
     expect messages(tab) == []
   }
+}
+
+test "a landing or a closed car counts as an entry, and a refused landing doesn't" {
+  (label, text) =
+    each(("Lowest landing of car A", "2"), ("Floors of car A", "Odd floors"), ("Closed car", "A"))
+
+  tab = open_tab("/")
+  tab.store(:local, "dividing_floor", "damaged")
+  tab.reload()
+  set_landings(tab, [("Highest landing of car B", "top")])
+  expect messages(tab).size == 1
+  if label == "Closed car" { tab.type(label, text) } else { set_landings(tab, [(label, text)]) }
+  expect messages(tab) == []
 }
 
 test "an entry ends the message even if it can't be saved" {

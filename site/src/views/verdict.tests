@@ -4,7 +4,8 @@ import ../rules/block { Block, Residents }
 import ../rules/plan { make }
 import ../rules/samples { car_a, simple_block }
 import ../testing/by_hand { open_small_block }
-import ../testing/helpers { figures_for, set_residents, store_block }
+import ../testing/helpers { figures_for, open_with, set_residents, store_block }
+import ../testing/limited_blocks { one_middle_car, two_low_cars }
 
 with test_tabs
 
@@ -13,6 +14,62 @@ fn heading(tab: BrowserTab) -> Text { tab.texts(css("#verdict h2"))[0] }
 fn reason(tab: BrowserTab) -> Text { tab.texts(css("#verdict .reason"))[0] }
 
 fn warnings(tab: BrowserTab) -> List<Text> { tab.texts(css("#verdict .caution")) }
+
+test "the verdict gives the advice, its wait, and the wait before the work" {
+  tab = open_small_block()
+  expect heading(tab) == "Let every car serve every floor"
+  expect tab.texts(css("#verdict .reason")) == [
+    "Residents will wait about 12 s on average. With all 3 cars serving every floor, the wait is 9 s.",
+  ]
+}
+
+test "cars at just 100% of capacity keep up, and beat a queue" {
+  // 80 people leave, and two cars carry 76.19. Floor 3's own car carries just its 40.
+  tab = open_small_block()
+  tab.type("Share who leave", "100")
+  expect tab.count(css("#verdict.overloaded")) == 0
+  expect heading(tab) == "Divide the block above floor 1"
+}
+
+test "odd and even floors are advised when serving all floors can't keep up" {
+  // Floors 1 and 2 send 45 people each. Two cars that serve both carry 84.2, and a car to each
+  // floor carries 54.5 and 46.1. The zones are the same plan, and the simpler name wins the tie.
+  tab = open_small_block()
+  tab.type("Floors above the lobby", "2")
+  set_residents(tab, 2, "")
+  tab.type("Residents per floor", "45")
+  tab.type("Share who leave", "100")
+  expect tab.texts(css("#verdict h2")) == ["Split the cars between odd and even floors"]
+  expect tab.texts(css(".best h3")) == ["Odd and even"]
+  expect tab.texts(css("#card-odd_even .name")) == ["Odd floors, car A", "Even floors, car B"]
+  expect tab.texts(css("#card-odd_even .percent")) == ["83% of capacity", "98% of capacity"]
+}
+
+test "the results follow the car that's closed in the form" {
+  tab = open_tab("/")
+  tab.type("Closed car", "B")
+  expect tab.texts(css("#verdict h2")) == ["Divide the block above floor 21"]
+  expect tab.has_text(css("#verdict"), "about 1 min 33 s on average")
+  expect tab.texts(css("#verdict .cars"))
+    == ["Car B is closed. Cars A and C serve floors 1–21. Cars D and E serve floors 22–40."]
+  expect tab.texts(css("#card-zones .name"))
+    == ["Floors 1–21, cars A and C", "Floors 22–40, cars D and E"]
+}
+
+test "a car that fits neither zone stands idle, and isn't counted as running" {
+  tab = open_with(one_middle_car())
+  expect tab.texts(css("#verdict :is(.eyebrow, h2, .cars)")) == [
+    "With 3 cars of 5 running",
+    "Divide the block above floor 15",
+    "Car E is closed. Car B serves floors 1–15. Cars C and D serve floors 16–40. Car A stands idle.",
+  ]
+  expect tab.has_text(css("#verdict"), "about 1 min 37 s on average")
+  expect tab.texts(css("#card-zones :is(.name, li.idle)"))
+    == ["Floors 1–15, car B", "Floors 16–40, cars C and D", "Car A stands idle."]
+
+  tab.type("Share who leave", "2")
+  expect tab.texts(css("#verdict h2")) == ["Let cars B, C and D serve every floor"]
+}
 
 // Most people live on the three lowest floors.
 fn open_uneven_block() -> BrowserTab {
@@ -52,6 +109,7 @@ test "the verdict warns of a zone that's above 90% of capacity, and not of one t
 test "it warns when the one car that's left is nearly full" {
   tab = open_tab("/")
   tab.type("Cars before the work", "2")
+  expect tab.texts(css("#verdict .eyebrow")) == ["With 1 car of 2 running"]
   tab.type("Share who leave", "8")
   expect heading(tab) == "Let every car serve every floor"
   expect reason(tab).starts_with("Residents will wait about 2 min 52 s on average. With both")
@@ -124,6 +182,52 @@ test "an overloaded verdict names the queue, and gives no group's wait and no wa
     "The queue grows by 8.6 people a minute, to 259 people. There'd be none if departures were spread over at least 47 minutes."
   )
   expect not reason(tab).contains("wait") and warnings(tab) == []
+}
+
+test "when nothing keeps up, the verdict says how long the peak would have to be" {
+  tab = open_small_block()
+  tab.type("Share who leave", "100")
+  tab.type("Residents per floor", "70")
+
+  // The zones leave 15.46 and 30 behind, and floor 3 needs 17.5 minutes where all floors
+  // would need 18.4. Three cars carry 114.28.
+  expect tab.texts(css("#verdict h2"))
+    == ["No option keeps up. Divide the block above floor 1 to clear the queue soonest"]
+  expect tab.has_text(css("#verdict"), "The queue grows by 4.5 people a minute, to 46 people.")
+  expect tab.has_text(css("#verdict"), "spread over at least 18 minutes.")
+  expect tab.has_text(css("#verdict"), "a queue already grows to 26 people.")
+  expect tab.count(css("#verdict.overloaded")) == 1
+  expect tab.has_text(css("#card-zones"), "It takes 8 min more to clear.")
+  expect tab.has_text(css("#card-all_floors"), "It takes 9 min more to clear.")
+
+  tab.type("Length of the peak", "18")
+  expect tab.has_text(css("#verdict"), "Residents will wait")
+}
+
+test "a peak that's only just long enough leaves no queue" {
+  // 151.2 people leave floor 2, and the one car carries 14 of them every 50 seconds.
+  tab = open_small_block()
+  tab.type("Floors above the lobby", "2")
+  tab.type("Cars before the work", "2")
+  tab.type("People who fit in a car", "14")
+  tab.type("Share who leave", "90")
+  tab.type("Length of the peak", "5")
+  set_residents(tab, 1, "0")
+  set_residents(tab, 2, "168")
+  expect tab.has_text(css("#verdict"), "spread over at least 9 minutes.")
+
+  tab.type("Length of the peak", "8")
+  expect tab.has_text(css("#verdict"), "No option keeps up")
+  tab.type("Length of the peak", "9")
+  expect tab.has_text(css("#verdict"), "Residents will wait")
+  expect tab.texts(css(".percent")) == ["100% of capacity"]
+}
+
+test "when the landings leave no option that keeps up, the verdict still advises one" {
+  tab = open_with(two_low_cars())
+  expect heading(tab)
+    == "No option keeps up. Divide the block above floor 15 to clear the queue soonest"
+  expect tab.has_text(css("#verdict"), "to 53 people.")
 }
 
 // A short, uneven block, in which serving all floors takes from about 75% to 115% of capacity.
