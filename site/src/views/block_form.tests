@@ -1,5 +1,5 @@
 import test_tabs { css, open_tab, role }
-import ../testing/helpers { edit_saved_block }
+import ../testing/helpers { edit_saved_block, set_residents }
 
 with test_tabs
 
@@ -67,6 +67,32 @@ test "the list of floors takes any script's digits, with spaces or a sign" {
     tab.press("enter")
     expect tab.texts(css("#population")) == ["{10 + i} residents. Floor 1 has {10 + i}."]
   }
+}
+
+test "full-width digits are refused in a setting and a landing, but taken in the list of floors" {
+  tab = open_tab("/")
+  tab.type("Residents per floor", "２０")
+  expect tab.texts(css("#problem-usual_residents"))
+    == ["Enter a whole number from 0 to 200. The results are for 32."]
+
+  tab.click("Edit the landings")
+  tab.type("Highest landing of car A", "２０")
+  expect tab.texts(css(".landings .problem"))
+    == ["Enter a whole number from 1 to 80, or leave it blank. The results are for every floor."]
+  tab.click("Done")
+
+  set_residents(tab, 25, "２０")
+  expect tab.texts(css("#population")) == ["1,268 residents. Floor 25 has 20."]
+}
+
+test "a speed that's refused can be mended with a decimal comma, and is then saved" {
+  tab = open_tab("/")
+  tab.type("Full speed", "11")
+  expect tab.texts(role(:alert)) == ["Enter a number from 0.5 to 10. The results are for 2.5."]
+  tab.type("Full speed", "1,75")
+  tab.reload()
+  expect tab.texts(css("#verdict h2")) == ["Divide the block above floor 22"]
+  expect tab.has_text(css("#verdict"), "about 2 min 9 s on average")
 }
 
 test "an entry that's out of range isn't used, and the page says why" {

@@ -1,4 +1,4 @@
-import test_tabs { BrowserTab, css }
+import test_tabs { BrowserTab, css, open_tab }
 import ../testing/by_hand { open_small_block }
 import ../testing/helpers { figures_for, open_with }
 import ../testing/limited_blocks { two_low_cars }
@@ -20,6 +20,27 @@ test "a bank that can't keep up has a queue in the table, and no wait" {
   tab.type("Residents per floor", "100")
   expect row(tab, "Floor 3")
     == "1 | 50.0 | 40.0 | 2.0 | 1.0 | 3.0 | 30 s | 30 s | queue grows to 10 people"
+}
+
+fn names(tab: BrowserTab) -> List<Text> { tab.texts(css("#figures td:first-child .figure")) }
+
+test "a heading sorts the rows by its times, and another click reverses them" {
+  tab = open_tab("/")
+  tab.click(css("#figures th button", text: "Round trip"))
+  quickest_first: List<Text> = [
+    "Floors 1–21", "Before the work", "Floors 22–40", "Odd floors", "Even floors", "All floors",
+  ]
+  expect names(tab) == quickest_first
+  expect figures_for(tab, "Floors 1–21")[6] == "2 min 54 s"
+  expect figures_for(tab, "All floors")[6] == "4 min 22 s"
+
+  tab.click(css("#figures th button", text: "Round trip"))
+  expect names(tab) == quickest_first.reversed()
+
+  tab.click(css("#figures th button", text: "A car every"))
+  expect names(tab).first() == "Before the work" and names(tab).last() == "Even floors"
+  expect figures_for(tab, "Before the work")[7] == "43 s"
+  expect figures_for(tab, "Even floors")[7] == "2 min 2 s"
 }
 
 const headings: List<Text> = [

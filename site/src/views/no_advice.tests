@@ -1,8 +1,8 @@
 // What the page says when an option can't be run, or none can.
-import test_tabs { BrowserTab, css }
+import test_tabs { BrowserTab, css, open_tab }
 import ../rules/block { Block, example }
 import ../rules/landings { Landings }
-import ../testing/helpers { open_with, set_residents }
+import ../testing/helpers { limits, open_with, set_landings, set_residents }
 import ../testing/limited_blocks { limited, low_and_high, odd_and_even, one_tall_car, three_zones }
 
 with test_tabs
@@ -70,6 +70,17 @@ test "floors that are cut off are named, and there's no advice until they're emp
   set_residents(tab, 40, "0")
   expect tab.count(css(".unavailable")) == 0
   expect tab.has_text(css("#verdict"), "With all 5 cars serving every floor")
+}
+
+test "an even car and a low one cut off the higher odd floors, and the card says why" {
+  tab = open_tab("/")
+  tab.type("Cars before the work", "3")
+  set_landings(tab, [("Floors of car A", "Even floors"), ("Highest landing of car B", "10")])
+  expect limits(tab) == "Car A opens on even floors. Car B opens on floors up to 10."
+  expect verdict(tab)[1]
+    == "Floors 11, 13, 15, 17, 19, 21, 23, 27, 29, 31, 33, 35, 37 and 39 are cut off, with 448 residents"
+  expect tab.texts(css("#card-odd_even .unavailable"))
+    == ["No working car opens on all of the odd floors."]
 }
 
 test "three zones fit no option, whichever car is closed, or with none closed" {

@@ -110,6 +110,37 @@ test "Undo brings back a chosen floor that the landings don't allow, and those l
   expect zones_on_the_notice(tab) == ["Floors 1–18", "Floors 19–40"]
 }
 
+test "the closed car outlasts having fewer cars, and neither restoring nor Undo changes it" {
+  set_time_limit(120s)
+
+  tab = open_tab("/")
+  tab.type("Closed car", "D")
+  tab.type("Cars before the work", "3")
+  expect tab.has_text(css("#verdict"), "Car C is closed.")
+  tab.type("Cars before the work", "6")
+  expect tab.texts(css("#verdict .cars"))
+    == ["Car D is closed. Car A serves floors 1–9. Cars B, C, E and F serve floors 10–40."]
+
+  tab.click("Restore the example")
+  expect tab.has_text(css("#verdict"), "Car D is closed.")
+  tab.type("Closed car", "B")
+  tab.click("Undo")
+  expect tab.value("Cars before the work") == "6"
+  expect tab.has_text(css("#verdict"), "Car B is closed.")
+}
+
+test "Undo brings back the residents of a floor that's above the top one" {
+  set_time_limit(120s)
+
+  tab = open_tab("/")
+  set_residents(tab, 40, "5")
+  tab.type(floors, "30")
+  tab.click("Restore the example")
+  tab.click("Undo")
+  tab.type(floors, "40")
+  expect tab.texts(css("#population")) == ["1,221 residents. 2 floors differ."]
+}
+
 test "one Undo takes back two restores, and keeps the floor that was chosen between them" {
   set_time_limit(120s)
 

@@ -94,6 +94,34 @@ test "a landing or a closed car counts as an entry, and a refused landing doesn'
   expect messages(tab) == []
 }
 
+const all_three: List<Text> = [
+  "The saved entries couldn't be read, so this is the example.",
+  "The saved dividing floor couldn't be read, so the best is shown.",
+  "The saved closed car couldn't be read, so the last is closed.",
+]
+
+fn open_with_all_damaged() -> BrowserTab {
+  tab = open_tab("/")
+  for key in ["block", "dividing_floor", "closed_car"] { tab.store(:local, key, "damaged") }
+  tab.reload()
+  tab
+}
+
+test "with everything damaged, choosing a dividing floor ends only its own message" {
+  tab = open_with_all_damaged()
+  expect messages(tab) == all_three
+  tab.click(css("#divide-18"))
+  expect messages(tab) == [all_three[0], all_three[2]]
+}
+
+test "with everything damaged, closing a car ends all three messages for good" {
+  tab = open_with_all_damaged()
+  tab.type("Closed car", "B")
+  expect messages(tab) == []
+  tab.reload()
+  expect messages(tab) == []
+}
+
 test "an entry ends the message even if it can't be saved" {
   tab = open_tab("/")
   tab.store(:local, "block", "damaged")
