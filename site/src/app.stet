@@ -2,10 +2,10 @@ import widgets/toasts
 import widgets/tooltips
 import ./estate
 import ./views/block_form { BlockForm }
-import ./views/choices { Choices }
 import ./views/dividing { Dividing }
 import ./views/figures { FigureTable }
 import ./views/method { Method }
+import ./views/options { Options }
 import ./views/player { Player }
 import ./views/round_trips { RoundTrips }
 import ./views/verdict { Verdict }
@@ -28,7 +28,7 @@ view Page() {
         <Verdict/>
         <WholeJob/>
         <div>
-          <Choices/>
+          <Options/>
           if estate.comparison is not none { <Player/> }
         </div>
         if estate.comparison is some(found) {

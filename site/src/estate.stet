@@ -7,17 +7,11 @@ import ./rules/block { Block, CarNumber, Residents, example, max_cars, max_floor
 import ./rules/closure { assess, before_work }
 import ./rules/comparison { Comparison }
 import ./rules/landings { Landings }
+import ./rules/option { Option }
 import ./rules/plan { Plan }
 import ./rules/setting { Setting, repeat_entries }
 import ./rules/survey { Survey }
 import ./rules/wording { bank_name }
-
-// The three kinds of scheme that are shown side by side.
-pub table Choice | title: Str {
-  all_floors     | "All floors"
-  odd_even       | "Odd and even"
-  zones          | "Low and high zones"
-}
 
 const block_key = "block"
 const car_key = "closed_car"
@@ -62,9 +56,9 @@ pub fn divide_at_best() {
   if edit @undo is some(offered) { offered.chosen = none }
 }
 
-pub fn plan_for(choice: Choice) -> Plan? {
+pub fn plan_for(option: Option) -> Plan? {
   found = try @comparison
-  match choice {
+  match option {
     :all_floors => found.plan_for(:all_floors)
     :odd_even => found.plan_for(:odd_even)
     :zones => {
@@ -80,12 +74,12 @@ pub fn plan_for(choice: Choice) -> Plan? {
 pub data NamedBank { id: Text, name: Text, bank: Bank }
 
 // The banks of all the plans that are shown.
-pub live banks = Choice.all.flat_map(choice => banks_of(choice))
+pub live banks = Option.all.flat_map(option => banks_of(option))
 
-fn banks_of(choice: Choice) -> List<NamedBank> {
-  plan = plan_for(choice) else return []
+fn banks_of(option: Option) -> List<NamedBank> {
+  plan = plan_for(option) else return []
   List.filled_by(plan.banks.size, i => {
-    NamedBank { id: "{choice.name}-{i}", name: bank_name(plan, i), bank: plan.banks[i] }
+    NamedBank { id: "{option.name}-{i}", name: bank_name(plan, i), bank: plan.banks[i] }
   })
 }
 

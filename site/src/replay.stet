@@ -1,6 +1,7 @@
 // The simulated morning that the towers show. The same people leave at the same times in each.
-import ./estate { Choice }
+import ./estate
 import ./rules/morning { Run }
+import ./rules/option { Option }
 import ./rules/snapshot { queue_over_time }
 
 const queue_steps = 90
@@ -18,13 +19,13 @@ pub live now = @progress * estate.block.peak_seconds()
 
 live calls = morning.calls(estate.block, @seed)
 
-// For each choice, a run for each of its banks, and the length of its queue through the peak.
-pub live runs = Choice.all.map(choice => runs_for(choice))
+// For each option, a run for each of its banks, and the length of its queue through the peak.
+pub live runs = Option.all.map(option => runs_for(option))
 pub live queues = @runs.map(banks => queue_over_time(estate.block, banks, queue_steps))
 pub live longest_queue = @queues.flat_map(queue => queue).max() else 0
 
-fn runs_for(choice: Choice) -> List<Run> {
-  plan = estate.plan_for(choice) else return []
+fn runs_for(option: Option) -> List<Run> {
+  plan = estate.plan_for(option) else return []
   plan.banks.map(bank => morning.run(estate.block, bank, @calls, estate.block.peak_seconds()))
 }
 

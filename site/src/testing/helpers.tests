@@ -1,8 +1,8 @@
 // The steps and readings that page tests share.
 import json
 import test_tabs { BrowserTab, css, open_blank_tab }
-import ../estate { Choice }
 import ../rules/block { Block }
+import ../rules/option { Option }
 
 pub fn open_with(block: Block) -> BrowserTab {
   tab = open_blank_tab()
@@ -42,8 +42,8 @@ pub fn set_common_floor(tab: BrowserTab, text: Str) {
 pub fn limits(tab: BrowserTab) -> Text { tab.texts(css("#limits"))[0] }
 
 // Opens a lobby notice, reads the parts of it that match `selector`, and closes it.
-pub fn read_notice(tab: BrowserTab, choice: Choice, selector: Str) -> List<Text> {
-  tab.click("Lobby notice for {choice.title}")
+pub fn read_notice(tab: BrowserTab, option: Option, selector: Str) -> List<Text> {
+  tab.click("Lobby notice for {option.title}")
   texts = tab.texts(css(".notice :is({selector})"))
   tab.click("Close")
   texts

@@ -1,19 +1,19 @@
 // The common floor, from its field in the form to the lobby notices.
 import test_tabs { BrowserTab, css, open_tab, role }
-import ../estate { Choice }
 import ../rules/block { example }
 import ../rules/landings { Landings }
+import ../rules/option { Option }
 import ../testing/helpers { open_with, read_notice, set_common_floor, set_residents }
 import ../testing/limited_blocks { limited, low_and_high, odd_and_even, one_middle_car }
 
 with test_tabs
 
 // The groups' headings and stops, and any line below them.
-fn notice(tab: BrowserTab, choice: Choice) -> List<Text> {
-  read_notice(tab, choice, "h3, .bank p, .directions")
+fn notice(tab: BrowserTab, option: Option) -> List<Text> {
+  read_notice(tab, option, "h3, .bank p, .directions")
 }
 
-fn notices(tab: BrowserTab) -> List<List<Text>> { Choice.all.map(choice => notice(tab, choice)) }
+fn notices(tab: BrowserTab) -> List<List<Text>> { Option.all.map(option => notice(tab, option)) }
 
 // Such as "1, 2, 3".
 fn each_floor(first: Int, last: Int, step: Int = 1) -> Text {

@@ -1,8 +1,8 @@
 // The rules that must hold whichever car is closed, read back from the page on drawn blocks.
 import random
 import test_tabs { BrowserTab, css, open_tab }
-import ../estate { Choice }
 import ../rules/block { Block, CarNumber }
+import ../rules/option { Option }
 import ../rules/samples { has_door, limited_block }
 import ../rules/wording { letter }
 import ../testing/helpers { store_block }
@@ -32,12 +32,12 @@ fn expect_row_to_match_the_verdict(tab: BrowserTab, closed: CarNumber) {
 }
 
 // The card, the tower and the notice give each group the same cars, which have doors at its stops.
-fn expect_cars_to_fit(tab: BrowserTab, block: Block, closed: CarNumber, choice: Choice) {
-  card = "#card-{choice.name}"
+fn expect_cars_to_fit(tab: BrowserTab, block: Block, closed: CarNumber, option: Option) {
+  card = "#card-{option.name}"
   names = tab.texts(css("{card} .name"))
   if names.is_empty() { return }
 
-  tab.click("Lobby notice for {choice.title}")
+  tab.click("Lobby notice for {option.title}")
   var served = List<Int>()
   for i, name in names {
     bank = if i == 0 { ".bank:not(.second)" } else { ".bank.second" }
@@ -82,7 +82,7 @@ test "each row says what its verdict does, and no car is sent where it can't go"
       if tab.count(css(".column:last-child")) == 1 { tab.click(css(".column:last-child")) }
       expect tab.texts(css("#job tbody tr")) == rows
       expect_row_to_match_the_verdict(tab, closed)
-      for choice in Choice.all { expect_cars_to_fit(tab, block, closed, choice) }
+      for option in Option.all { expect_cars_to_fit(tab, block, closed, option) }
     }
 
     seen.extend(rows)

@@ -1,9 +1,9 @@
 // What the verdict and the whole job say when no running car stops at the common floor.
 import random { Rng }
 import test_tabs { BrowserTab, css, open_tab }
-import ../estate { Choice }
 import ../rules/block { Block, CommonFloor, example }
 import ../rules/landings { Landings }
+import ../rules/option { Option }
 import ../rules/samples { limited_block }
 import ../rules/wording { letter }
 import ../testing/helpers { no_difference, open_with, read_notice, store_block }
@@ -88,7 +88,7 @@ fn drawn_block(edit rng: Rng) -> Block {
 
 // The advised option's notice has this line or doesn't. With no advice, there's no notice.
 fn line_on_notice(tab: BrowserTab) -> List<Text> {
-  best = Choice.all.first_where(it => tab.count(css("#card-{it.name}.best")) == 1) else return []
+  best = Option.all.first_where(it => tab.count(css("#card-{it.name}.best")) == 1) else return []
   read_notice(tab, best, ".directions").filter(it => it.starts_with("No running car"))
 }
 

@@ -1,5 +1,5 @@
 import test_tabs { css, open_tab }
-import ../estate { Choice }
+import ../rules/option { Option }
 import ../testing/by_hand { open_small_block }
 import ../testing/helpers { open_with, set_residents }
 import ../testing/limited_blocks { odd_and_even, one_middle_car }
@@ -78,9 +78,9 @@ test "every notice leaves out the car that was picked, in another tab and on ano
     tab.click("Lobby notice for All floors")
     tab.type("Closed car", letter)
     tab.reload()
-    for choice in Choice.all {
-      either = if (turn + Int(choice)) % 2 == 0 { tab } else { other }
-      either.click("Lobby notice for {choice.title}")
+    for option in Option.all {
+      either = if (turn + Int(option)) % 2 == 0 { tab } else { other }
+      either.click("Lobby notice for {option.title}")
       expect either.has_text(css(".notice .lead"), "Car {letter} is closed")
       expect either.texts(css(".notice li")).join("") == letters.replace(letter, "")
       either.click("Close")

@@ -1,19 +1,20 @@
 // The controls of the simulated morning, and the chart of its queue that's under each tower.
 import icons { Icon }
-import ../estate { Choice }
+import ../estate
 import ../replay
+import ../rules/option { Option }
 import ../rules/snapshot { landings_at }
 
 pub view Player() {
   live second = replay.now.round().to_int_clamped(0)
   live clock = "{@second / 60}:{(@second % 60).zero_pad(2)} of {estate.block.peak_minutes} min"
 
-  // Where the towers are side by side, as choices.css has it, showing one shows them all. On a
+  // Where the towers are side by side, as options.css has it, showing one shows them all. On a
   // phone, the one that's in view stays there.
   fn play_or_pause() {
     replay.play_or_pause()
     if replay.is_playing and Window.matches_media("(width >= 40rem)") {
-      shown = Choice.all.first_where(choice => estate.plan_for(choice) is not none) else return
+      shown = Option.all.first_where(option => estate.plan_for(option) is not none) else return
       Window.scroll_into_view("morning-{shown.name}")
     }
   }
@@ -55,9 +56,9 @@ pub view Player() {
 }
 
 // The three charts have one scale, so that they can be compared.
-pub view QueueChart(choice: Choice) {
-  live waiting = landings_at(estate.block, replay.runs[Int(choice)], replay.now).sum()
-  live outline = outline_of(replay.queues[Int(choice)], max(1, replay.longest_queue))
+pub view QueueChart(option: Option) {
+  live waiting = landings_at(estate.block, replay.runs[Int(option)], replay.now).sum()
+  live outline = outline_of(replay.queues[Int(option)], max(1, replay.longest_queue))
   live x = replay.progress * 100.0
 
   <div class="queue-chart">

@@ -2,9 +2,9 @@
 // keeps its backgrounds, so test/paper.mjs checks those two in a PDF.
 import random
 import test_tabs { BrowserTab, css, open_tab }
-import ../estate { Choice }
 import ../rules/block { Block, example }
 import ../rules/landings { Landings }
+import ../rules/option { Option }
 import ../rules/samples { extreme_blocks, limited_block }
 import ../testing/helpers { open_with, store_block }
 import ../testing/limited_blocks { limited, two_low_cars, wordy_blocks }
@@ -142,8 +142,8 @@ test "any notice is all that's printed, and fits a sheet either way round" {
   tab.type("Floors above the lobby", each("2", "80"))
   for sheet in sheets {
     tab.resize(sheet.width, sheet.height)
-    for choice in Choice.all {
-      tab.click("Lobby notice for {choice.title}")
+    for option in Option.all {
+      tab.click("Lobby notice for {option.title}")
       tab.set_printing(true)
       expect tab.texts(css("h1, h2, button")) == ["Which car do I take?"]
       expect_to_fit_on_one(tab, "body, .notice, .notice p", sheet)

@@ -1,29 +1,30 @@
-// The three choices side by side, each with its wait or its queue.
-import ../estate { Choice }
+// The three options side by side, each with its wait or its queue.
+import ../estate
 import ../replay
 import ../rules/bank { Bank, Outcome }
+import ../rules/option { Option }
 import ../rules/wording {
-  bank_name, growth_text, idle_text, letter, named_cars, people_text, duration_text, whole_minutes,
+  bank_name, duration_text, growth_text, idle_text, letter, named_cars, people_text, whole_minutes,
 }
 import ./dividing { UseTheBest }
 import ./notice { NoticeButton }
 import ./player { QueueChart }
 import ./tower { Tower }
 
-pub view Choices() {
+pub view Options() {
   <section class="choices" aria-label="The options">
-    for choice in Choice.all { <Card choice={choice}/> }
+    for option in Option.all { <Card option={option}/> }
   </section>
 }
 
-view Card(choice: Choice) {
-  live plan = estate.plan_for(choice)
+view Card(option: Option) {
+  live plan = estate.plan_for(option)
   live is_best = @plan is not none and @plan?.scheme == estate.comparison?.best.scheme
-  live is_tried = choice == :zones and @plan?.scheme != estate.comparison?.best_zones?.scheme
+  live is_tried = option == :zones and @plan?.scheme != estate.comparison?.best_zones?.scheme
 
-  <article id="card-{choice.name}" class.best={@is_best}>
+  <article id="card-{option.name}" class.best={@is_best}>
     <header>
-      <h3>{choice.title}</h3>
+      <h3>{option.title}</h3>
       if @is_best { <span class="badge primary">"Best"</span> }
       if @is_tried { <span class="badge">"Your choice"</span> }
     </header>
@@ -39,14 +40,14 @@ view Card(choice: Choice) {
         }
         if idle_text(plan) is some(idle) { <li class="idle">{idle}</li> }
       </ul>
-      <div id="morning-{choice.name}" class="morning" class.queue={plan.outcome() is :queue(_, _)}>
-        <Tower plan={plan} runs={replay.runs[Int(choice)]}/>
-        <QueueChart choice={choice}/>
+      <div id="morning-{option.name}" class="morning" class.queue={plan.outcome() is :queue(_, _)}>
+        <Tower plan={plan} runs={replay.runs[Int(option)]}/>
+        <QueueChart option={option}/>
       </div>
-      <footer><NoticeButton plan={plan} title={choice.title}/></footer>
+      <footer><NoticeButton plan={plan} title={option.title}/></footer>
     } else {
-      <p class="unavailable">{why_not(choice)}</p>
-      if choice == :zones and estate.chosen_floor is not none { <UseTheBest/> }
+      <p class="unavailable">{why_not(option)}</p>
+      if option == :zones and estate.chosen_floor is not none { <UseTheBest/> }
     }
   </article>
 }
@@ -79,14 +80,14 @@ view BankLine(name: Str, bank: Bank, ...li) {
   </li>
 }
 
-fn why_not(choice: Choice) -> Text {
-  if choice == :all_floors { return "No working car opens on every occupied floor." }
+fn why_not(option: Option) -> Text {
+  if option == :all_floors { return "No working car opens on every occupied floor." }
   if estate.block.cars == 2 {
     return "This takes at least two cars, and only one is running."
   }
 
   occupied = estate.block.occupied_floors()
-  if choice == :zones {
+  if option == :zones {
     if occupied.size == 1 {
       return "Only one floor is occupied, so there's nothing to divide."
     }
