@@ -69,7 +69,7 @@ pub proof fn alike_cars_all_run(survey: Survey, closed: CarNumber) {
   require assess(survey, closed) returns _
 
   claim assess(survey, closed) is :advised(found) and every plan in found.plans {
-    plan.idle.is_empty() and plan.banks.sum(bank => bank.cars) == block.cars - 1
+    plan.idle.is_empty() and plan.banks.sum(bank => bank.car_count) == block.cars - 1
   }
 
   spec car = block.working_cars(closed)[0]
@@ -94,7 +94,7 @@ pub fn before_work(survey: Survey) -> Plan? {
 
   claim if result is some(plan) and block.are_cars_alike() {
     plan.scheme == :all_floors
-      and plan.banks[0].cars == block.cars
+      and plan.banks[0].car_count == block.cars
       and plan.banks[0].floors == block.occupied_floors()
       and plan.banks[0].is_for(block)
   }

@@ -83,7 +83,7 @@ pub fn missed_floor(block: Block, closure: Closure) -> CommonFloor? {
   if cars_to(block, found.best, floor).is_empty() { floor } else { none }
 }
 
-// Whichever of a group's cars a resident boards, it has a door at each stop that's listed.
+// Whichever of a bank's cars a resident boards, it has a door at each stop that's listed.
 pub proof fn every_stop_has_a_door(block: Block, closed: CarNumber, plan: Plan, position: Int) {
   require is_sound(plan, block, closed) and 0 <= position < plan.banks.size
 

@@ -22,7 +22,7 @@ test "of two dividing floors that differ by an empty floor, the lower is chosen"
 test "with one car left, serving all floors is the only plan" {
   found = compared(Block { ..example(), cars: 2 })
   expect found.plans.size == 1 and found.best.scheme == :all_floors and found.best_zones is none
-  expect before_work(Survey(Block { ..example(), cars: 2 }))?.banks.map(bank => bank.cars)
+  expect before_work(Survey(Block { ..example(), cars: 2 }))?.banks.map(bank => bank.car_count)
     == some([2])
 }
 

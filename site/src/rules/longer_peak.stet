@@ -52,9 +52,9 @@ pub proof fn cars_have_room(block: Block, bank: Bank, minutes: Int) {
   require bank.is_for(block) and minutes >= block.peak_minutes
   require if bank.outcome is :queue(_, clearing) { minutes >= minutes_needed(block, clearing) }
 
-  claim bank.demand.units <= carried_in(minutes, block, Route(block, bank.floors), bank.cars)
+  claim bank.demand.units <= carried_in(minutes, block, Route(block, bank.floors), bank.car_count)
 
   spec route = Route(block, bank.floors)
   spec clearing = if bank.outcome is :queue(_, time) { time.ms() } else { 0 }
-  more_minutes_carry_more(block, route, bank.cars, bank.demand.units, clearing, minutes)
+  more_minutes_carry_more(block, route, bank.car_count, bank.demand.units, clearing, minutes)
 }

@@ -45,15 +45,13 @@ pub fn calls(block: Block, seed: Int) -> List<Call> {
 
 // Runs a bank's cars until `end`, always moving the one that's next free.
 pub fn run(block: Block, bank: Bank, calls: [Call], end: F64) -> Run {
-  claim result.cars.size == bank.cars
+  claim result.cars.size == bank.car_count
   claim every legs in result.cars { are_flights_timed(legs, block) }
 
   served = calls.filter(call => bank.floors.has(call.floor))
-  var landings = Landings {
-    riders: served.map(call => Rider { floor: call.floor, called: call.at }),
-  }
+  var riders = Riders { all: served.map(call => Rider { floor: call.floor, called: call.at }) }
 
-  var cars = List.filled(bank.cars, Car {})
+  var cars = List.filled(bank.car_count, Car {})
   loop {
     invariant every car in cars { are_flights_timed(car.legs, block) }
 
@@ -63,36 +61,32 @@ pub fn run(block: Block, bank: Bank, calls: [Call], end: F64) -> Run {
     }
 
     if cars[next].free_at > end { break }
-    cars[next].take_turn(block, edit landings)
+    cars[next].take_turn(block, edit riders)
   }
 
-  Run { riders: landings.riders, cars: cars.map(car => car.legs) }
+  Run { riders: riders.all, cars: cars.map(car => car.legs) }
 }
 
-// Riders go by their positions in `riders`. The first `arrived` of them have called, and those in
+// Riders go by their positions in `all`. The first `arrived` of them have called, and those in
 // `unanswered` have no car coming yet.
-type Landings { riders: List<Rider>, arrived: Int = 0, unanswered: List<Int> = [] }
+type Riders { all: List<Rider>, arrived: Int = 0, unanswered: List<Int> = [] }
 
 // Takes up to `room` of the calls from `top` or below, oldest first.
-fn Landings.answer(edit self, now: F64, top: Int, room: Int) -> List<Int> {
-  while @arrived < @riders.size and @riders[@arrived].called <= now {
+fn Riders.answer(edit self, now: F64, top: Int, room: Int) -> List<Int> {
+  while @arrived < @all.size and @all[@arrived].called <= now {
     @unanswered.push(@arrived)
     @arrived += 1
   }
 
   var answered = List<Int>(), at = 0
   while answered.size < room and at < @unanswered.size {
-    if @riders[@unanswered[at]].floor <= top {
-      answered.push(@unanswered.remove(at))
-    } else {
-      at += 1
-    }
+    if @all[@unanswered[at]].floor <= top { answered.push(@unanswered.remove(at)) } else { at += 1 }
   }
 
   answered
 }
 
-fn Landings.next_call(self) -> F64 { @riders.get(@arrived)?.called else F64.infinity() }
+fn Riders.next_call(self) -> F64 { @all.get(@arrived)?.called else F64.infinity() }
 
 // `promised` are the riders that it has kept room for.
 type Car {
@@ -103,7 +97,7 @@ type Car {
   legs: List<Leg> = [],
 }
 
-fn Car.take_turn(edit self, block: Block, edit landings: Landings) {
+fn Car.take_turn(edit self, block: Block, edit riders: Riders) {
   claim if are_flights_timed(old @legs, block) { are_flights_timed(@legs, block) }
 
   if @floor == 0 and @aboard > 0 {
@@ -113,20 +107,20 @@ fn Car.take_turn(edit self, block: Block, edit landings: Landings) {
   }
 
   top = if @floor == 0 { block.floors } else { @floor }
-  @promised.append(landings.answer(@free_at, top, block.capacity - @aboard - @promised.size))
-  if @floor > 0 { @pick_up(block, edit landings) }
+  @promised.append(riders.answer(@free_at, top, block.capacity - @aboard - @promised.size))
+  if @floor > 0 { @pick_up(block, edit riders) }
 
-  target = @promised.map(rider => landings.riders[rider].floor).max() else 0
+  target = @promised.map(rider => riders.all[rider].floor).max() else 0
   if target == @floor {
-    @free_at = landings.next_call()
+    @free_at = riders.next_call()
   } else {
     @add_leg(target, motion.flight_time(block, (target - @floor).abs()))
   }
 }
 
-fn Car.pick_up(edit self, block: Block, edit landings: Landings) {
-  boarding = @promised.filter(rider => landings.riders[rider].floor == @floor)
-  for rider in boarding { landings.riders[rider].picked_up = @free_at }
+fn Car.pick_up(edit self, block: Block, edit riders: Riders) {
+  boarding = @promised.filter(rider => riders.all[rider].floor == @floor)
+  for rider in boarding { riders.all[rider].picked_up = @free_at }
   @promised.retain(rider => not boarding.has(rider))
   @aboard += boarding.size
   @stop(block, boarding.size)

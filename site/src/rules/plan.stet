@@ -16,7 +16,7 @@ pub type Plan {
   pub readonly idle: List<CarNumber>,
 }
   claim @banks.size == if @scheme == :all_floors { 1 } else { 2 }
-  claim @cars.size == @banks.size and every at, bank in @banks { @cars[at].size == bank.cars }
+  claim @cars.size == @banks.size and every at, bank in @banks { @cars[at].size == bank.car_count }
 
 // The rule that every plan keeps.
 pub spec fn is_sound(plan: Plan, block: Block, closed: CarNumber?) -> Bool {
@@ -27,8 +27,9 @@ pub spec fn is_sound(plan: Plan, block: Block, closed: CarNumber?) -> Bool {
   }
 
   // Each bank has whole cars of its own. With the idle ones, they're the cars that still work.
-  has_cars = every bank in plan.banks { bank.cars >= 1 }
-  adds_up = plan.banks.sum(bank => bank.cars) + plan.idle.size == block.working_cars(closed).size
+  has_cars = every bank in plan.banks { bank.car_count >= 1 }
+  adds_up =
+    plan.banks.sum(bank => bank.car_count) + plan.idle.size == block.working_cars(closed).size
   are_placed = every car: CarNumber {
     plan.cars.count(cars => cars.has(car)) + (if plan.idle.has(car) { 1 } else { 0 })
       == if car < block.cars and some(car) != closed { 1 } else { 0 }
@@ -79,7 +80,7 @@ pub fn make(block: Block, scheme: Scheme, closed: CarNumber?) -> Plan? {
 
   claim if result is some(plan) and plan.banks is [only] {
     only.floors == block.occupied_floors()
-      and only.cars == block.working_cars(closed).count(car => block.fits(car, only.floors))
+      and only.car_count == block.working_cars(closed).count(car => block.fits(car, only.floors))
   }
 
   give_cars(block, try division_of(block, scheme), closed)
@@ -157,7 +158,7 @@ pub fn give_cars(block: Block, division: Division, closed: CarNumber?) -> Plan? 
   }
 
   claim if result is some(plan) and plan.banks is [only] {
-    only.cars == block.working_cars(closed).count(car => block.fits(car, only.floors))
+    only.car_count == block.working_cars(closed).count(car => block.fits(car, only.floors))
   }
 
   // Two cars could only swap banks if the earlier letter is in the first.
@@ -170,14 +171,14 @@ pub fn give_cars(block: Block, division: Division, closed: CarNumber?) -> Plan? 
   }
 
   claim if result is some(plan) and plan.banks is [low, high] {
-    can_share(block, closed, low.floors, high.floors, low.cars, high.cars)
+    can_share(block, closed, low.floors, high.floors, low.car_count, high.car_count)
       and is_best_share(plan.banks, block, closed, low.floors, high.floors)
   }
 
   // A queue is never shown if some way to share the cars would have room for everyone.
   claim if result is some(plan) and plan.banks is [low, high] and plan.outcome() is :queue(_, _) {
     every share in 1..max_cars {
-      spec rest = low.cars + high.cars - share
+      spec rest = low.car_count + high.car_count - share
       if can_share(block, closed, low.floors, high.floors, share, rest) {
         not (has_room(block, low.floors, share) and has_room(block, high.floors, rest))
       }
@@ -199,7 +200,7 @@ pub fn give_cars(block: Block, division: Division, closed: CarNumber?) -> Plan? 
   if pool.least_share() > pool.most_share() { return none }
 
   banks = best_share(block, first, second, pool)
-  cars = pool.deal(banks[0].cars)
+  cars = pool.deal(banks[0].car_count)
   prove banks[0].floors == first.floors and banks[1].floors == second.floors
   prove every car in cars[0] { block.fits(car, first.floors) }
   prove every car in cars[1] { block.fits(car, second.floors) }
@@ -252,9 +253,12 @@ fn best_share(block: Block, first: Route, second: Route, pool: Pool) -> List<Ban
 
   claim never panics except [bank.checked_wait]
   claim result is [one, _]
-    and pool.least_share() <= one.cars <= pool.most_share()
-    and two_banks(block, first, second, one.cars, pool.running() - one.cars) returns _
-    and identical(result, two_banks(block, first, second, one.cars, pool.running() - one.cars))
+    and pool.least_share() <= one.car_count <= pool.most_share()
+    and two_banks(block, first, second, one.car_count, pool.running() - one.car_count) returns _
+    and identical(
+      result,
+      two_banks(block, first, second, one.car_count, pool.running() - one.car_count),
+    )
   claim every share in pool.least_share()..=pool.most_share() {
     two_banks(block, first, second, share, pool.running() - share) returns _
       and rank(overall(result))
@@ -291,8 +295,8 @@ fn best_share(block: Block, first: Route, second: Route, pool: Pool) -> List<Ban
 fn two_banks(block: Block, first: Route, second: Route, share: Int, rest: Int) -> List<Bank> {
   // The claims on the best share go through this, so it mustn't leave any share untried.
   claim result is [one, other]
-    and (one.floors, one.cars) == (first.floors, share)
-    and (other.floors, other.cars) == (second.floors, rest)
+    and (one.floors, one.car_count) == (first.floors, share)
+    and (other.floors, other.car_count) == (second.floors, rest)
 
   [Bank(block, first, share), Bank(block, second, rest)]
 }

@@ -4,7 +4,7 @@ import ./samples { car_a, has_door, limited_block, simple_block }
 
 fn layout(block: Block, scheme: Scheme) -> List<(List<Int>, Int)> {
   plan = make(block, scheme, car_a) else return []
-  plan.banks.map(bank => (bank.floors, bank.cars))
+  plan.banks.map(bank => (bank.floors, bank.car_count))
 }
 
 test "each scheme divides the occupied floors, and uses all but one of the cars" {
@@ -85,21 +85,21 @@ test "one car that fits both banks can't be given to both" {
 // Keep it apart from give_cars, which it checks.
 fn letters_by_trial(block: Block, scheme: Scheme, closed: CarNumber?) -> List<Text> {
   occupied = block.occupied_floors()
-  groups: List<List<Int>> = match scheme {
+  bank_floors: List<List<Int>> = match scheme {
     :all_floors => [occupied]
     :odd_even => [occupied.filter(it => it % 2 == 1), occupied.filter(it => it % 2 == 0)]
     :zones(top) => [occupied.filter(it => it <= top), occupied.filter(it => it > top)]
   }
 
-  if groups.any(floors => floors.is_empty()) { return [] }
+  if bank_floors.any(floors => floors.is_empty()) { return [] }
 
   // Each way has the first bank's letters, then any second bank's, and then the idle cars'.
-  var ways = [List.filled(groups.size + 1, Text())][..].map(way => way)
+  var ways = [List.filled(bank_floors.size + 1, Text())][..].map(way => way)
   for car in 0..block.cars {
     if some(car) == closed { continue }
-    var places = List.filled_by(groups.size, at => at)
-    places.retain(at => groups[at].all(floor => has_door(block, car, floor)))
-    if places.is_empty() { places.push(groups.size) }
+    var places = List.filled_by(bank_floors.size, at => at)
+    places.retain(at => bank_floors[at].all(floor => has_door(block, car, floor)))
+    if places.is_empty() { places.push(bank_floors.size) }
     ways = ways.flat_map(way => places.map(at => {
       var longer = copy way
       longer[at].add("ABCDEFGHIJ"[car..car + 1])
@@ -107,10 +107,10 @@ fn letters_by_trial(block: Block, scheme: Scheme, closed: CarNumber?) -> List<Te
     }))
   }
 
-  ways.retain(way => way[..groups.size].all(cars => cars != ""))
-  routes = groups.map(floors => Route(block, floors))
+  ways.retain(way => way[..bank_floors.size].all(cars => cars != ""))
+  routes = bank_floors.map(floors => Route(block, floors))
   best = ways.min_by(way => {
-    banks = List.filled_by(groups.size, at => Bank(block, routes[at], way[at].size))
+    banks = List.filled_by(bank_floors.size, at => Bank(block, routes[at], way[at].size))
     (rank(overall(banks)), way[0].size, way[0])
   })
 

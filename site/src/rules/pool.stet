@@ -1,4 +1,4 @@
-// The working cars, by which of two groups of floors they fit, and the ways to share them out.
+// The working cars, by which of two banks they fit, and the ways to share them out.
 import ./block { Block, CarNumber, max_cars }
 
 part proofs/pool
@@ -79,7 +79,7 @@ pub fn Pool.new(block: Block, closed: CarNumber?, first: [Int], second: [Int]) -
   prove working.count(car => block.fits(car, second)) == pool.second_only.size + pool.both.size
   prove working.count(car => block.fits(car, first) or block.fits(car, second)) == pool.running()
 
-  // If there's a share, these two cars show that each group can have one.
+  // If there's a share, these two cars show that each bank can have one.
   prove if pool.least_share() <= pool.most_share() {
     spec one = if pool.first_only.is_empty() { pool.both[0] } else { pool.first_only[0] }
     spec other = if pool.second_only.is_empty() {
@@ -100,12 +100,12 @@ pub fn Pool.new(block: Block, closed: CarNumber?, first: [Int], second: [Int]) -
 
 pub fn Pool.running(self) -> Int { @first_only.size + @both.size + @second_only.size }
 
-// The fewest and the most cars that the first group can have, when the second has the rest. If the
+// The fewest and the most cars that the first bank can have, when the second has the rest. If the
 // fewest is more than the most, they can't each have a car.
 pub fn Pool.least_share(self) -> Int { max(1, @first_only.size) }
 pub fn Pool.most_share(self) -> Int { @running() - max(1, @second_only.size) }
 
-// Each group's cars, when the first has `share` of them.
+// Each bank's cars, when the first has `share` of them.
 pub fn Pool.deal(self, share: Int) -> List<List<CarNumber>> {
   proved require @least_share() <= share <= @most_share()
 
@@ -116,7 +116,7 @@ pub fn Pool.deal(self, share: Int) -> List<List<CarNumber>> {
   claim every car in @second_only { result[1].has(car) }
   claim every car in @both { result[0].has(car) or result[1].has(car) }
 
-  // Of the cars that fit both groups, the first gets the earliest.
+  // Of the cars that fit both banks, the first gets the earliest.
   claim every one in result[0] {
     every other in result[1] {
       @first_only.has(one) or @second_only.has(other) or one < other

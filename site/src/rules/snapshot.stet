@@ -25,7 +25,7 @@ fn position_on(block: Block, leg: Leg, now: F64) -> CarPosition {
 }
 
 // How many people are waiting on each floor, starting from the lobby.
-pub fn landings_at(block: Block, runs: [Run], now: F64) -> List<Int> {
+pub fn waiting_at(block: Block, runs: [Run], now: F64) -> List<Int> {
   var waiting = List.filled(block.floors + 1, 0)
   for run in runs {
     for rider in run.riders {
@@ -44,6 +44,6 @@ fn is_waiting(rider: Rider, now: F64) -> Bool {
 // its end.
 pub fn queue_over_time(block: Block, runs: [Run], steps: Size) -> List<Int> {
   List.filled_by(steps + 1, step => {
-    landings_at(block, runs, block.peak_seconds() * F64(step) / F64(steps)).sum()
+    waiting_at(block, runs, block.peak_seconds() * F64(step) / F64(steps)).sum()
   })
 }

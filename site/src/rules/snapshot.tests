@@ -13,8 +13,8 @@ fn three_calls() -> Run {
 }
 
 test "people wait from their call until their car comes" {
-  expect landings_at(three_floors(), [three_calls()], 0.5) == [0, 1, 0, 1]
-  expect landings_at(three_floors(), [three_calls()], 9.0) == [0, 1, 1, 0]
+  expect waiting_at(three_floors(), [three_calls()], 0.5) == [0, 1, 0, 1]
+  expect waiting_at(three_floors(), [three_calls()], 9.0) == [0, 1, 1, 0]
   expect queue_over_time(three_floors(), [three_calls()], 20)[..5] == [2, 2, 1, 0, 0]
 }
 
@@ -40,7 +40,7 @@ test "in an extreme block, each car is seen in its shaft, and nobody waits on an
         expect 0.0 <= car.height <= F64(block.floors) and 0 <= car.aboard <= block.capacity
       }
 
-      for floor, waiting in landings_at(block, [ran], now) {
+      for floor, waiting in waiting_at(block, [ran], now) {
         expect 0 <= waiting <= block.residents_on(floor)
       }
     }

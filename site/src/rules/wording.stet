@@ -48,7 +48,7 @@ pub fn result_text(plan: Plan) -> Text {
   "{outcome_text(outcome)}, and takes {duration_text(clearing)} to clear"
 }
 
-pub fn cars_text(cars: Int) -> Text { cars.with_noun("car", "cars") }
+pub fn cars_text(count: Int) -> Text { count.with_noun("car", "cars") }
 
 pub fn letter(car: CarNumber) -> Text { "ABCDEFGHIJ"[car..car + 1] }
 

@@ -8,7 +8,7 @@ import ../testing/limited_blocks { limited, low_and_high, odd_and_even, one_midd
 
 with test_tabs
 
-// The groups' headings and stops, and any line below them.
+// The banks' headings and stops, and any line below them.
 fn notice(tab: BrowserTab, option: Option) -> List<Text> {
   read_notice(tab, option, "h3, .bank p, .directions")
 }
@@ -25,7 +25,7 @@ fn expect_zones(tab: BrowserTab, divide: Int, time: Str) {
   expect tab.has_text(css("#verdict .reason"), "Residents will wait about {time} on average.")
 }
 
-test "each group stops at the common floor, in order, and keeps its heading" {
+test "each bank stops at the common floor, in order, and keeps its heading" {
   set_time_limit(120s)
 
   tab = open_tab("/")
@@ -85,7 +85,7 @@ test "the line leaves out an idle car, though it opens on the common floor" {
   expect notice(tab, :zones)[4] == "For floor 25, take car B, C or D."
 }
 
-test "a group whose cars have no door at the common floor doesn't list it" {
+test "a bank whose cars have no door at the common floor doesn't list it" {
   set_time_limit(120s)
 
   tab = open_with(low_and_high())
@@ -96,7 +96,7 @@ test "a group whose cars have no door at the common floor doesn't list it" {
   ]
 }
 
-test "if only some of a group's cars open on the common floor, just the line names it" {
+test "if only some of a bank's cars open on the common floor, just the line names it" {
   set_time_limit(120s)
 
   // Car C is for even floors, and shares them with E, which opens everywhere.

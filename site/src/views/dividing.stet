@@ -58,7 +58,7 @@ pub view Dividing(plans: [Plan], best: Plan, shown: Plan) {
         <p>
           for i, bank in shown.banks key i {
             <span class.second={i == 1}>
-              "{bank_name(shown, i)}: {cars_text(bank.cars)}, {outcome_text(bank.outcome)}"
+              "{bank_name(shown, i)}: {cars_text(bank.car_count)}, {outcome_text(bank.outcome)}"
             </span>
           }
         </p>
@@ -147,7 +147,7 @@ fn runs_of_shares(floors: [Int], plans: [Plan]) -> List<(Text, Int)> {
   var runs = List<(Text, Int)>()
   for floor in floors {
     share = match plan_at(plans, floor) {
-      some(plan) => "{plan.banks[0].cars} + {plan.banks[1].cars} cars"
+      some(plan) => "{plan.banks[0].car_count} + {plan.banks[1].car_count} cars"
       none => "Can't run"
     }
 

@@ -31,7 +31,7 @@ fn expect_row_to_match_the_verdict(tab: BrowserTab, closed: CarNumber) {
   }
 }
 
-// The card, the tower and the notice give each group the same cars, which have doors at its stops.
+// The card, the tower and the notice give each bank the same cars, which have doors at its stops.
 fn expect_cars_to_fit(tab: BrowserTab, block: Block, closed: CarNumber, option: Option) {
   card = "#card-{option.name}"
   names = tab.texts(css("{card} .name"))

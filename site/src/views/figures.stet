@@ -79,7 +79,7 @@ fn figures_before(before: Plan?) -> List<Figures> {
 fn figures_of(name: Str, bank: Bank) -> Figures {
   Figures {
     name,
-    cars: bank.cars,
+    cars: bank.car_count,
     leaving: as_float(bank.demand),
     capacity: as_float(bank.capacity),
     load: bank.trip.load,

@@ -79,7 +79,7 @@ test "at any width, a figure has either a heading or a label" {
   }
 }
 
-test "two groups from before the work have a row each, and the table still fits a laptop" {
+test "two banks from before the work have a row each, and the table still fits a laptop" {
   tab = open_with(two_low_cars())
   expect row(tab, "Before the work, floors 1–15").starts_with("2 | 168.0 | ")
   expect row(tab, "Before the work, floors 16–40").starts_with("3 | 268.8 | ")

@@ -48,7 +48,7 @@ test "odd cars and even cars can only be run as odd and even" {
   )
 }
 
-test "the card says which group has no car, or that they'd need the same one" {
+test "the card says which bank has no car, or that they'd need the same one" {
   (odd, low) = (Landings { parity: :odd }, Landings { highest: 10 })
   tab = open_with(limited(Block { ..example(), cars: 3 }, [odd, low]))
   expect tab.texts(css("#card-odd_even .unavailable"))

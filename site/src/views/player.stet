@@ -3,7 +3,7 @@ import icons { Icon }
 import ../estate
 import ../replay
 import ../rules/option { Option }
-import ../rules/snapshot { landings_at }
+import ../rules/snapshot { waiting_at }
 
 pub view Player() {
   live second = replay.now.round().to_int_clamped(0)
@@ -57,7 +57,7 @@ pub view Player() {
 
 // The three charts have one scale, so that they can be compared.
 pub view QueueChart(option: Option) {
-  live waiting = landings_at(estate.block, replay.runs[Int(option)], replay.now).sum()
+  live waiting = waiting_at(estate.block, replay.runs[Int(option)], replay.now).sum()
   live outline = outline_of(replay.queues[Int(option)], max(1, replay.longest_queue))
   live x = replay.progress * 100.0
 

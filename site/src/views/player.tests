@@ -97,14 +97,14 @@ test "each car is in the shaft under its letter, whether it's running, idle or c
   // The shafts' middles are at 40, 56, 72, 88 and 104, and a car starts 5.5 to the left of its own.
   expect tab.attribute(css("#card-zones .letter", text: "C"), "x") == "72"
   expect tab.attribute(css("#card-zones .closed"), "x1") == "72"
-  for (group, lefts) in [
+  for (selector, lefts) in [
     (".idle", ["34.5"][..]),
     (".bank:not(.second)", ["50.5"][..]),
     (".second", ["82.5", "98.5"][..]),
   ] {
-    expect tab.count(css("#card-zones {group} .car")) == lefts.size
+    expect tab.count(css("#card-zones {selector} .car")) == lefts.size
     for x in lefts {
-      expect tab.count(css("#card-zones {group} .car[transform^='translate({x} ']")) == 1
+      expect tab.count(css("#card-zones {selector} .car[transform^='translate({x} ']")) == 1
     }
   }
 

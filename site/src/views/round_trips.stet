@@ -54,7 +54,7 @@ pub view RoundTrips(banks: [NamedBank]) {
 view TripBar(named: NamedBank, longest: F64) {
   live trip = named.bank.trip
 
-  <span class="name">{named.name} <small>" {cars_text(named.bank.cars)}"</small></span>
+  <span class="name">{named.name} <small>" {cars_text(named.bank.car_count)}"</small></span>
   <span id="bar-{named.id}" class="bar">
     for part in Part.all {
       <span

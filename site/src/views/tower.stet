@@ -5,7 +5,7 @@ import ../rules/bank { Bank }
 import ../rules/block { CarNumber }
 import ../rules/morning { Run }
 import ../rules/plan { Plan }
-import ../rules/snapshot { CarPosition, cars_at, landings_at }
+import ../rules/snapshot { CarPosition, cars_at, waiting_at }
 import ../rules/wording { letter }
 
 // The drawing's own units. It's 260 wide and 352 high.
@@ -27,7 +27,7 @@ fn shaft_left(shaft: Int) -> F64 { left + F64(shaft) * @shaft_width }
 fn shaft_middle(shaft: Int) -> F64 { shaft_left(shaft) + @shaft_width / 2.0 }
 
 pub view Tower(plan: Plan, runs: [Run]) {
-  live waiting = landings_at(estate.block, runs, replay.now)
+  live waiting = waiting_at(estate.block, runs, replay.now)
 
   <svg viewBox="0 0 260 352" role="img" aria-label="The block, with {@waiting.sum()} waiting">
     <Shell/>
@@ -35,7 +35,7 @@ pub view Tower(plan: Plan, runs: [Run]) {
       run = runs.get(i) else continue
       <g class="bank" class.second={i == 1}>
         <Floors bank={bank} shafts={plan.cars[i]}/>
-        for floor in bank.floors { <Landing floor={floor} people={@waiting[floor]}/> }
+        for floor in bank.floors { <Crowd floor={floor} people={@waiting[floor]}/> }
         for at, position in cars_at(estate.block, run, replay.now) key at {
           <Car shaft={plan.cars[i][at]} position={position}/>
         }
@@ -111,7 +111,7 @@ view Floors(bank: Bank, shafts: [CarNumber]) {
 }
 
 // Each person is a dot. Those who don't fit on the landing are counted at its end.
-view Landing(floor: Int, people: Int) {
+view Crowd(floor: Int, people: Int) {
   live room = ((flats_left - @landing_left - 24.0) / dot_spacing).to_int_clamped(1)
 
   for place in 0..min(people, @room) {

@@ -17,7 +17,7 @@ pub view Verdict() {
   <section id="verdict" class.overloaded={not @keeps_up} aria-live="polite">
     <p class="eyebrow">
       if estate.comparison is some(found) {
-        running = found.best.banks.sum(bank => bank.cars)
+        running = found.best.banks.sum(bank => bank.car_count)
         "With {cars_text(running)} of {estate.block.cars} running"
       } else {
         "With car {letter(estate.closed_car)} closed"

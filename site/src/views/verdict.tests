@@ -132,7 +132,7 @@ test "two cars are both, and more are all" {
   }
 }
 
-test "of two groups that are shown as equally full, it names the first" {
+test "of two banks that are shown as equally full, it names the first" {
   // Floor 1 sends 51 people to a car that carries 54.54, and floor 3 sends 37.5 to one that
   // carries 40.
   tab = open_small_block()
@@ -175,7 +175,7 @@ test "five seconds slower goes by the whole seconds that are shown" {
   expect reason(tab).contains("Serving all floors is about as good, at 1 min 22 s.")
 }
 
-test "an overloaded verdict names the queue, and gives no group's wait and no warning" {
+test "an overloaded verdict names the queue, and gives no bank's wait and no warning" {
   tab = open_tab("/")
   tab.type("Share who leave", "60")
   expect reason(tab).starts_with(

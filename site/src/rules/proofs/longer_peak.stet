@@ -32,7 +32,7 @@ proof fn bank_keeps_up(block: Block, bank: Bank, minutes: Minutes, later: Bank) 
   require if bank.outcome is :queue(_, clearing) { minutes >= minutes_needed(block, clearing) }
   require later.is_for(longer) and later.floors == bank.floors
 
-  claim has_room(longer, bank.floors, bank.cars)
+  claim has_room(longer, bank.floors, bank.car_count)
 
   cars_have_room(block, bank, minutes)
   routes_ignore_the_peak(block, minutes, bank.floors)
@@ -104,19 +104,19 @@ proof fn plan_keeps_up(
   spec second = plan.banks[plan.banks.size - 1]
   cars_ignore_the_peak(block, closed, minutes, first.floors, second.floors)
   if plan.banks.size == 1 {
-    prove later.banks[0].cars
+    prove later.banks[0].car_count
       == longer.working_cars(closed).count(car => longer.fits(car, first.floors))
   } else {
-    prove can_share(block, closed, first.floors, second.floors, first.cars, second.cars)
-    prove can_share(longer, closed, first.floors, second.floors, first.cars, second.cars)
+    prove can_share(block, closed, first.floors, second.floors, first.car_count, second.car_count)
+    prove can_share(longer, closed, first.floors, second.floors, first.car_count, second.car_count)
     prove can_share(
       longer,
       closed,
       first.floors,
       second.floors,
-      later.banks[0].cars,
-      later.banks[1].cars,
+      later.banks[0].car_count,
+      later.banks[1].car_count,
     )
-    prove later.banks[0].cars + later.banks[1].cars == first.cars + second.cars
+    prove later.banks[0].car_count + later.banks[1].car_count == first.car_count + second.car_count
   }
 }
