@@ -3,6 +3,7 @@ import ./bank { Outcome }
 import ./block { Block, CarNumber }
 import ./closure { Closure }
 import ./landings { Landings }
+import ./option { Obstacle }
 import ./plan { Plan }
 import ./route { People, as_float }
 
@@ -134,6 +135,23 @@ pub fn advice(plan: Plan) -> Text {
     :all_floors => "Let {named_cars(plan.cars[0])} serve every floor"
     :odd_even => "Split the cars between odd and even floors"
     :zones(divide) => "Divide the block above floor {divide}"
+  }
+}
+
+pub fn obstacle_text(obstacle: Obstacle) -> Text {
+  match obstacle {
+    :no_car_for_all_floors => "No working car opens on every occupied floor."
+    :one_working_car => "This takes at least two cars, and only one is running."
+    :one_occupied_floor => "Only one floor is occupied, so there's nothing to divide."
+    :no_dividing_floor =>
+      "No dividing floor gives each zone a working car that opens on all of its floors."
+    :odd_or_even_is_empty => "This takes residents on both odd and even floors."
+    :no_car_for_odd_or_even =>
+      "No working car opens on all of the odd floors, or on all of the even floors."
+    :no_car_for_odd => "No working car opens on all of the odd floors."
+    :no_car_for_even => "No working car opens on all of the even floors."
+    :one_car_for_both(car) =>
+      "Only car {letter(car)} fits the odd or the even floors, and each needs a car of its own."
   }
 }
 

@@ -4,7 +4,8 @@ import ../replay
 import ../rules/bank { Bank, Outcome }
 import ../rules/option { Option }
 import ../rules/wording {
-  bank_name, duration_text, growth_text, idle_text, letter, named_cars, people_text, whole_minutes,
+  bank_name, duration_text, growth_text, idle_text, named_cars, obstacle_text, people_text,
+  whole_minutes,
 }
 import ./dividing { UseTheBest }
 import ./notice { NoticeButton }
@@ -46,7 +47,7 @@ view Card(option: Option) {
       </div>
       <footer><NoticeButton plan={plan} title={option.title}/></footer>
     } else {
-      <p class="unavailable">{why_not(option)}</p>
+      <p class="unavailable">{obstacle_text(option.obstacle(estate.block, estate.closed_car))}</p>
       if option == :zones and estate.chosen_floor is not none { <UseTheBest/> }
     }
   </article>
@@ -78,36 +79,4 @@ view BankLine(name: Str, bank: Bank, ...li) {
     // The gauge ends at 125%, and is marked at 100%.
     <span class="gauge"><span style.width="{F64(min(@percent, 125)) / 1.25}%"></span></span>
   </li>
-}
-
-fn why_not(option: Option) -> Text {
-  if option == :all_floors { return "No working car opens on every occupied floor." }
-  if estate.block.cars == 2 {
-    return "This takes at least two cars, and only one is running."
-  }
-
-  occupied = estate.block.occupied_floors()
-  if option == :zones {
-    if occupied.size == 1 {
-      return "Only one floor is occupied, so there's nothing to divide."
-    }
-
-    return "No dividing floor gives each zone a working car that opens on all of its floors."
-  }
-
-  (odd, even) = (occupied.filter(it => it % 2 == 1), occupied.filter(it => it % 2 == 0))
-  if odd.is_empty() or even.is_empty() {
-    return "This takes residents on both odd and even floors."
-  }
-
-  working = estate.block.working_cars(estate.closed_car)
-  for_odd = working.first_where(car => estate.block.fits(car, odd))
-  for_even = working.first_where(car => estate.block.fits(car, even))
-  match (for_odd, for_even) {
-    (none, none) => "No working car opens on all of the odd floors, or on all of the even floors."
-    (none, some(_)) => "No working car opens on all of the odd floors."
-    (some(_), none) => "No working car opens on all of the even floors."
-    (some(car), some(_)) =>
-      "Only car {letter(car)} fits the odd or the even floors, and each needs a car of its own."
-  }
 }
