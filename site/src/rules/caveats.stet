@@ -1,7 +1,7 @@
 // What the verdict has to add to its advice, so as not to mislead.
 import ./comparison { Comparison }
 import ./plan { Plan }
-import ./wording { whole_seconds }
+import ./rounding { whole_seconds }
 
 const comfortable_percent = 90
 const negligible_seconds = 5

@@ -4,9 +4,9 @@ import ./block { Block, CarNumber, Minutes }
 import ./comparison { compare }
 import ./plan { Plan, Scheme, floors_meant_for, is_possible, make }
 import ./pool { can_share }
+import ./rounding { whole_minutes }
 import ./route { Route, routes_ignore_the_peak }
 import ./survey { Survey }
-import ./wording { whole_minutes }
 
 part proofs/longer_peak
 

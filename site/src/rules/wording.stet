@@ -5,23 +5,21 @@ import ./closure { Closure }
 import ./landings { Landings }
 import ./option { Obstacle }
 import ./plan { Plan }
+import ./rounding { whole_seconds }
 import ./route { People, as_float }
 
-fn seconds_text(whole: Int) -> Text {
-  if whole < 60 { return "{whole} s" }
-  if whole % 60 == 0 { "{whole / 60} min" } else { "{whole / 60} min {whole % 60} s" }
+// A wait, or a queue's time to clear, such as "1 min 7 s".
+pub fn duration_text(time: Duration) -> Text { minutes_and_seconds(whole_seconds(time)) }
+
+// The same words for a time that's kept as a float, as those of a round trip are.
+pub fn float_seconds_text(seconds: F64) -> Text {
+  minutes_and_seconds(seconds.round().to_int_clamped(0))
 }
 
-pub fn time_text(seconds: F64) -> Text { seconds_text(seconds.round().to_int_clamped(0)) }
-
-// The seconds that a time is shown as.
-pub fn whole_seconds(time: Duration) -> Int {
-  claim 1000 * result - 500 <= time.ms() < 1000 * result + 500
-
-  (time.ms() + 500).floor_div(1000)
+fn minutes_and_seconds(seconds: Int) -> Text {
+  if seconds < 60 { return "{seconds} s" }
+  if seconds % 60 == 0 { "{seconds / 60} min" } else { "{seconds / 60} min {seconds % 60} s" }
 }
-
-pub fn duration_text(time: Duration) -> Text { seconds_text(whole_seconds(time)) }
 
 // Part of a person counts as a whole one, so that no queue reads as empty.
 pub fn people_text(people: People) -> Text {
@@ -32,9 +30,6 @@ pub fn growth_text(queue: People, block: Block) -> Text {
   rate = as_float(queue) / F64(block.peak_minutes)
   if rate < 0.1 { "under 0.1 people a minute" } else { "{rate.to_fixed(1)} people a minute" }
 }
-
-// This is rounded up, so that the queue is gone by then.
-pub fn whole_minutes(clearing: Duration) -> Int { clearing.ms().ceil_div(60_000) }
 
 pub fn outcome_text(outcome: Outcome) -> Text {
   match outcome {

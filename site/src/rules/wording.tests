@@ -1,7 +1,7 @@
 import ./block { example }
 
 test "a time is rounded before it's split into minutes" {
-  expect [7.4, 59.4, 59.6, 82.0].map(time_text) == ["7 s", "59 s", "1 min", "1 min 22 s"]
+  expect [7.4, 59.4, 59.6, 82.0].map(float_seconds_text) == ["7 s", "59 s", "1 min", "1 min 22 s"]
   expect [7499ms, 7500ms, 59_500ms].map(duration_text) == ["7 s", "8 s", "1 min"]
 }
 

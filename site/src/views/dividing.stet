@@ -2,7 +2,7 @@
 import ../estate
 import ../rules/bank { Outcome }
 import ../rules/plan { Plan }
-import ../rules/wording { bank_name, cars_text, outcome_text, result_text, time_text }
+import ../rules/wording { bank_name, cars_text, float_seconds_text, outcome_text, result_text }
 
 // `plans` has one for each dividing floor that can be run, from the lowest up. There may be gaps.
 pub view Dividing(plans: [Plan], best: Plan, shown: Plan) {
@@ -94,9 +94,11 @@ view Columns(floors: [Int], plans: [Plan], best: Plan, shown: Plan) {
     class.no-queues={@longest_queue == 0.0}
     aria-hidden="true"
   >
-    if @longest_wait > 0.0 { <span class="scale top">{time_text(@longest_wait)}</span> }
+    if @longest_wait > 0.0 {
+      <span class="scale top">{float_seconds_text(@longest_wait)}</span>
+    }
     if @longest_queue > 0.0 {
-      <span class="scale bottom">{time_text(@longest_queue)}</span>
+      <span class="scale bottom">{float_seconds_text(@longest_queue)}</span>
     }
     for floor in floors {
       if plan_at(plans, floor) is some(plan) {

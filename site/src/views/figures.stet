@@ -5,7 +5,7 @@ import ../estate { NamedBank }
 import ../rules/bank { Bank }
 import ../rules/plan { Plan }
 import ../rules/route { as_float }
-import ../rules/wording { bank_name, outcome_text, time_text }
+import ../rules/wording { bank_name, float_seconds_text, outcome_text }
 
 data Figures {
   name: Text,
@@ -58,8 +58,8 @@ pub view FigureTable(before: Plan?, banks: [NamedBank]) {
             "load" => "{row.load.to_fixed(1)}"
             "stops" => "{row.stops.to_fixed(1)}"
             "highest" => "{row.highest.to_fixed(1)}"
-            "round_trip" => "{time_text(row.round_trip)}"
-            "interval" => "{time_text(row.interval)}"
+            "round_trip" => "{float_seconds_text(row.round_trip)}"
+            "interval" => "{float_seconds_text(row.interval)}"
             else => "{@table.cell_text(row, field)}"
           }
         </span>

@@ -3,9 +3,9 @@ import ../estate
 import ../replay
 import ../rules/bank { Bank, Outcome }
 import ../rules/option { Option }
+import ../rules/rounding { whole_minutes }
 import ../rules/wording {
   bank_name, duration_text, growth_text, idle_text, named_cars, obstacle_text, people_text,
-  whole_minutes,
 }
 import ./dividing { UseTheBest }
 import ./notice { NoticeButton }

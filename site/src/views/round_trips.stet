@@ -4,7 +4,7 @@ import ../estate { NamedBank }
 import ../rules/block { Block }
 import ../rules/motion
 import ../rules/sketch { Part }
-import ../rules/wording { cars_text, time_text }
+import ../rules/wording { cars_text, float_seconds_text }
 import ./trip_chart { TripChart }
 
 pub view RoundTrips(banks: [NamedBank]) {
@@ -64,7 +64,7 @@ view TripBar(named: NamedBank, longest: F64) {
     }
   </span>
   <span class="total">
-    {time_text(@trip.seconds())} " " <small>"{@trip.stops.to_fixed(1)} stops"</small>
+    {float_seconds_text(@trip.seconds())} " " <small>"{@trip.stops.to_fixed(1)} stops"</small>
   </span>
 }
 
