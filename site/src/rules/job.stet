@@ -6,6 +6,8 @@ import ./common_floor { cars_to, floor_in_use, missed_floor }
 import ./plan { is_sound, rank }
 import ./survey { Survey }
 
+part proofs/job
+
 // What closing each car comes to, starting with car A.
 pub fn whole_job(survey: Survey) -> List<Closure> {
   claim terminates
@@ -20,8 +22,8 @@ spec fn has_other_door(block: Block, closed: Int, floor: Int) -> Bool {
   any car in 0..block.cars { car != closed and block.landings_of(car).opens_on(floor) }
 }
 
-// Whether it makes no difference which car is closed. Cars that are alike all run, so it only does
-// then if just one of them opens on the common floor.
+// Whether every closure comes to the same. That takes cars that are alike, and a common floor, if
+// there is one, where either none of them opens or at least two do.
 pub fn are_closures_alike(block: Block) -> Bool {
   claim never panics
   claim result
@@ -50,33 +52,6 @@ pub fn are_closures_alike(block: Block) -> Bool {
   }
 
   opening.size != 1
-}
-
-// Among cars that are alike, the common floor is missed just when no working car opens there.
-pub proof fn missed_by_alike_cars(survey: Survey, closed: CarNumber) {
-  spec block = survey.block
-
-  require block.are_cars_alike() and closed < block.cars and not block.occupied_floors().is_empty()
-  require assess(survey, closed) returns _
-
-  claim missed_floor(block, assess(survey, closed))
-    == if floor_in_use(block) is some(floor) and not has_other_door(block, closed, floor) {
-      some(floor)
-    } else {
-      none
-    }
-
-  closure.alike_cars_all_run(survey, closed)
-  if assess(survey, closed) is :advised(found) and floor_in_use(block) is some(floor) {
-    prove is_sound(found.best, block, closed) and found.best.idle.is_empty()
-    spec going = cars_to(block, found.best, floor)
-    prove every car: CarNumber {
-      going.has(car)
-        == (car < block.cars and car != closed and block.landings_of(car).opens_on(floor))
-    }
-
-    prove if going.size > 0 { going.has(going[0]) and has_other_door(block, closed, floor) }
-  }
 }
 
 // The closed car is never said to make no difference when it decides whether a running car stops at
