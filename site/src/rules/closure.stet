@@ -1,7 +1,9 @@
 // What closing one car comes to, and how the block ran before any was closed.
 import ./block { Block, CarNumber }
 import ./comparison { Comparison, compare }
-import ./plan { Plan, Scheme, is_possible, is_sound, make, rank }
+import ./plan { Plan, is_possible, is_sound, make }
+import ./ranking { rank }
+import ./scheme { Scheme }
 import ./survey { Survey }
 
 part proofs/closure

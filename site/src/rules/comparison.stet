@@ -1,6 +1,8 @@
 // Every way to run the block while a car is out, and the best of them.
 import ./block { CarNumber }
-import ./plan { Plan, Scheme, is_possible, is_sound, make, rank }
+import ./plan { Plan, is_possible, is_sound, make }
+import ./ranking { rank }
+import ./scheme { Scheme }
 import ./survey { Survey }
 
 pub type Comparison {

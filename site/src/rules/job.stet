@@ -3,7 +3,8 @@
 import ./block { Block, CarNumber }
 import ./closure { Closure, assess }
 import ./common_floor { cars_to, floor_in_use, missed_floor }
-import ./plan { is_sound, rank }
+import ./plan { is_sound }
+import ./ranking { rank }
 import ./survey { Survey }
 
 part proofs/job

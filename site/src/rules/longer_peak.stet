@@ -2,10 +2,11 @@
 import ./bank { Bank, carried_in, has_room }
 import ./block { Block, CarNumber, Minutes }
 import ./comparison { compare }
-import ./plan { Plan, Scheme, floors_meant_for, is_possible, make }
+import ./plan { Plan, is_possible, make }
 import ./pool { can_share }
 import ./rounding { whole_minutes }
 import ./route { Route, routes_ignore_the_peak }
+import ./scheme { Scheme, floors_meant_for }
 import ./survey { Survey }
 
 part proofs/longer_peak

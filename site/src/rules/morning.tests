@@ -1,8 +1,9 @@
 import ./block { Capacity, CarCount, Residents, example }
 import ./comparison { compare }
-import ./plan { Scheme, make }
+import ./plan { make }
 import ./route { Route, as_float }
 import ./samples { car_a, simple_block }
+import ./scheme { Scheme }
 import ./survey { Survey }
 
 fn bank_of(block: Block, cars: Int) -> Bank {

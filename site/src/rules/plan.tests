@@ -1,5 +1,6 @@
 import random
 import ./landings { Landings }
+import ./route { Route }
 import ./samples { car_a, has_door, limited_block, simple_block }
 
 fn layout(block: Block, scheme: Scheme) -> List<(List<Int>, Int)> {

@@ -1,8 +1,7 @@
 // A block with the routes of all its schemes, so that each closure needn't work them out again.
 import ./block { Block, CarNumber }
-import ./plan {
-  Division, Plan, Scheme, division_of, give_cars, has_residents, is_possible, is_sound, make,
-}
+import ./plan { Plan, give_cars, is_possible, is_sound, make }
+import ./scheme { Division, Scheme, division_of, has_residents }
 
 // The simpler schemes are first.
 pub type Survey { pub readonly block: Block, divisions: List<Division> }
