@@ -2,7 +2,7 @@
 import ./bank { Bank, carried_in, has_room }
 import ./block { Block, CarNumber, Minutes }
 import ./comparison { compare }
-import ./plan { Plan, is_possible, make }
+import ./plan { Plan, is_possible, is_well_shared, make }
 import ./pool { can_share }
 import ./rounding { whole_minutes }
 import ./route { Route, routes_ignore_the_peak }

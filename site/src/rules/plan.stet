@@ -4,9 +4,11 @@ import ./block { Block, CarNumber, max_cars }
 import ./overall { is_overall, overall }
 import ./pool { Pool, can_share, have_a_car_each }
 import ./ranking { rank }
-import ./route
+import ./route { Route }
 import ./scheme { Division, Scheme, division_of, floors_meant_for, has_residents, is_meant_for }
 import ./sharing { best_share, is_best_share }
+
+part proofs/plan
 
 // If there are two banks, the odd or the low one is first.
 pub type Plan {
@@ -48,6 +50,61 @@ pub spec fn is_sound(plan: Plan, block: Block, closed: CarNumber?) -> Bool {
   is_covered and has_cars and adds_up and are_placed and have_doors and are_spare
 }
 
+// Each bank has just the occupied floors that the plan's scheme means it to have.
+spec fn keeps_to_its_scheme(plan: Plan, block: Block) -> Bool {
+  are_as_meant = every position, bank in plan.banks {
+    bank.floors
+      == block.occupied_floors().filter(floor => is_meant_for(plan.scheme, position, floor))
+  }
+
+  // A zone is named by its first and last floors, so no floor in that range is the other zone's.
+  are_zones_apart = if plan.scheme is :zones(_) {
+    every low in plan.banks[0].floors {
+      every high in plan.banks[1].floors { low < high }
+    }
+  }
+
+  // With odd and even floors, no car has two neighboring floors to stop at.
+  do_floors_alternate = if plan.scheme == :odd_even {
+    every bank in plan.banks {
+      every floor in bank.floors { not bank.floors.has(floor + 1) }
+    }
+  }
+
+  are_as_meant and are_zones_apart and do_floors_alternate
+}
+
+// A lone bank has every working car that fits it.
+spec fn has_all_that_fit(bank: Bank, block: Block, closed: CarNumber?) -> Bool {
+  bank.car_count == block.working_cars(closed).count(car => block.fits(car, bank.floors))
+}
+
+// The rule for how a plan with two banks shares its cars.
+pub spec fn is_well_shared(plan: Plan, block: Block, closed: CarNumber?) -> Bool {
+  (low, high) = (plan.banks[0], plan.banks[1])
+  is_best = can_share(block, closed, low.floors, high.floors, low.car_count, high.car_count)
+    and is_best_share(plan.banks, block, closed, low.floors, high.floors)
+
+  // Two cars could only swap banks if the earlier letter is in the first.
+  are_in_order = every one in plan.cars[0] {
+    every other in plan.cars[1] {
+      if block.fits(one, high.floors) and block.fits(other, low.floors) { one < other }
+    }
+  }
+
+  // A queue is never shown if some way to share the cars would have room for everyone.
+  has_no_needless_queue = if plan.outcome() is :queue(_, _) {
+    every share in 1..max_cars {
+      spec rest = low.car_count + high.car_count - share
+      if can_share(block, closed, low.floors, high.floors, share, rest) {
+        not (has_room(block, low.floors, share) and has_room(block, high.floors, rest))
+      }
+    }
+  }
+
+  is_best and are_in_order and has_no_needless_queue
+}
+
 // A scheme has a plan unless one of its banks would have nobody to carry, or no car of its own.
 pub spec fn is_possible(block: Block, scheme: Scheme, closed: CarNumber?) -> Bool {
   (first, second) = (floors_meant_for(block, scheme, 0), floors_meant_for(block, scheme, 1))
@@ -66,8 +123,7 @@ pub fn make(block: Block, scheme: Scheme, closed: CarNumber?) -> Plan? {
   }
 
   claim if result is some(plan) and plan.banks is [only] {
-    only.floors == block.occupied_floors()
-      and only.car_count == block.working_cars(closed).count(car => block.fits(car, only.floors))
+    only.floors == block.occupied_floors() and has_all_that_fit(only, block, closed)
   }
 
   give_cars(block, try division_of(block, scheme), closed)
@@ -86,85 +142,41 @@ pub fn give_cars(block: Block, division: Division, closed: CarNumber?) -> Plan? 
     every bank in plan.banks { bank.is_for(block) }
   }
 
+  claim if result is some(plan) { keeps_to_its_scheme(plan, block) }
+  claim if result is some(plan) and plan.banks is [only] { has_all_that_fit(only, block, closed) }
+  claim if result is some(plan) and plan.banks.size == 2 { is_well_shared(plan, block, closed) }
+
+  if division.scheme == :all_floors { return one_bank_plan(block, division.routes[0], closed) }
+  two_bank_plan(block, division, closed)
+}
+
+fn one_bank_plan(block: Block, route: Route, closed: CarNumber?) -> Plan? {
+  working = block.working_cars(closed)
+  cars = working.filter(car => block.fits(car, route.floors))
+  if cars.is_empty() { return none }
+
+  idle = working.filter(car => not block.fits(car, route.floors))
+  Plan { scheme: :all_floors, banks: [Bank(block, route, cars.size)], cars: [cars], idle }
+}
+
+fn two_bank_plan(block: Block, division: Division, closed: CarNumber?) -> Plan? {
+  proved require division.is_for(block) and division.scheme != :all_floors
+
+  claim (result is not none) == is_possible(block, division.scheme, closed)
   claim if result is some(plan) {
-    every position, bank in plan.banks {
-      bank.floors == block.occupied_floors().filter(floor => is_meant_for(scheme, position, floor))
-    }
+    plan.scheme == division.scheme and is_sound(plan, block, closed)
   }
 
-  // A zone is named by its first and last floors, so no floor in that range is the other zone's.
-  claim if result is some(plan) and scheme is :zones(_) {
-    every low in plan.banks[0].floors {
-      every high in plan.banks[1].floors { low < high }
-    }
-  }
+  claim if result is some(plan) { keeps_to_its_scheme(plan, block) }
+  claim if result is some(plan) { is_well_shared(plan, block, closed) }
 
-  // With odd and even floors, no car has two neighboring floors to stop at.
-  claim if result is some(plan) and scheme == :odd_even {
-    every bank in plan.banks {
-      every floor in bank.floors { not bank.floors.has(floor + 1) }
-    }
-  }
-
-  claim if result is some(plan) and plan.banks is [only] {
-    only.car_count == block.working_cars(closed).count(car => block.fits(car, only.floors))
-  }
-
-  // Two cars could only swap banks if the earlier letter is in the first.
-  claim if result is some(plan) and plan.banks is [low, high] {
-    every one in plan.cars[0] {
-      every other in plan.cars[1] {
-        if block.fits(one, high.floors) and block.fits(other, low.floors) { one < other }
-      }
-    }
-  }
-
-  claim if result is some(plan) and plan.banks is [low, high] {
-    can_share(block, closed, low.floors, high.floors, low.car_count, high.car_count)
-      and is_best_share(plan.banks, block, closed, low.floors, high.floors)
-  }
-
-  // A queue is never shown if some way to share the cars would have room for everyone.
-  claim if result is some(plan) and plan.banks is [low, high] and plan.outcome() is :queue(_, _) {
-    every share in 1..max_cars {
-      spec rest = low.car_count + high.car_count - share
-      if can_share(block, closed, low.floors, high.floors, share, rest) {
-        not (has_room(block, low.floors, share) and has_room(block, high.floors, rest))
-      }
-    }
-  }
-
-  first = division.routes[0]
-  if division.scheme == :all_floors {
-    working = block.working_cars(closed)
-    cars = working.filter(car => block.fits(car, first.floors))
-    if cars.is_empty() { return none }
-
-    idle = working.filter(car => not block.fits(car, first.floors))
-    return Plan { scheme: :all_floors, banks: [Bank(block, first, cars.size)], cars: [cars], idle }
-  }
-
-  second = division.routes[1]
+  (first, second) = (division.routes[0], division.routes[1])
   pool = Pool(block, closed, first.floors, second.floors)
   if pool.least_share() > pool.most_share() { return none }
 
   banks = best_share(block, first, second, pool)
   cars = pool.deal(banks[0].car_count)
-  prove banks[0].floors == first.floors and banks[1].floors == second.floors
-  prove every car in cars[0] { block.fits(car, first.floors) }
-  prove every car in cars[1] { block.fits(car, second.floors) }
-  prove every floor in first.floors { is_meant_for(scheme, 0, floor) }
-  prove every floor in second.floors { is_meant_for(scheme, 1, floor) }
-  prove every floor: Int {
-    first.floors.has(floor) == (block.residents_on(floor) > 0 and is_meant_for(scheme, 0, floor))
-      and second.floors.has(floor)
-        == (block.residents_on(floor) > 0 and not is_meant_for(scheme, 0, floor))
-  }
-
-  prove every floor: Int {
-    banks.count(bank => bank.floors.has(floor)) == if block.residents_on(floor) > 0 { 1 } else { 0 }
-  }
-
+  proof each_floor_has_one_bank(block, division, banks)
   Plan { scheme: division.scheme, banks, cars, idle: pool.neither }
 }
 

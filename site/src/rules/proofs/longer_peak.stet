@@ -118,5 +118,8 @@ proof fn plan_keeps_up(
       later.banks[1].car_count,
     )
     prove later.banks[0].car_count + later.banks[1].car_count == first.car_count + second.car_count
+    prove is_well_shared(later, longer, closed)
+    prove has_room(longer, later.banks[0].floors, first.car_count)
+    prove has_room(longer, later.banks[1].floors, second.car_count)
   }
 }
