@@ -85,11 +85,7 @@ fn best_zones_of(plans: [Plan]) -> Plan? {
   }
 
   claim if result is some(best) {
-    any at, plan in plans {
-      identical(plan, best) and every earlier in plans[..at] {
-        if earlier.scheme is :zones(_) { rank(earlier.outcome()) > rank(best.outcome()) }
-      }
-    }
+    is_first_of_its_rank(best, plans.filter(plan => plan.scheme is :zones(_)))
   }
 
   best_of(plans.filter(plan => plan.scheme is :zones(_)))
@@ -105,10 +101,6 @@ spec fn is_first_of_its_rank(best: Plan, plans: [Plan]) -> Bool {
 // A tie goes to the first.
 fn best_of(plans: [Plan]) -> Plan? {
   claim (result is none) == plans.is_empty()
-  claim if result is some(best) {
-    any plan in plans { identical(plan, best) }
-  }
-
   claim if result is some(best) {
     every plan in plans { rank(best.outcome()) <= rank(plan.outcome()) }
   }
