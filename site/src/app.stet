@@ -1,10 +1,12 @@
 import widgets/toasts
 import widgets/tooltips
 import ./estate
+import ./results
 import ./views/block_form { BlockForm }
 import ./views/dividing { Dividing }
 import ./views/figures { FigureTable }
 import ./views/method { Method }
+import ./views/named_banks
 import ./views/options { Options }
 import ./views/player { Player }
 import ./views/round_trips { RoundTrips }
@@ -29,14 +31,14 @@ view Page() {
         <WholeJob/>
         <div>
           <Options/>
-          if estate.comparison is not none { <Player/> }
+          if results.comparison is not none { <Player/> }
         </div>
-        if estate.comparison is some(found) {
-          if found.best_zones is some(best) and estate.plan_for(:zones) is some(shown) {
+        if results.comparison is some(found) {
+          if found.best_zones is some(best) and results.plan_for(:zones) is some(shown) {
             <Dividing plans={found.zonings()} best={best} shown={shown}/>
           }
-          <RoundTrips banks={estate.banks}/>
-          <FigureTable before={estate.before} banks={estate.banks}/>
+          <RoundTrips banks={named_banks.shown}/>
+          <FigureTable before={results.before} banks={named_banks.shown}/>
         }
         <Method/>
       } else {

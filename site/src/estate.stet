@@ -1,17 +1,10 @@
-// The block that the manager has entered, which is saved in the browser, and what follows from it.
+// The block that the manager has entered, which is saved in the browser.
 import json { Json }
 import storage
 import widgets/toasts
-import ./rules/bank { Bank }
 import ./rules/block { Block, CarNumber, Residents, example, max_cars, max_floors }
-import ./rules/closure { assess, before_work }
-import ./rules/comparison { Comparison }
 import ./rules/landings { Landings }
-import ./rules/option { Option }
-import ./rules/plan { Plan }
 import ./rules/setting { Setting, repeat_entries }
-import ./rules/survey { Survey }
-import ./rules/wording { bank_name }
 
 const block_key = "block"
 const car_key = "closed_car"
@@ -21,11 +14,6 @@ live saved = storage.slot(block_key, example())
 
 pub live block = @saved.value
 pub live is_example = @block == example() and @chosen_divide.value is none
-
-pub live survey = Survey(@block)
-pub live closure = assess(@survey, @closed_car)
-pub live comparison: Comparison? = if @closure is :advised(found) { found } else { none }
-pub live before = before_work(@survey)
 
 live picked_car = storage.slot<CarNumber?>(car_key, none)
 
@@ -46,41 +34,14 @@ live chosen_divide = storage.slot<DividingFloor?>(divide_key, none)
 
 pub live chosen_floor = @chosen_divide.value
 
-pub fn divide_at(floor: DividingFloor) {
-  is_best = @comparison?.best_zones?.scheme == some(:zones(floor))
-  if is_best { divide_at_best() } else { @chosen_divide.set(floor) }
+// Picking the best floor isn't saved, so that the zones go on following the best.
+pub fn divide_at(floor: DividingFloor, best: DividingFloor) {
+  if floor == best { divide_at_best() } else { @chosen_divide.set(floor) }
 }
 
 pub fn divide_at_best() {
   @chosen_divide.set(none)
   if edit @undo is some(offered) { offered.chosen = none }
-}
-
-pub fn plan_for(option: Option) -> Plan? {
-  found = try @comparison
-  match option {
-    :all_floors => found.plan_for(:all_floors)
-    :odd_even => found.plan_for(:odd_even)
-    :zones => {
-      if @chosen_divide.value is some(floor) and found.plan_for(:zones(floor)) is some(chosen) {
-        return chosen
-      }
-
-      found.best_zones
-    }
-  }
-}
-
-pub data NamedBank { id: Text, name: Text, bank: Bank }
-
-// The banks of all the plans that are shown.
-pub live banks = Option.all.flat_map(option => banks_of(option))
-
-fn banks_of(option: Option) -> List<NamedBank> {
-  plan = plan_for(option) else return []
-  List.filled_by(plan.banks.size, i => {
-    NamedBank { id: "{option.name}-{i}", name: bank_name(plan, i), bank: plan.banks[i] }
-  })
 }
 
 // What was saved and can't be read has given way to a default, which the form has to say.

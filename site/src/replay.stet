@@ -1,5 +1,6 @@
 // The simulated morning that the towers show. The same people leave at the same times in each.
 import ./estate
+import ./results
 import ./rules/morning { Run }
 import ./rules/option { Option }
 import ./rules/snapshot { queue_over_time }
@@ -25,7 +26,7 @@ pub live queues = @runs.map(banks => queue_over_time(estate.block, banks, queue_
 pub live longest_queue = @queues.flat_map(queue => queue).max() else 0
 
 fn runs_for(option: Option) -> List<Run> {
-  plan = estate.plan_for(option) else return []
+  plan = results.plan_for(option) else return []
   plan.banks.map(bank => morning.run(estate.block, bank, @calls, estate.block.peak_seconds()))
 }
 

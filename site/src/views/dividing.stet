@@ -1,5 +1,6 @@
 // How the zones do at every dividing floor, and a slider to try any of them.
 import ../estate
+import ../results
 import ../rules/bank { Outcome }
 import ../rules/plan { Plan }
 import ../rules/wording { bank_name, cars_text, float_seconds_text, outcome_text, result_text }
@@ -17,7 +18,7 @@ pub view Dividing(plans: [Plan], best: Plan, shown: Plan) {
     below = offered.last_where(it => it <= floor) else @first
     above = offered.first_where(it => it >= floor) else @last
     goes_up = if @is_dragging { above - floor < floor - below } else { floor > divide_of(shown) }
-    estate.divide_at(if goes_up { above } else { below })
+    estate.divide_at(if goes_up { above } else { below }, divide_of(best))
   }
 
   <section id="dividing" class="panel">
@@ -72,7 +73,7 @@ pub view Dividing(plans: [Plan], best: Plan, shown: Plan) {
 pub view UseTheBest() {
   <div class="use-best">
     if estate.chosen_floor is some(floor)
-        and estate.plan_for(:zones)?.scheme != some(:zones(floor)) {
+        and results.plan_for(:zones)?.scheme != some(:zones(floor)) {
       <small>"The chosen floor, {floor}, is kept but can't be run."</small>
     }
     <button disabled={estate.chosen_floor is none} on.click={estate.divide_at_best()}>
@@ -110,7 +111,7 @@ view Columns(floors: [Int], plans: [Plan], best: Plan, shown: Plan) {
           class.best={plan.scheme == best.scheme}
           class.shown={plan.scheme == shown.scheme}
           data-tip="Floor {floor}: {result_text(plan)}"
-          on.click={estate.divide_at(floor)}
+          on.click={estate.divide_at(floor, divide_of(best))}
         >
           match outcome {
             :wait(_) => <span

@@ -1,11 +1,12 @@
 // The figures behind the estimates, with a row for each bank.
 import fields
 import extra/data_table { column }
-import ../estate { NamedBank }
+import ../estate
 import ../rules/bank { Bank }
 import ../rules/plan { Plan }
 import ../rules/route { as_float }
 import ../rules/wording { bank_name, float_seconds_text, outcome_text }
+import ./named_banks { NamedBank }
 
 data Figures {
   name: Text,

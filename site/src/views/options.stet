@@ -1,6 +1,7 @@
 // The three options side by side, each with its wait or its queue.
 import ../estate
 import ../replay
+import ../results
 import ../rules/bank { Bank, Outcome }
 import ../rules/option { Option }
 import ../rules/rounding { whole_minutes }
@@ -19,9 +20,9 @@ pub view Options() {
 }
 
 view Card(option: Option) {
-  live plan = estate.plan_for(option)
-  live is_best = @plan is not none and @plan?.scheme == estate.comparison?.best.scheme
-  live is_tried = option == :zones and @plan?.scheme != estate.comparison?.best_zones?.scheme
+  live plan = results.plan_for(option)
+  live is_best = @plan is not none and @plan?.scheme == results.comparison?.best.scheme
+  live is_tried = option == :zones and @plan?.scheme != results.comparison?.best_zones?.scheme
 
   <article id="card-{option.name}" class.best={@is_best}>
     <header>

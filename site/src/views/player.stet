@@ -2,6 +2,7 @@
 import icons { Icon }
 import ../estate
 import ../replay
+import ../results
 import ../rules/option { Option }
 import ../rules/snapshot { waiting_at }
 
@@ -14,7 +15,7 @@ pub view Player() {
   fn play_or_pause() {
     replay.play_or_pause()
     if replay.is_playing and Window.matches_media("(width >= 40rem)") {
-      shown = Option.all.first_where(option => estate.plan_for(option) is not none) else return
+      shown = Option.all.first_where(option => results.plan_for(option) is not none) else return
       Window.scroll_into_view("morning-{shown.name}")
     }
   }

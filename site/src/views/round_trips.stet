@@ -1,10 +1,11 @@
 // Each bank's round trip as a bar of travel, doors and boarding, and one of them in detail.
 import widgets/tabs
-import ../estate { NamedBank }
+import ../estate
 import ../rules/block { Block }
 import ../rules/motion
 import ../rules/sketch { Part }
 import ../rules/wording { cars_text, float_seconds_text }
+import ./named_banks { NamedBank }
 import ./trip_chart { TripChart }
 
 pub view RoundTrips(banks: [NamedBank]) {

@@ -1,30 +1,31 @@
 // The answer, in a few sentences. It's about the advised option, whichever floor has been chosen.
 import icons { Icon }
 import ../estate
+import ../results
 import ../rules/caveats { about_as_good, nearly_full_bank }
 import ../rules/common_floor { missed_floor }
 import ../rules/comparison { Comparison }
 import ../rules/longer_peak { minutes_needed }
 import ../rules/plan { Plan }
 import ../rules/wording {
-  advice, bank_name, cars_text, duties, growth_text, headline, letter, no_car_text, people_text,
-  duration_text,
+  advice, bank_name, cars_text, duration_text, duties, growth_text, headline, letter, no_car_text,
+  people_text,
 }
 
 pub view Verdict() {
-  live keeps_up = estate.comparison?.best.outcome() is some(:wait(_))
+  live keeps_up = results.comparison?.best.outcome() is some(:wait(_))
 
   <section id="verdict" class.overloaded={not @keeps_up} aria-live="polite">
     <p class="eyebrow">
-      if estate.comparison is some(found) {
+      if results.comparison is some(found) {
         running = found.best.banks.sum(bank => bank.car_count)
         "With {cars_text(running)} of {estate.block.cars} running"
       } else {
         "With car {letter(estate.closed_car)} closed"
       }
     </p>
-    <h2>{headline(estate.closure)}</h2>
-    match estate.closure {
+    <h2>{headline(results.closure)}</h2>
+    match results.closure {
       :advised(found) => <Reasons found={found}/>
       :cut_off(_, _) => <p class="reason">"No working car opens there. {before_text()}"</p>
       :no_fit => <p class="reason">
@@ -32,7 +33,7 @@ pub view Verdict() {
         {before_text()}
       </p>
     }
-    if missed_floor(estate.block, estate.closure) is some(floor) {
+    if missed_floor(estate.block, results.closure) is some(floor) {
       <p class="missed"><Icon name={icons.triangle_alert}/>{no_car_text(floor)}</p>
     }
   </section>
@@ -79,7 +80,7 @@ fn caution_text(plan: Plan, position: Int) -> Text {
 }
 
 fn before_text() -> Text {
-  plan = estate.before else return ""
+  plan = results.before else return ""
   option = advice(plan)
   start = if estate.block.are_cars_alike() {
     cars = if estate.block.cars == 2 { "both" } else { "all {estate.block.cars}" }

@@ -4,6 +4,7 @@ import icons { Icon }
 import extra/data_table { column }
 import widgets/dialog
 import ../estate
+import ../results
 import ../rules/block { CarNumber }
 import ../rules/closure { Closure }
 import ../rules/common_floor { missed_floor }
@@ -34,7 +35,7 @@ pub view WholeJob() {
 }
 
 view Closures() {
-  live rows = rows_of(whole_job(estate.survey))
+  live rows = rows_of(whole_job(results.survey))
   var is_sheet_open = false
 
   <section id="job" class="panel">
