@@ -1,85 +1,70 @@
-// The block that the manager has entered, which is saved in the browser.
-import json { Json }
-import storage
+// What the manager has entered and picked, and the ways to change it.
+//
+// Each entry in the form sets aside any save that couldn't be read, even if it changes nothing, and
+// that ends the form's messages about them. Choosing a dividing floor isn't such an entry, and nor
+// is going back from refused text.
 import widgets/toasts
-import ./rules/block { Block, CarNumber, Residents, example, max_cars, max_floors }
+import ./rules/block { Block, CarNumber, DividingFloor, Residents, example, max_cars }
 import ./rules/landings { Landings }
 import ./rules/setting { Setting, repeat_entries }
+import ./saves
 
-const block_key = "block"
-const car_key = "closed_car"
-const divide_key = "dividing_floor"
-
-live saved = storage.slot(block_key, example())
-
-pub live block = @saved.value
-pub live is_example = @block == example() and @chosen_divide.value is none
-
-live picked_car = storage.slot<CarNumber?>(car_key, none)
+pub live block = saves.block.value
 
 // The car that's being replaced is the last, unless the manager has picked another of the block's.
-pub live closed_car = min(@picked_car.value else max_cars, @block.cars - 1)
-
-pub fn close_car(car: CarNumber) {
-  accept_defaults()
-  @picked_car.set(car)
-}
-
-// The top floor of the low zone.
-pub type DividingFloor = Int where 1 <= it < max_floors
+pub live closed_car = min(saves.closed_car.value else max_cars, @block.cars - 1)
 
 // The floor that the manager has chosen in place of the best. It's kept while it can't be run,
 // so that a slip in typing the floors loses nothing.
-live chosen_divide = storage.slot<DividingFloor?>(divide_key, none)
+pub live chosen_floor = saves.dividing_floor.value
 
-pub live chosen_floor = @chosen_divide.value
+pub live is_example = @block == example() and @chosen_floor is none
 
-// Picking the best floor isn't saved, so that the zones go on following the best.
-pub fn divide_at(floor: DividingFloor, best: DividingFloor) {
-  if floor == best { divide_at_best() } else { @chosen_divide.set(floor) }
+pub fn enter_setting(setting: Setting, text: Str) {
+  saves.set_aside_unreadable()
+  save_setting(setting, text)
 }
 
-pub fn divide_at_best() {
-  @chosen_divide.set(none)
-  if edit @undo is some(offered) { offered.chosen = none }
-}
+// A refused "250" goes back to the `earlier` number, since "25" took effect on the way.
+pub fn revert_setting(setting: Setting, earlier: Str) { save_setting(setting, earlier) }
 
-// What was saved and can't be read has given way to a default, which the form has to say.
-pub live is_block_unreadable = @saved.is_unreadable
-pub live is_closed_car_unreadable = @picked_car.is_unreadable
-pub live is_divide_unreadable = @chosen_divide.is_unreadable
-
-// Any entry settles for those defaults, even one that changes nothing.
-pub fn accept_defaults() {
-  set_aside_if_unreadable<Block>(block_key)
-  set_aside_if_unreadable<CarNumber?>(car_key)
-  set_aside_if_unreadable<DividingFloor?>(divide_key)
-}
-
-// A slot does this itself, but only when its value changes.
-fn set_aside_if_unreadable<T: Json + Owned>(key: Str) {
-  text = Storage.get(:local, key) else return
-  if json.try_decode<T>(text) is not none { return }
-  _ = Storage.set(:local, "{key}.unread", text)
-  _ = Storage.set(:local, key, none)
-}
-
-// Text that the setting can't have changes nothing.
-pub fn enter(setting: Setting, typed: Str) {
-  @saved.change(it => {
-    if setting.entered(it, typed) is some(changed) { it = changed }
+fn save_setting(setting: Setting, text: Str) {
+  saves.block.change(it => {
+    if setting.entered(it, text) is some(changed) { it = changed }
   })
 }
 
-pub fn set_residents(floor: Int, residents: Residents?) {
-  accept_defaults()
-  @saved.change(it => it.set_residents(floor, residents))
+pub fn enter_landings(car: CarNumber, landings: Landings) {
+  saves.set_aside_unreadable()
+  save_landings(car, landings)
 }
 
-// Only what differs from this tab's landings is entered, since another's may be newer.
-pub fn enter_landings(car: CarNumber, landings: Landings) {
+pub fn revert_landings(car: CarNumber, earlier: Landings) { save_landings(car, earlier) }
+
+// Only what differs from this tab's landings is saved, since another's may be newer.
+fn save_landings(car: CarNumber, landings: Landings) {
   shown = @block.landings_of(car)
-  @saved.change(it => it.set_landings(car, it.landings_of(car).with_entries(shown, landings)))
+  saves.block.change(it => it.set_landings(car, it.landings_of(car).with_entries(shown, landings)))
+}
+
+pub fn enter_residents(floor: Int, residents: Residents?) {
+  saves.set_aside_unreadable()
+  saves.block.change(it => it.set_residents(floor, residents))
+}
+
+pub fn close_car(car: CarNumber) {
+  saves.set_aside_unreadable()
+  saves.closed_car.set(car)
+}
+
+// Picking the best floor isn't saved, so that the zones go on following the best.
+pub fn divide_at(floor: DividingFloor, best: DividingFloor) {
+  if floor == best { divide_at_best() } else { saves.dividing_floor.set(floor) }
+}
+
+pub fn divide_at_best() {
+  saves.dividing_floor.set(none)
+  if edit @undo is some(offered) { offered.chosen = none }
 }
 
 // The form starts its fields afresh whenever this changes.
@@ -112,8 +97,8 @@ pub action restore_example() {
   restart if running
 
   @times_restored += 1
-  entered = @saved.change(it => replace(edit it, example()))
-  chosen = @chosen_divide.change(it => it.take())
+  entered = saves.block.change(it => replace(edit it, example()))
+  chosen = saves.dividing_floor.change(it => it.take())
 
   // An Undo that's still offered goes on to cover this restore too.
   @undo = match @undo {
@@ -123,7 +108,7 @@ pub action restore_example() {
 
   is_pressed = await toasts.show_with_button("The example block is back.", "Undo")
   if @undo.take() is some(offered) and is_pressed {
-    @saved.change(it => it = offered.block_after(it))
-    @chosen_divide.change(it => it = offered.chosen_after(it))
+    saves.block.change(it => it = offered.block_after(it))
+    saves.dividing_floor.change(it => it = offered.chosen_after(it))
   }
 }

@@ -23,6 +23,9 @@ pub type Acceleration = F64 where 0.3 <= it <= 2.0
 pub type Pause = F64 where 0.5 <= it <= 15.0
 pub type Limited = Landings where it.has_limits()
 
+// The top floor of the low zone.
+pub type DividingFloor = Int where 1 <= it < max_floors
+
 // The lobby is floor 0, and people live on floors 1 to `floors`.
 pub data Block {
   floors: FloorCount,

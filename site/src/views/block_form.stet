@@ -5,18 +5,19 @@ import ../estate
 import ../rules/block { Block }
 import ../rules/common_floor { floor_in_use }
 import ../rules/setting { FloorEntry, Setting }
+import ../saves
 import ./closed_car { ClosedCar }
 import ./landings_form { LandingsForm }
 
 pub view BlockForm() {
   <aside id="entries" aria-label="Entries" on.change={estate.finish_entry()}>
-    if estate.is_block_unreadable {
+    if saves.block.is_unreadable {
       <Unreadable>"The saved entries couldn't be read, so this is the example."</Unreadable>
     }
-    if estate.is_divide_unreadable {
+    if saves.dividing_floor.is_unreadable {
       <Unreadable>"The saved dividing floor couldn't be read, so the best is shown."</Unreadable>
     }
-    if estate.is_closed_car_unreadable {
+    if saves.closed_car.is_unreadable {
       <Unreadable>"The saved closed car couldn't be read, so the last is closed."</Unreadable>
     }
     <div>
@@ -80,8 +81,11 @@ view Field(setting: Setting) {
         inputmode={if setting.is_whole { "numeric" } else { "decimal" }}
         value={edit @typed}
         on.input={
-          if not @is_refused { estate.accept_defaults() }
-          estate.enter(setting, @meant)
+          if @is_refused {
+            estate.revert_setting(setting, @settled)
+          } else {
+            estate.enter_setting(setting, @typed)
+          }
         }
         on.change={@settled = @in_use}
       />
@@ -165,7 +169,7 @@ view FloorField(floor: Int) {
       placeholder="{estate.block.usual_residents}"
       value={edit @typed}
       on.change={
-        if FloorEntry.read(value) is some(it) { estate.set_residents(floor, it.residents) }
+        if FloorEntry.read(value) is some(it) { estate.enter_residents(floor, it.residents) }
       }
     />
   </label>

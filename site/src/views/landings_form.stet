@@ -57,13 +57,11 @@ view CarFields(car: CarNumber) {
   }
 
   fn enter_end(typed: Str) {
-    if is_end(typed) and not @is_crossed { estate.accept_defaults() }
-    estate.enter_landings(car, @meant)
-  }
-
-  fn enter_parity(parity: Parity) {
-    estate.accept_defaults()
-    estate.enter_landings(car, Landings { ..@in_use, parity })
+    if is_end(typed) and not @is_crossed {
+      estate.enter_landings(car, @meant)
+    } else {
+      estate.revert_landings(car, @meant)
+    }
   }
 
   <div role="group" aria-label="Car {letter(car)}">
@@ -89,7 +87,7 @@ view CarFields(car: CarNumber) {
     <select
       aria-label="Floors of car {letter(car)}"
       value={@in_use.parity}
-      on.change={enter_parity(value)}
+      on.change={estate.enter_landings(car, Landings { ..@in_use, parity: value })}
     >
       for parity in Parity.all { <option value={parity.name}>{parity.label}</option> }
     </select>

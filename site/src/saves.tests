@@ -1,6 +1,6 @@
 // Nothing that was saved gives way to a default without a word.
 import test_tabs { BrowserTab, css, open_tab, role }
-import ../testing/helpers { edit_saved_block, set_landings, set_residents }
+import ./testing/helpers { edit_saved_block, set_landings, set_residents }
 
 with test_tabs
 
