@@ -3,10 +3,9 @@
 // Each entry in the form sets aside any save that couldn't be read, even if it changes nothing, and
 // that ends the form's messages about them. Choosing a dividing floor isn't such an entry, and nor
 // is going back from refused text.
-import widgets/toasts
-import ./rules/block { Block, CarNumber, DividingFloor, Residents, example, max_cars }
+import ./rules/block { CarNumber, DividingFloor, Residents, example, max_cars }
 import ./rules/landings { Landings }
-import ./rules/setting { Setting, repeat_entries }
+import ./rules/setting { Setting }
 import ./saves
 
 pub live block = saves.block.value
@@ -62,53 +61,10 @@ pub fn divide_at(floor: DividingFloor, best: DividingFloor) {
   if floor == best { divide_at_best() } else { saves.dividing_floor.set(floor) }
 }
 
+// The saves can't show this, since the best floor is saved as no choice at all.
+pub var times_best_picked = 0
+
 pub fn divide_at_best() {
   saves.dividing_floor.set(none)
-  if edit @undo is some(offered) { offered.chosen = none }
-}
-
-// The form starts its fields afresh whenever this changes.
-pub var times_restored = 0
-
-// What Undo brings back, and the blocks that the form has held since it was last restored.
-data Undo { block: Block, chosen: DividingFloor?, since: List<Block> = [example()] }
-
-// This is none unless Undo is offered.
-var undo: Undo? = none
-
-// The form calls this as each edit ends. A field that's changed and then put back to the example's
-// number has been entered too, which the last block alone wouldn't show.
-pub fn finish_entry() {
-  if edit @undo is some(offered) { offered.since.push(@block) }
-}
-
-// Whatever has been entered or chosen meanwhile, in any tab, is kept.
-fn Undo.block_after(self, now: Block) -> Block {
-  var kept = copy @block
-  for earlier in @since { repeat_entries(edit kept, earlier, now) }
-  kept
-}
-
-fn Undo.chosen_after(self, now: DividingFloor?) -> DividingFloor? {
-  if now is none { @chosen } else { now }
-}
-
-pub action restore_example() {
-  restart if running
-
-  @times_restored += 1
-  entered = saves.block.change(it => replace(edit it, example()))
-  chosen = saves.dividing_floor.change(it => it.take())
-
-  // An Undo that's still offered goes on to cover this restore too.
-  @undo = match @undo {
-    some(last) => Undo { block: last.block_after(entered), chosen: last.chosen_after(chosen) }
-    none => Undo { block: entered, chosen }
-  }
-
-  is_pressed = await toasts.show_with_button("The example block is back.", "Undo")
-  if @undo.take() is some(offered) and is_pressed {
-    saves.block.change(it => it = offered.block_after(it))
-    saves.dividing_floor.change(it => it = offered.chosen_after(it))
-  }
+  @times_best_picked += 1
 }

@@ -2,7 +2,7 @@
 import unicode
 import ./block {
   Acceleration, Block, Capacity, CarCount, CommonFloor, FloorCount, FloorHeight, Minutes, Pause,
-  Percent, Residents, Speed, max_cars,
+  Percent, Residents, Speed,
 }
 
 // The limits here are for people to read. Those that count are on the block's types.
@@ -84,25 +84,5 @@ pub FloorEntry is FromText {
 
     if plain == "" { return FloorEntry { residents: none } }
     FloorEntry { residents: try Residents.of(try plain.to_int()) }
-  }
-}
-
-// Makes the same entries in `block` as turned `start` into `now`.
-pub fn repeat_entries(edit block: Block, start: Block, now: Block) {
-  for setting in Setting.all {
-    text = setting.text_in(now)
-    if text != setting.text_in(start) {
-      block = setting.entered(block, text) else panic("a setting's own text can be entered")
-    }
-  }
-
-  for floor in start.exceptions.keys() + now.exceptions.keys() {
-    residents = now.exceptions.get(floor)
-    if residents != start.exceptions.get(floor) { block.set_residents(floor, residents) }
-  }
-
-  for car in 0..max_cars {
-    landings = block.landings_of(car).with_entries(start.landings_of(car), now.landings_of(car))
-    block.set_landings(car, landings)
   }
 }

@@ -25,10 +25,3 @@ test "spaces and a decimal comma are fine, but words and blanks aren't" {
   expect Setting.speed.entered(example(), " 1,75 ")?.speed == some(1.75)
   for text in ["", "fast", "NaN", "inf"] { expect Setting.speed.entered(example(), text) is none }
 }
-
-test "repeating entries makes all of them, and no others" (start: Block, other: Block) {
-  var changed = copy start, unchanged = copy other
-  repeat_entries(edit changed, start, other)
-  repeat_entries(edit unchanged, start, start)
-  expect changed == other and unchanged == other
-}

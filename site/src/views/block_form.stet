@@ -6,11 +6,12 @@ import ../rules/block { Block }
 import ../rules/common_floor { floor_in_use }
 import ../rules/setting { FloorEntry, Setting }
 import ../saves
+import ../undo
 import ./closed_car { ClosedCar }
 import ./landings_form { LandingsForm }
 
 pub view BlockForm() {
-  <aside id="entries" aria-label="Entries" on.change={estate.finish_entry()}>
+  <aside id="entries" aria-label="Entries" on.change={undo.note_finished_edit()}>
     if saves.block.is_unreadable {
       <Unreadable>"The saved entries couldn't be read, so this is the example."</Unreadable>
     }
@@ -32,7 +33,7 @@ pub view BlockForm() {
       <LandingsForm/>
     </div>
     <Group legend="At each stop" settings={[:door_opening, :door_closing, :step_time]}/>
-    <button class="small" disabled={estate.is_example} on.click={estate.restore_example()}>
+    <button class="small" disabled={estate.is_example} on.click={undo.restore_example()}>
       "Restore the example"
     </button>
   </aside>
@@ -46,7 +47,7 @@ view Group(legend: Str, settings: [Setting]) {
   <fieldset>
     <legend>{legend}</legend>
     // Restoring the example starts each field afresh, which clears any text that was refused.
-    for setting in settings { <Field key={estate.times_restored} setting={setting}/> }
+    for setting in settings { <Field key={undo.times_restored} setting={setting}/> }
   </fieldset>
 }
 
@@ -104,7 +105,7 @@ view Field(setting: Setting) {
 
 view CommonFloor() {
   <div class="common-floor">
-    <Field key={estate.times_restored} setting={:common_floor}/>
+    <Field key={undo.times_restored} setting={:common_floor}/>
     if estate.block.common_floor is some(floor) and floor_in_use(estate.block) is none {
       why = if floor > estate.block.floors {
         "it's above the top floor"

@@ -1,17 +1,17 @@
 // Undo takes back the restoring of the example, and nothing else. The drawn runs in
-// chosen_floor.tests press it too, among everything else that could move a chosen floor.
+// views/chosen_floor.tests press it too, among everything else that could move a chosen floor.
 import json
 import random { Rng }
 import test_tabs { BrowserTab, css, open_tab, role, wait }
-import ../rules/block { Block, Percent, Residents, example }
-import ../rules/landings { Landing, Landings }
-import ../rules/setting { Setting }
-import ../testing/form_model { expect_to_match, model_of, small_block }
-import ../testing/helpers {
+import ./rules/block { Block, Percent, Residents, example }
+import ./rules/landings { Landing, Landings }
+import ./rules/setting { Setting }
+import ./testing/form_model { expect_to_match, model_of, small_block }
+import ./testing/helpers {
   edit_saved_block, limits, open_with, set_common_floor, set_landings, set_residents, store_block,
   zones_on_the_notice,
 }
-import ../testing/limited_blocks { low_and_high }
+import ./testing/limited_blocks { low_and_high }
 
 with test_tabs
 
