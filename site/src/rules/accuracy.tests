@@ -36,7 +36,7 @@ fn drawn_block(edit rng: Rng, range_of: fn(Setting) -> (F64, F64)) -> Block {
     if setting == :common_floor { continue }
     (least, most) = range_of(setting)
     number = least + (most - least) * rng.float()
-    text = number.to_fixed(if setting.is_whole { 0 } else { 2 })
+    text = number.to_fixed(if setting.kind.is_whole { 0 } else { 2 })
     block = setting.entered(block, text) else panic("it was refused")
   }
 

@@ -2,12 +2,12 @@ import ./block { example }
 
 test "a setting takes just the numbers that its row says" {
   for setting in Setting.all {
-    step = if setting.is_whole { 1.0 } else { 0.01 }
+    step = if setting.kind.is_whole { 1.0 } else { 0.01 }
     expect setting.entered(example(), "{setting.least}") is not none
     expect setting.entered(example(), "{setting.most}") is not none
     expect setting.entered(example(), "{setting.least - step}") is none
     expect setting.entered(example(), "{setting.most + step}") is none
-    expect (setting.entered(example(), "{setting.least + 0.5}") is none) == setting.is_whole
+    expect (setting.entered(example(), "{setting.least + 0.5}") is none) == setting.kind.is_whole
   }
 }
 

@@ -7,6 +7,8 @@ import ./option { Obstacle }
 import ./plan { Plan }
 import ./rounding { whole_seconds }
 import ./route { People, as_float }
+import ./setting { Setting }
+import ./typed { Kind }
 
 // A wait, or a queue's time to clear, such as "1 min 7 s".
 pub fn duration_text(time: Duration) -> Text { minutes_and_seconds(whole_seconds(time)) }
@@ -184,4 +186,17 @@ fn floors_text(floors: [Int]) -> Text {
   }
 
   listed(parts)
+}
+
+// What a field says while its text is refused.
+pub fn request_text(kind: Kind, least: F64, most: F64) -> Text {
+  number = if kind.is_whole { "whole number" } else { "number" }
+  or_blank = if kind.may_be_blank { ", or leave it blank" } else { "" }
+  "Enter a {number} from {least} to {most}{or_blank}."
+}
+
+// A setting's number, or for one that's blank, words such as "no common floor".
+pub fn setting_text(setting: Setting, block: Block) -> Text {
+  text = setting.text_in(block)
+  if text == "" { "no {setting.label.lower_ascii()}" } else { text }
 }

@@ -4,7 +4,9 @@ import widgets/dialog
 import ../estate
 import ../rules/block { Block }
 import ../rules/common_floor { floor_in_use }
-import ../rules/setting { FloorEntry, Setting }
+import ../rules/setting { Setting }
+import ../rules/typed { ResidentsOrBlank }
+import ../rules/wording { request_text, setting_text }
 import ../saves
 import ../undo
 import ./closed_car { ClosedCar }
@@ -79,7 +81,7 @@ view Field(setting: Setting) {
         aria-label={setting.label}
         aria-invalid={@is_refused}
         aria-describedby="unit-{setting.name} problem-{setting.name}"
-        inputmode={if setting.is_whole { "numeric" } else { "decimal" }}
+        inputmode={if setting.kind.is_whole { "numeric" } else { "decimal" }}
         value={edit @typed}
         on.input={
           if @is_refused {
@@ -94,11 +96,9 @@ view Field(setting: Setting) {
     </span>
   </label>
   if @is_refused {
-    kind = if setting.is_whole { "whole number" } else { "number" }
-    or_blank = if setting == :common_floor { ", or leave it blank" } else { "" }
-    kept = if @in_use == "" { "no common floor" } else { @in_use }
     <p class="problem" id="problem-{setting.name}" role="alert">
-      "Enter a {kind} from {setting.least} to {setting.most}{or_blank}. The results are for {kept}."
+      "{request_text(setting.kind, setting.least, setting.most)} "
+      "The results are for {setting_text(setting, estate.block)}."
     </p>
   }
 }
@@ -153,7 +153,7 @@ view FloorList(on.close) {
 // Tying the field to a var has its text checked at each key. While that's invalid, the var has the
 // entry from before this edit.
 view FloorField(floor: Int) {
-  live in_use = FloorEntry { residents: estate.block.exceptions.get(floor) }
+  live in_use = ResidentsOrBlank { residents: estate.block.exceptions.get(floor) }
   var typed = @in_use
 
   task follow_entry {
@@ -170,7 +170,7 @@ view FloorField(floor: Int) {
       placeholder="{estate.block.usual_residents}"
       value={edit @typed}
       on.change={
-        if FloorEntry.read(value) is some(it) { estate.enter_residents(floor, it.residents) }
+        if ResidentsOrBlank.read(value) is some(it) { estate.enter_residents(floor, it.residents) }
       }
     />
   </label>

@@ -1,11 +1,11 @@
 // Each car's landings: a summary in the form, and a dialog whose entries take effect as they're
 // typed.
-import unicode
 import widgets/dialog
 import ../estate
 import ../rules/block { CarNumber, max_floors }
-import ../rules/landings { Landing, Landings, Parity, are_in_order }
-import ../rules/wording { landings_text, letter, limits_text }
+import ../rules/landings { Landings, Parity, are_in_order }
+import ../rules/typed { read_floor, text_or_blank }
+import ../rules/wording { landings_text, letter, limits_text, request_text }
 
 pub view LandingsForm() {
   var is_open = false
@@ -32,13 +32,13 @@ pub view LandingsForm() {
 // The two ends are read together, so that mending either one takes both.
 view CarFields(car: CarNumber) {
   live in_use = estate.block.landings_of(car)
-  var lowest_typed = end_text(@in_use.lowest)
-  var highest_typed = end_text(@in_use.highest)
+  var lowest_typed = text_or_blank(@in_use.lowest)
+  var highest_typed = text_or_blank(@in_use.highest)
 
   // The landings from before this edit, which refused text goes back to, as in the other fields.
   var settled = @in_use
-  live lowest = if is_end(@lowest_typed) { read_end(@lowest_typed) } else { @settled.lowest }
-  live highest = if is_end(@highest_typed) { read_end(@highest_typed) } else { @settled.highest }
+  live lowest = if read_floor(@lowest_typed) is some(end) { end.floor } else { @settled.lowest }
+  live highest = if read_floor(@highest_typed) is some(end) { end.floor } else { @settled.highest }
   live is_crossed = not are_in_order(@lowest, @highest)
   live meant = if @is_crossed {
     Landings { ..@settled, parity: @in_use.parity }
@@ -50,14 +50,14 @@ view CarFields(car: CarNumber) {
     restart on @in_use
 
     if @meant != @in_use {
-      @lowest_typed = end_text(@in_use.lowest)
-      @highest_typed = end_text(@in_use.highest)
+      @lowest_typed = text_or_blank(@in_use.lowest)
+      @highest_typed = text_or_blank(@in_use.highest)
       @settled = @in_use
     }
   }
 
   fn enter_end(typed: Str) {
-    if is_end(typed) and not @is_crossed {
+    if read_floor(typed) is not none and not @is_crossed {
       estate.enter_landings(car, @meant)
     } else {
       estate.revert_landings(car, @meant)
@@ -68,7 +68,7 @@ view CarFields(car: CarNumber) {
     <b>{letter(car)}</b>
     <input
       aria-label="Lowest landing of car {letter(car)}"
-      aria-invalid={@is_crossed or not is_end(@lowest_typed)}
+      aria-invalid={@is_crossed or read_floor(@lowest_typed) is none}
       aria-describedby="problem-car-{car}"
       inputmode="numeric"
       value={edit @lowest_typed}
@@ -77,7 +77,7 @@ view CarFields(car: CarNumber) {
     />
     <input
       aria-label="Highest landing of car {letter(car)}"
-      aria-invalid={@is_crossed or not is_end(@highest_typed)}
+      aria-invalid={@is_crossed or read_floor(@highest_typed) is none}
       aria-describedby="problem-car-{car}"
       inputmode="numeric"
       value={edit @highest_typed}
@@ -91,22 +91,16 @@ view CarFields(car: CarNumber) {
     >
       for parity in Parity.all { <option value={parity.name}>{parity.label}</option> }
     </select>
-    are_ends = is_end(@lowest_typed) and is_end(@highest_typed)
+    are_ends = read_floor(@lowest_typed) is not none and read_floor(@highest_typed) is not none
     if @is_crossed or not are_ends {
       <p class="problem" id="problem-car-{car}" role="alert">
         if are_ends {
           "The lowest landing can't be above the highest. "
         } else {
-          "Enter a whole number from 1 to {max_floors}, or leave it blank. "
+          "{request_text(:whole_or_blank, 1.0, F64(max_floors))} "
         }
         "The results are for {landings_text(@in_use)}."
       </p>
     }
   </div>
 }
-
-fn end_text(end: Landing?) -> Text { end.map(floor => "{floor}") else "" }
-
-fn read_end(typed: Str) -> Landing? { Landing.of(try unicode.trim(typed).to_int()) }
-
-fn is_end(typed: Str) -> Bool { unicode.trim(typed) == "" or read_end(typed) is not none }
