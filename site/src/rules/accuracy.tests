@@ -9,32 +9,32 @@ import ./samples { car_a, simple_block }
 import ./setting { Setting }
 import ./survey { Survey }
 
-// The entries that an ordinary housing tower might have.
-table ordinary_range(setting: Setting) -> (F64, F64) {
-  :floors          => (10.0, 60.0)
-  :floor_height    => (2.5, 3.5)
-  :usual_residents => (10.0, 80.0)
-  :peak_percent    => (5.0, 60.0)
-  :peak_minutes    => (15.0, 90.0)
-  :cars            => (2.0, 8.0)
-  :capacity        => (8.0, 24.0)
-  :speed           => (1.0, 5.0)
-  :acceleration    => (0.5, 1.2)
-  :door_opening    => (1.5, 4.0)
-  :door_closing    => (2.5, 7.0)
-  :step_time       => (0.8, 2.0)
-  :common_floor    => any_range(setting)
-}
+type SettingRange = (Setting, F64, F64)
 
-fn any_range(setting: Setting) -> (F64, F64) { (setting.least, setting.most) }
+// The entries that the estimates use, with the least and the most that an ordinary housing tower
+// might have. They're drawn in this order, so any change here changes README.md's samples.
+const ordinary_ranges: List<SettingRange> = [
+  (:floors, 10.0, 60.0),
+  (:floor_height, 2.5, 3.5),
+  (:usual_residents, 10.0, 80.0),
+  (:peak_percent, 5.0, 60.0),
+  (:peak_minutes, 15.0, 90.0),
+  (:cars, 2.0, 8.0),
+  (:capacity, 8.0, 24.0),
+  (:speed, 1.0, 5.0),
+  (:acceleration, 0.5, 1.2),
+  (:door_opening, 1.5, 4.0),
+  (:door_closing, 2.5, 7.0),
+  (:step_time, 0.8, 2.0),
+]
+
+const whole_ranges =
+  ordinary_ranges.map(((setting, _, _)) => (setting, setting.least, setting.most))
 
 // A block with every entry drawn from its range, and up to five floors that are empty or crowded.
-fn drawn_block(edit rng: Rng, range_of: fn(Setting) -> (F64, F64)) -> Block {
+fn drawn_block(edit rng: Rng, ranges: [SettingRange]) -> Block {
   var block = simple_block([])
-  for setting in Setting.all {
-    // No estimate has it, and drawing it would change the samples that README.md reports on.
-    if setting == :common_floor { continue }
-    (least, most) = range_of(setting)
+  for (setting, least, most) in ranges {
     number = least + (most - least) * rng.float()
     text = number.to_fixed(if setting.kind.is_whole { 0 } else { 2 })
     block = setting.entered(block, text) else panic("it was refused")
@@ -78,10 +78,10 @@ fn banks_of(block: Block) -> List<Bank> {
 }
 
 // The estimated wait over the simulated one, for `count` banks that keep up.
-fn wait_ratios(count: Int, range_of: fn(Setting) -> (F64, F64)) -> List<F64> {
+fn wait_ratios(count: Int, ranges: [SettingRange]) -> List<F64> {
   var rng = random.new(2027), ratios = List<F64>()
   while ratios.size < count {
-    block = drawn_block(edit rng, range_of)
+    block = drawn_block(edit rng, ranges)
     for bank in banks_of(block) {
       :wait(estimate) = bank.outcome else continue
       ratios.push(estimate.float_seconds() / simulated_wait(block, [bank]))
@@ -92,14 +92,14 @@ fn wait_ratios(count: Int, range_of: fn(Setting) -> (F64, F64)) -> List<F64> {
 }
 
 test "on ordinary towers, 19 waits in 20 are within a quarter of the simulation's" {
-  ratios = wait_ratios(400, ordinary_range)
+  ratios = wait_ratios(400, ordinary_ranges)
   expect ratios.count(ratio => ratio.is_near(1.0, 0.25)) >= 380
   expect ratios.all(ratio => ratio.is_near(1.0, 0.4))
   expect (ratios.sum() / 400.0).is_near(1.0, 0.05)
 }
 
 test "on any blocks that can be entered, 7 waits in 10 are within a quarter" {
-  ratios = wait_ratios(400, any_range)
+  ratios = wait_ratios(400, whole_ranges)
   expect ratios.count(ratio => ratio.is_near(1.0, 0.25)) >= 280
   expect ratios.all(ratio => 0.6 <= ratio <= 3.0)
 }
@@ -107,7 +107,7 @@ test "on any blocks that can be entered, 7 waits in 10 are within a quarter" {
 test "on ordinary towers, the advice is within 15% of the simulation's best option" {
   var rng = random.new(2027), tried = 0
   while tried < 40 {
-    block = drawn_block(edit rng, ordinary_range)
+    block = drawn_block(edit rng, ordinary_ranges)
     found = compare(Survey(block), car_a) else continue
     if found.best.outcome() is :queue(_, _) or found.plans.size == 1 { continue }
 
@@ -124,7 +124,7 @@ test "on ordinary towers, the advice is within 15% of the simulation's best opti
 test "on ordinary towers, a long queue clears when the estimate says, to within 5%" {
   var rng = random.new(2027), tried = 0
   while tried < 100 {
-    block = Block { ..drawn_block(edit rng, ordinary_range), peak_percent: 100 }
+    block = Block { ..drawn_block(edit rng, ordinary_ranges), peak_percent: 100 }
     for bank in banks_of(block) {
       :queue(_, clearing) = bank.outcome else continue
       if bank.percent_full() < 150 { continue }

@@ -30,9 +30,9 @@ pub fn simple_block(residents: [Residents]) -> Block {
   block
 }
 
-// Every way to put a block's entries at the ends of their ranges, with its residents spread evenly,
-// or as unevenly as they can be. The two door times go together, and the caller picks the cars.
-// There's no common floor, since no estimate has one.
+// Every way to put the estimates' entries at the ends of their ranges, with the residents spread
+// evenly, or as unevenly as they can be. The two door times go together, and the caller picks the
+// cars.
 pub fn extreme_blocks() -> List<Block> {
   layouts: List<List<Residents>> = [
     [1],
@@ -44,8 +44,12 @@ pub fn extreme_blocks() -> List<Block> {
   ]
 
   var blocks = layouts.map(layout => simple_block(layout))
-  for setting in Setting.all {
-    if setting is :floors | :usual_residents | :cars | :door_closing | :common_floor { continue }
+  varied: List<Setting> = [
+    :floor_height, :peak_percent, :peak_minutes, :capacity, :speed, :acceleration, :door_opening,
+    :step_time,
+  ]
+
+  for setting in varied {
     blocks = blocks.flat_map(block => {
       [setting.least, setting.most].map(end => {
         setting.entered(block, "{end}") else panic("it was refused")
