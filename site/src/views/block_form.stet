@@ -11,6 +11,7 @@ import ../saves
 import ../undo
 import ./closed_car { ClosedCar }
 import ./landings_form { LandingsForm }
+import ./typing { typing }
 
 pub view BlockForm() {
   <aside id="entries" aria-label="Entries" on.change={undo.note_finished_edit()}>
@@ -56,23 +57,9 @@ view Group(legend: Str, settings: [Setting]) {
 view Field(setting: Setting) {
   live in_use = setting.text_in(estate.block)
   var typed = @in_use
-  live is_refused = setting.entered(estate.block, @typed) is none
-
-  // The number from before this edit. A refused "250" goes back to it, and not to the "25" that
-  // took effect on the way.
-  var settled = @in_use
-  live meant = if @is_refused { @settled } else { @typed }
-
-  // The number also changes by other means, such as Undo or another tab. Text that accounts for it
-  // is left alone, or "2.0" couldn't be typed on the way to "2.05".
-  task follow_number {
-    restart on @in_use
-
-    if setting.entered(estate.block, @meant) != estate.block {
-      @typed = @in_use
-      @settled = @in_use
-    }
-  }
+  live accepted = setting.entered(estate.block, @typed).map(block => setting.text_in(block))
+  live is_refused = @accepted is none
+  live field = typing(@in_use, earlier => @accepted else earlier, on.replace: @typed = value)
 
   <label class="field">
     <span>{setting.label}</span>
@@ -85,12 +72,12 @@ view Field(setting: Setting) {
         value={edit @typed}
         on.input={
           if @is_refused {
-            estate.revert_setting(setting, @settled)
+            estate.revert_setting(setting, @field.meant)
           } else {
-            estate.enter_setting(setting, @typed)
+            estate.enter_setting(setting, @field.meant)
           }
         }
-        on.change={@settled = @in_use}
+        on.change={@field.finish_edit()}
       />
       <span class="unit" id="unit-{setting.name}">{setting.unit}</span>
     </span>
@@ -150,17 +137,12 @@ view FloorList(on.close) {
   </dialog.Dialog>
 }
 
-// Tying the field to a var has its text checked at each key. While that's invalid, the var has the
-// entry from before this edit.
+// Unlike the other fields, this one is entered only as its edit ends. It's tied to a number and not
+// to text, so Stet itself marks invalid text, goes back to the earlier entry and gives the notice.
 view FloorField(floor: Int) {
   live in_use = ResidentsOrBlank { residents: estate.block.exceptions.get(floor) }
   var typed = @in_use
-
-  task follow_entry {
-    restart on @in_use
-
-    @typed = @in_use
-  }
+  live field = typing(@in_use, _ => @typed, on.replace: @typed = value)
 
   <label>
     "{floor}/F"

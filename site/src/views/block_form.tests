@@ -142,6 +142,13 @@ test "an entry in another tab reaches this one" {
   expect tab.value("Full speed") == "3" and other.value("Floor height") == "3.1"
 }
 
+test "so does a floor's own number, while the list of floors is open" {
+  (tab, other) = (open_tab("/"), open_tab("/"))
+  tab.click("Edit floor by floor")
+  set_residents(other, 3, "50")
+  expect tab.value("Residents on floor 3") == "50"
+}
+
 test "an entry doesn't erase one that another tab has only just saved" {
   tab = open_tab("/")
   tab.type("Share who leave", "60")

@@ -4,8 +4,9 @@ import widgets/dialog
 import ../estate
 import ../rules/block { CarNumber, max_floors }
 import ../rules/landings { Landings, Parity, are_in_order }
-import ../rules/typed { read_floor, text_or_blank }
+import ../rules/typed { FloorOrBlank, read_floor, text_or_blank }
 import ../rules/wording { landings_text, letter, limits_text, request_text }
+import ./typing { typing }
 
 pub view LandingsForm() {
   var is_open = false
@@ -34,33 +35,28 @@ view CarFields(car: CarNumber) {
   live in_use = estate.block.landings_of(car)
   var lowest_typed = text_or_blank(@in_use.lowest)
   var highest_typed = text_or_blank(@in_use.highest)
+  live lowest = read_floor(@lowest_typed)
+  live highest = read_floor(@highest_typed)
+  live fields = typing(@in_use, earlier => meaning(earlier), on.replace: show(value))
+  live is_crossed = with_ends(@fields.earlier, @lowest, @highest) is none
 
-  // The landings from before this edit, which refused text goes back to, as in the other fields.
-  var settled = @in_use
-  live lowest = if read_floor(@lowest_typed) is some(end) { end.floor } else { @settled.lowest }
-  live highest = if read_floor(@highest_typed) is some(end) { end.floor } else { @settled.highest }
-  live is_crossed = not are_in_order(@lowest, @highest)
-  live meant = if @is_crossed {
-    Landings { ..@settled, parity: @in_use.parity }
-  } else {
-    Landings { lowest: @lowest, highest: @highest, parity: @in_use.parity }
+  fn meaning(earlier: Landings) -> Landings {
+    ends = with_ends(earlier, @lowest, @highest) else earlier
+    Landings { ..ends, parity: @in_use.parity }
   }
 
-  task follow_landings {
-    restart on @in_use
-
-    if @meant != @in_use {
-      @lowest_typed = text_or_blank(@in_use.lowest)
-      @highest_typed = text_or_blank(@in_use.highest)
-      @settled = @in_use
-    }
+  fn show(landings: Landings) {
+    @lowest_typed = text_or_blank(landings.lowest)
+    @highest_typed = text_or_blank(landings.highest)
   }
 
-  fn enter_end(typed: Str) {
-    if read_floor(typed) is not none and not @is_crossed {
-      estate.enter_landings(car, @meant)
+  fn is_refused(end: FloorOrBlank?) -> Bool { end is none or @is_crossed }
+
+  fn enter(end: FloorOrBlank?) {
+    if is_refused(end) {
+      estate.revert_landings(car, @fields.meant)
     } else {
-      estate.revert_landings(car, @meant)
+      estate.enter_landings(car, @fields.meant)
     }
   }
 
@@ -68,21 +64,21 @@ view CarFields(car: CarNumber) {
     <b>{letter(car)}</b>
     <input
       aria-label="Lowest landing of car {letter(car)}"
-      aria-invalid={@is_crossed or read_floor(@lowest_typed) is none}
+      aria-invalid={is_refused(@lowest)}
       aria-describedby="problem-car-{car}"
       inputmode="numeric"
       value={edit @lowest_typed}
-      on.input={enter_end(@lowest_typed)}
-      on.change={@settled = @in_use}
+      on.input={enter(@lowest)}
+      on.change={@fields.finish_edit()}
     />
     <input
       aria-label="Highest landing of car {letter(car)}"
-      aria-invalid={@is_crossed or read_floor(@highest_typed) is none}
+      aria-invalid={is_refused(@highest)}
       aria-describedby="problem-car-{car}"
       inputmode="numeric"
       value={edit @highest_typed}
-      on.input={enter_end(@highest_typed)}
-      on.change={@settled = @in_use}
+      on.input={enter(@highest)}
+      on.change={@fields.finish_edit()}
     />
     <select
       aria-label="Floors of car {letter(car)}"
@@ -91,16 +87,22 @@ view CarFields(car: CarNumber) {
     >
       for parity in Parity.all { <option value={parity.name}>{parity.label}</option> }
     </select>
-    are_ends = read_floor(@lowest_typed) is not none and read_floor(@highest_typed) is not none
-    if @is_crossed or not are_ends {
+    if is_refused(@lowest) or is_refused(@highest) {
       <p class="problem" id="problem-car-{car}" role="alert">
-        if are_ends {
-          "The lowest landing can't be above the highest. "
-        } else {
+        if @lowest is none or @highest is none {
           "{request_text(:whole_or_blank, 1.0, F64(max_floors))} "
+        } else {
+          "The lowest landing can't be above the highest. "
         }
         "The results are for {landings_text(@in_use)}."
       </p>
     }
   </div>
+}
+
+// The `earlier` landings with each end that could be read, or none if the two would then cross.
+fn with_ends(earlier: Landings, lowest: FloorOrBlank?, highest: FloorOrBlank?) -> Landings? {
+  low = if lowest is some(end) { end.floor } else { earlier.lowest }
+  high = if highest is some(end) { end.floor } else { earlier.highest }
+  if are_in_order(low, high) { Landings { ..earlier, lowest: low, highest: high } } else { none }
 }
