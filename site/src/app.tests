@@ -3,10 +3,36 @@ import test_tabs { css, open_tab, role }
 import ./rules/block { Block, example }
 import ./rules/landings { Landings }
 import ./rules/samples { extreme_blocks }
-import ./testing/helpers { open_with, store_block }
+import ./testing/helpers { open_with, read_notice, store_block }
 import ./testing/limited_blocks { limited }
 
 with test_tabs
+
+test "the example in README.md runs as it's shown" {
+  tab = open_tab("/")
+  tab.type("Floors above the lobby", "30")
+  tab.type("Residents per floor", "48")
+  tab.type("Common floor", "25")
+  tab.type("Closed car", "B")
+  expect tab.texts(css("#verdict > :not(.eyebrow)")) == [
+    "Divide the block above floor 15",
+    "Residents will wait about 1 min 18 s on average. Those on floors 1–15 wait 1 min 1 s, and those on floors 16–30 wait 1 min 36 s. With all 5 cars serving every floor, the wait is 59 s.",
+    "Demand from floors 16–30 is at 91% of capacity, so a slightly busier morning could bring a growing queue.",
+    "Car B is closed. Cars A and C serve floors 1–15. Cars D and E serve floors 16–30.",
+  ]
+  expect read_notice(tab, :zones, "h2, h3, p, ul") == [
+    "Which car do I take?",
+    "Car B is closed while it's being replaced.",
+    "Floors 1–15",
+    "A C",
+    "Stops at G, 1, 2, 3, 4, 5, 6, 7, 8, 9, 10, 11, 12, 13, 14, 15, 25",
+    "Floors 16–30",
+    "D E",
+    "Stops at G, 16, 17, 18, 19, 20, 21, 22, 23, 24, 25, 26, 27, 28, 29, 30",
+    "For floor 25, take car A, C, D or E.",
+    "Please allow extra time in the morning. Thank you for your patience.",
+  ]
+}
 
 test "the largest block is worked out, and fits a phone" {
   set_time_limit(120s)

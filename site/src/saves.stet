@@ -7,8 +7,8 @@ const block_key = "block"
 const car_key = "closed_car"
 const floor_key = "dividing_floor"
 
-// A damaged save gives way to its default, and its slot's `is_unreadable` is true until
-// it's set aside.
+// A damaged save gives way to its default, and its slot's `is_unreadable` is true until it's set
+// aside.
 pub live block = storage.slot(block_key, example())
 pub live closed_car = storage.slot<CarNumber?>(car_key, none)
 pub live dividing_floor = storage.slot<DividingFloor?>(floor_key, none)
