@@ -6,7 +6,7 @@ import ./plan { Plan, is_possible, is_well_shared, make }
 import ./pool { can_share }
 import ./rounding { whole_minutes }
 import ./route { Route, routes_ignore_the_peak }
-import ./scheme { Scheme, floors_meant_for }
+import ./scheme { Scheme }
 import ./survey { Survey }
 
 part proofs/longer_peak

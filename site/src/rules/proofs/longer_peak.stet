@@ -69,12 +69,6 @@ proof fn still_possible(block: Block, scheme: Scheme, closed: CarNumber?, minute
   require is_possible(block, scheme, closed)
 
   claim is_possible(longer, scheme, closed)
-
-  spec first = floors_meant_for(block, scheme, 0)
-  spec second = floors_meant_for(block, scheme, 1)
-  prove floors_meant_for(longer, scheme, 0) == first
-    and floors_meant_for(longer, scheme, 1) == second
-  cars_ignore_the_peak(block, closed, minutes, first, second)
 }
 
 // The old way to share the cars now has room, so the best way has no queue.
@@ -96,7 +90,6 @@ proof fn plan_keeps_up(
   prove later.banks.size == plan.banks.size
   prove every i in 0..plan.banks.size { later.banks[i].floors == plan.banks[i].floors }
   prove every bank in plan.banks { bank.is_for(block) }
-  prove every bank in later.banks { bank.is_for(longer) }
   bank_keeps_up(block, plan.banks[0], minutes, later.banks[0])
   if plan.banks.size == 2 { bank_keeps_up(block, plan.banks[1], minutes, later.banks[1]) }
 
@@ -117,9 +110,10 @@ proof fn plan_keeps_up(
       later.banks[0].car_count,
       later.banks[1].car_count,
     )
-    prove later.banks[0].car_count + later.banks[1].car_count == first.car_count + second.car_count
-    prove is_well_shared(later, longer, closed)
+
+    // With their old cars both banks have room, so cars that are well shared leave no queue.
     prove has_room(longer, later.banks[0].floors, first.car_count)
     prove has_room(longer, later.banks[1].floors, second.car_count)
+    prove is_well_shared(later, longer, closed)
   }
 }
